@@ -1,0 +1,110 @@
+// Works out when each request is due. Requests are numbered from 0, and request n is due in the
+// microsecond when the load passes n, so a steady 10 a second is due at 0ms, 100ms and so on.
+//
+// Nothing is stored for each request, so a long run takes no more memory than a short one.
+import ./stage { Stage, load_never_falls, max_micros, parts_per_request }
+
+// The highest rate is one request in each microsecond.
+const max_load = i128(max_micros) * parts_per_request
+
+type Micros = Int where 0 <= it <= max_micros
+type Load = i128 where 0 <= it <= max_load
+
+// A stage and its place in the run.
+data Span { stage: Stage, start: Micros, load_before: Load }
+
+fn Span.end(self) -> Int { @start + @stage.micros }
+fn Span.load_after(self) -> i128 { @load_before + @stage.whole_load() }
+
+pub type Timetable { spans: List<Span> = [], micros: Micros = 0, whole_load: Load = 0 }
+  // Each stage begins where the one before it ended.
+  claim if @spans.first() is some(first) { first.start == 0 and first.load_before == 0 }
+  claim every i in 1..@spans.size {
+    @spans[i].start == @spans[i - 1].end() and @spans[i].load_before == @spans[i - 1].load_after()
+  }
+  claim if @spans.last() is some(last) {
+    @micros == last.end() and @whole_load == last.load_after()
+  } else {
+    @micros == 0 and @whole_load == 0
+  }
+  claim every j in 0..@spans.size {
+    every i in 0..j {
+      @spans[i].end() <= @spans[j].start and @spans[i].load_after() <= @spans[j].load_before
+    }
+  }
+  claim every span in @spans { span.end() <= @micros and span.load_after() <= @whole_load }
+
+pub type TooLong {}
+
+pub fn Timetable.new() -> Timetable { Timetable {} }
+
+// Adds a stage at the end.
+pub fn Timetable.add(edit self, stage: Stage) {
+  if stage.micros > max_micros - @micros { fail TooLong {} }
+  span = Span { stage, start: @micros, load_before: @whole_load }
+  @spans.push(span)
+  @micros = span.end()
+  @whole_load = span.load_after()
+}
+
+// The number of requests in the whole run.
+pub fn Timetable.size(self) -> Int { requests_begun(@whole_load) }
+
+// Returns how many requests are due at or before `time`, which counts from the start of the run.
+pub fn Timetable.due_by(self, time: Duration) -> Int {
+  claim 0 <= result <= @size()
+  claim if time < 0s { result == 0 }
+
+  @due_before(time.micros() + 1)
+}
+
+pub fn Timetable.due_at(self, number: Int) -> Duration {
+  require 0 <= number < @size()
+  claim @due_by(result - 1us) <= number < @due_by(result)
+
+  var low = 0, high = @micros
+  while high - low > 1 {
+    invariant 0 <= low < high <= @micros and @due_before(low) <= number < @due_before(high)
+
+    middle = low + (high - low) / 2
+    if @due_before(middle) <= number { low = middle } else { high = middle }
+  }
+
+  low * 1us
+}
+
+fn Timetable.due_before(self, micros: Int) -> Int { requests_begun(@load(micros)) }
+
+fn Timetable.load(self, micros: Int) -> i128 {
+  claim 0 <= result <= @whole_load
+
+  if micros <= 0 { return 0 }
+  if micros >= @micros { return @whole_load }
+  span = @spans[@span_index(micros)]
+  span.load_before + span.stage.load(micros - span.start)
+}
+
+fn Timetable.span_index(self, micros: Int) -> Int {
+  require 0 <= micros < @micros
+  claim 0 <= result < @spans.size and @spans[result].start <= micros < @spans[result].end()
+
+  @spans.partition_point(span => span.end() <= micros)
+}
+
+fn requests_begun(load: i128) -> Int { Int((load + parts_per_request - 1) / parts_per_request) }
+
+// A request that has come due stays due. So `due_at` has just one answer, and requests come in
+// order.
+pub proof fn due_never_falls(timetable: Timetable, earlier: Duration, later: Duration) {
+  require earlier <= later
+  claim timetable.due_by(earlier) <= timetable.due_by(later)
+
+  first = earlier.micros() + 1
+  second = later.micros() + 1
+  if 0 < first and second < timetable.micros {
+    span = timetable.spans[timetable.span_index(first)]
+    if second <= span.end() {
+      load_never_falls(span.stage, first - span.start, second - span.start)
+    }
+  }
+}

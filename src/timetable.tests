@@ -1,0 +1,76 @@
+import ./stage { Rate }
+
+fn ramp(length: Duration, from: Rate, to: Rate) -> Stage {
+  Stage { micros: length.micros(), from, to }
+}
+
+fn timetable_of(stages: [Stage]) -> Timetable {
+  var timetable = Timetable.new()
+  for each_stage in stages { timetable.add(each_stage) }
+  timetable
+}
+
+fn due_times(stages: [Stage]) -> List<Duration> {
+  timetable = timetable_of(stages)
+  List.filled_by(timetable.size(), number => timetable.due_at(number))
+}
+
+test "a steady rate spaces requests evenly from the start" {
+  expect due_times([ramp(1s, 4, 4)]) == [0ms, 250ms, 500ms, 750ms]
+  expect due_times([ramp(5s, 0.5, 0.5)]) == [0s, 2s, 4s]
+}
+
+// The load of these ramps is t² and 4 - (2 - t)².
+test "requests come closer together on the way up, and further apart on the way down" {
+  expect due_times([ramp(2s, 0, 4)]) == [0s, 1s, 1_414_213us, 1_732_050us]
+  expect due_times([ramp(2s, 4, 0)]) == [0s, 267_949us, 585_786us, 1s]
+}
+
+test "nothing is due during a pause" {
+  expect due_times([ramp(1s, 0, 0), ramp(1s, 2, 2), ramp(5s, 0, 0), ramp(1s, 1, 1)])
+    == [1s, 1500ms, 7s]
+  expect due_times([ramp(1s, 0, 0)]).is_empty()
+  expect due_times([]).is_empty()
+}
+
+test "a fraction of a request carries over to the next stage" {
+  expect due_times(List.filled(10, ramp(300ms, 1, 1))) == [0s, 1s, 2s]
+}
+
+test "a year at the highest rate doesn't drift, and nothing longer is accepted" {
+  var timetable = timetable_of([ramp(24h * 365, 1_000_000, 1_000_000)])
+  expect timetable.size() == 31_536_000_000_000
+  expect timetable.due_at(timetable.size() - 1) == 24h * 365 - 1us
+  expect timetable.due_by(forever) == timetable.size()
+  expect timetable.add(ramp(1us, 1, 1)) fails TooLong {}
+}
+
+data SmallStage { ms: SmallLength, from: u8, to: u8 }
+type SmallLength = Int where 1 <= it <= 300
+
+// The model adds up the mean rate of each millisecond in floats, so it allows for their rounding.
+test "the count that's due matches a sum of the rate" (small: List<SmallStage>) {
+  timetable = timetable_of(small.map(it => ramp(it.ms * 1ms, Rate(it.from), Rate(it.to))))
+  var load = 0.0, now = 0ms
+  for it in small {
+    for ms in 0..it.ms {
+      rate = F64(it.from) + (F64(it.to) - F64(it.from)) * (F64(ms) + 0.5) / F64(it.ms)
+      load += rate / 1000.0
+      now += 1ms
+      expect (load - 1e-9).ceil() <= F64(timetable.due_by(now - 1us)) <= (load + 1e-9).ceil()
+    }
+  }
+
+  expect timetable.size() == timetable.due_by(now)
+}
+
+test "requests are due in order, at any size" (stages: List<Stage>, pick: u64) {
+  var timetable = Timetable.new()
+  for each_stage in stages {
+    timetable.add(each_stage) catch TooLong(_) {}
+  }
+
+  if timetable.size() < 2 { return }
+  number = Int(pick % u64(timetable.size() - 1))
+  expect timetable.due_at(number) < timetable.due_at(number + 1)
+}
