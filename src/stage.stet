@@ -14,7 +14,8 @@ pub const max_micros = 365 * 24 * 3600 * 1_000_000
 // number, although its mean rate is half of a sum.
 pub const parts_per_request = 2_000_000_000
 
-pub type Rate = Decimal(3) where 0 <= it <= max_rate  // requests a second
+pub type Thousandths = Decimal(3)
+pub type Rate = Thousandths where 0 <= it <= max_rate  // requests a second
 pub type Length = Int where 1 <= it <= max_micros
 
 pub data Stage { micros: Length, from: Rate, to: Rate }
