@@ -1,0 +1,84 @@
+import ./timetable_file
+
+fn ledger_for(text: Str, cap: Cap = 100, deadline: Deadline = 1s) -> Ledger {
+  Ledger.new(timetable_file.parse(text), cap, deadline)
+}
+
+test "a request is sent when it's due, whether or not the last one was answered" {
+  var ledger = ledger_for("1s 2")
+  expect ledger.next(0s) == :send(Request { number: 0, due: 0s, expires: 1s })
+  expect ledger.next(499_999us) == :wait_until(500ms)
+  expect ledger.next(500ms) == :send(Request { number: 1, due: 500ms, expires: 1500ms })
+  expect ledger.next(500ms) == :finished
+}
+
+test "a request that's sent late is still timed from when it was due" {
+  var ledger = ledger_for("1s 1")
+  expect ledger.next(300ms) == :send(Request { number: 0, due: 0s, expires: 1s })
+  ledger.settle(0, 503, 310ms)
+  expect ledger.completed == 1 and ledger.statuses.get(503) == 1
+  expect ledger.latencies.slowest == 310ms and ledger.worst_lag == 300ms
+}
+
+test "requests are dropped while the cap is reached, and sent again once there's room" {
+  var ledger = ledger_for("1s 10", cap: 1)
+  expect ledger.next(0s) is :send(_)
+  expect ledger.next(250ms) == :wait_until(300ms) and ledger.dropped == 2
+  ledger.settle(0, 200, 260ms)
+  expect ledger.next(300ms) is :send(Request { number: 3, .. })
+}
+
+test "a response at its deadline is completed, and one just after it is expired" {
+  var ledger = ledger_for("1s 1")
+  _ = ledger.next(0s)
+  is_late = each(false, true)
+  ledger.settle(0, 200, if is_late { 1s + 1us } else { 1s })
+  expect (ledger.completed, ledger.expired) == if is_late { (0, 1) } else { (1, 0) }
+  expect ledger.latencies.size == ledger.completed
+}
+
+test "after a long stall, what's past its deadline is expired without being sent" {
+  var ledger = ledger_for("2h 1000000")
+  expect ledger.next(1h + 1s) is :send(Request { number: 3_600_000_001, .. })
+  expect ledger.expired == 3_600_000_001 and ledger.worst_lag == 1h + 1s
+}
+
+type Event = pass(ms: u8) | dispatch | respond(pick: u8) | give_up(pick: u8)
+type Fate = waiting | flying | completed | dropped | expired
+
+// The model follows each of 40 requests by itself. They're due every 25 ms, and have 100 ms.
+test "the counts match a model that follows each request" (events: List<Event>) {
+  var ledger = ledger_for("1s 40", cap: 3, deadline: 100ms)
+  var fates = List.filled(40, Fate.waiting), now = 0ms
+  for event in events {
+    flying = List.filled_by(40, n => n).filter(n => fates[n] == :flying)
+    match event {
+      :pass(ms) => now += Int(ms) * 1ms
+      :dispatch => {
+        while ledger.next(now) is :send(_) {}
+        for n in 0..40 {
+          if fates[n] != :waiting or n * 25ms > now { continue }
+          has_room = fates.count(fate => fate == :flying) < 3
+          fates[n] = if now >= n * 25ms + 100ms {
+            :expired
+          } else if has_room {
+            :flying
+          } else {
+            :dropped
+          }
+        }
+      }
+      :respond(pick) => if flying.get(Int(pick) % 3) is some(n) {
+        ledger.settle(n, 200, now)
+        fates[n] = if now <= n * 25ms + 100ms { :completed } else { :expired }
+      }
+      :give_up(pick) => if flying.get(Int(pick) % 3) is some(n) and now >= n * 25ms + 100ms {
+        ledger.settle(n, none, now)
+        fates[n] = :expired
+      }
+    }
+
+    expect [ledger.in_flight.size, ledger.completed, ledger.dropped, ledger.expired]
+      == [Fate.flying, :completed, :dropped, :expired].map(it => fates.count(fate => fate == it))
+  }
+}
