@@ -1,0 +1,49 @@
+import ./timetable_file
+
+// A hundred requests are due a second apart. Request n takes n + 1 ms, unless it's never answered.
+fn finished_run(answered: Int) -> Ledger {
+  var book = Ledger.new(timetable_file.parse("100s 1"), 1, 500ms)
+  for number in 0..100 {
+    _ = book.next(number * 1s + 25us)
+    if number < answered {
+      book.settle(number, if number < 3 { 503 } else { 200 }, number * 1s + (number + 1) * 1ms)
+    } else {
+      book.settle(number, none, number * 1s + 500ms)
+    }
+  }
+
+  book
+}
+
+test "the report has counts, percentiles and statuses" {
+  expect text(finished_run(answered: 90)) == """
+    Outcome    requests
+    completed        90
+    dropped           0
+    expired          10
+    all due         100
+
+    Response time  of completed  of all due
+    p50               45.000 ms   50.000 ms
+    p90               81.000 ms   90.000 ms
+    p99               90.000 ms           -
+    p99.9             90.000 ms           -
+    max               90.000 ms           -
+
+    Status  responses
+    200            87
+    503             3
+
+    The driver was at most 0.025 ms behind the timetable.
+
+    """
+}
+
+test "with no responses there are no times or statuses" {
+  report = text(finished_run(answered: 0))
+  expect report.contains("p50                       -           -\n")
+  expect not report.contains("Status")
+}
+
+expect Percentile.all.map(it => nearest_rank(it.share, 2000)) == [1000, 1800, 1980, 1998, 2000]
+expect Percentile.all.all(it => nearest_rank(it.share, 1) == 1)
