@@ -120,3 +120,6 @@ pub fn Ledger.settle(edit self, number: Int, status: u16?, now: Elapsed) {
     @expired += 1
   }
 }
+
+// A port owns its value, so this is how the driver gets the ledger back.
+pub fn Ledger.snapshot(self) -> Ledger { self }

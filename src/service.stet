@@ -1,0 +1,40 @@
+// Makes one attempt at a request to the service under test.
+import system
+import web
+
+pub type Attempt = answered(status: u16) | failed(reason: Text)
+
+pub type Service { api: web.Client }
+
+pub fn at(url: Url) -> Service { Service { api: web.Client { site: web.site(url) } } }
+
+// Sends a GET, and returns once the whole response has come. The attempt ends early at the task's
+// deadline, which is the only time limit.
+pub fn Service.attempt(self, number: Int) -> Attempt {
+  request = web.Request {
+    headers: [("x-request-number", "{number}")],
+    effect: :once,  // The client mustn't resend it unseen, since the driver counts each retry.
+    timeout: forever,
+    max_body: system.no_limit,
+  }
+
+  read_response(@api, request) catch result { judge(result) }
+}
+
+// The body is thrown away a piece at a time, so a large one takes no memory.
+fn read_response(api: web.Client, request: web.Request) -> Attempt {
+  var call = api.open("/", request), piece = List<u8>()
+  while call.next(edit piece) { piece.clear() }
+  :answered(call.response.status)
+}
+
+// Any status is an answer, even if the service broke its body off. But a body that we stopped
+// waiting for hasn't arrived.
+fn judge(result: web.SendResult) -> Attempt {
+  match result {
+    :response(response) => :answered(response.status)
+    :truncated(_, :timed_out | :stalled | :out_of_time) => :failed(result.describe())
+    :truncated(status, _) | :too_large(status, _) => :answered(status)
+    :not_sent(_) | :invalid(_) | :lost(_) | :timed_out | :canceled(_) => :failed(result.describe())
+  }
+}

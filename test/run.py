@@ -1,0 +1,52 @@
+#!/usr/bin/env python3
+"""Runs the built program against a real service. The limits on time allow for a busy machine."""
+import signal
+import time
+from service import Report, Service, start
+
+
+def wait_for_arrivals(service, count):
+    give_up = time.monotonic() + 20
+    while len(service.arrivals) < count:
+        assert time.monotonic() < give_up
+        time.sleep(0.005)
+
+
+def each_request_of_a_ramp_arrives_once_and_never_early():
+    service = Service()
+    began = time.monotonic()
+    report = Report(start(service.url + "/ok", "2s 0..500"))
+    assert report.counts["completed"] == 500
+    assert sorted(number for number, _ in service.arrivals) == list(range(500))
+    assert all(at - began >= (number / 125) ** 0.5 for number, at in service.arrivals)
+    assert service.connections < 500, "connections are reused"
+
+
+def an_odd_response_still_completes_its_request():
+    for path in ["/broken/200", "/broken/500", "/unsized", "/megabytes/100"]:
+        service = Service()
+        assert Report(start(service.url + path, "1s 1")).counts["completed"] == 1
+        assert len(service.arrivals) == 1
+
+
+def a_stall_of_the_driver_itself_shows_in_the_times():
+    service = Service()
+    driver = start(service.url + "/ok", "2s 100")
+    wait_for_arrivals(service, 1)
+    driver.send_signal(signal.SIGSTOP)
+    time.sleep(1.5)
+    driver.send_signal(signal.SIGCONT)
+    report = Report(driver)
+    assert report.counts["completed"] == 200 and float(report.cell("max")) > 1400
+
+
+def the_highest_rate_does_not_prolong_the_run():
+    service = Service()
+    report = Report(start(service.url + "/stall", "2s 1000000", "--deadline", "1s", "--max-in-flight", "200"))
+    assert report.due == 2_000_000 and report.counts["completed"] == 0
+
+
+each_request_of_a_ramp_arrives_once_and_never_early()
+an_odd_response_still_completes_its_request()
+a_stall_of_the_driver_itself_shows_in_the_times()
+the_highest_rate_does_not_prolong_the_run()

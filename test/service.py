@@ -1,0 +1,79 @@
+"""A fake service for the scripts, on the loopback address. The path says how it behaves."""
+import asyncio
+import os
+import subprocess
+import threading
+import time
+
+OK = b"HTTP/1.1 200 OK\r\ncontent-length: 2\r\n\r\nok"
+
+
+class Service:
+    def __init__(self, port=0):
+        self.arrivals = []  # (request number, time)
+        self.connections = 0
+        self.loop = asyncio.new_event_loop()
+        server = self.loop.run_until_complete(
+            asyncio.start_server(self.serve, "127.0.0.1", port, backlog=4096))
+        self.url = "http://127.0.0.1:%d" % server.sockets[0].getsockname()[1]
+        threading.Thread(target=self.loop.run_forever, daemon=True).start()
+
+    async def serve(self, reader, writer):
+        self.connections += 1
+        try:
+            while await self.answer(reader, writer):
+                await writer.drain()
+        except (asyncio.IncompleteReadError, ConnectionError):
+            pass
+        writer.close()
+
+    async def answer(self, reader, writer):
+        """Handles one request, and returns whether to keep the connection."""
+        head = (await reader.readuntil(b"\r\n\r\n")).decode()
+        number = int(head.split("x-request-number: ")[1].split()[0])
+        self.arrivals.append((number, time.monotonic()))
+        match head.split()[1].split("/")[1:]:
+            case ["ok"]:
+                writer.write(OK)
+            case ["stall"]:
+                await reader.read()
+                return False
+            case ["broken", status]:
+                writer.write(b"HTTP/1.1 %s X\r\ncontent-length: 99\r\n\r\nhalf" % status.encode())
+                return False
+            case ["unsized"]:
+                writer.write(b"HTTP/1.0 200 OK\r\n\r\nok")
+                return False
+            case ["megabytes", size]:
+                writer.write(b"HTTP/1.1 200 OK\r\ncontent-length: %d\r\n\r\n" % (int(size) << 20))
+                for _ in range(int(size)):
+                    writer.write(bytes(1 << 20))
+                    await writer.drain()
+        return True
+
+
+def start(url, timetable, *options):
+    driver = subprocess.Popen([os.environ["PROGRAM"], url, "-", *options], text=True,
+                              stdin=subprocess.PIPE, stdout=subprocess.PIPE)
+    driver.stdin.write(timetable)
+    driver.stdin.close()
+    return driver
+
+
+class Report:
+    """Waits for the driver to end, and reads its report."""
+
+    def __init__(self, driver, exit_code=0):
+        try:
+            assert driver.wait(timeout=50) == exit_code, driver.returncode
+        finally:
+            driver.kill()
+        self.text = driver.stdout.read()
+        print(self.text)
+        self.counts = {name: int(self.cell(name)) for name in ["completed", "dropped", "expired"]}
+        self.due = int(self.cell("all due"))
+        assert sum(self.counts.values()) == self.due
+
+    def cell(self, label):
+        line = next(line for line in self.text.splitlines() if line.startswith(label + " "))
+        return line[len(label):].split()[0]
