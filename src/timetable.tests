@@ -48,20 +48,32 @@ test "a year at the highest rate doesn't drift, and nothing longer is accepted" 
 data SmallStage { ms: SmallLength, from: u8, to: u8 }
 type SmallLength = Int where 1 <= it <= 300
 
-// The model adds up the mean rate of each millisecond in floats, so it allows for their rounding.
-test "the count that's due matches a sum of the rate" (small: List<SmallStage>) {
+fn expect_counts_of_model(small: [SmallStage]) {
   timetable = timetable_of(small.map(it => ramp(it.ms * 1ms, Rate(it.from), Rate(it.to))))
-  var load = 0.0, now = 0ms
+
+  // The model adds up the rate at the middle of each millisecond. `earlier` counts 2000ths of a
+  // request, and `load` is that times the stage's length, so that it stays whole.
+  var earlier = 0, now = 0ms
   for it in small {
+    var load = earlier * it.ms
     for ms in 0..it.ms {
-      rate = F64(it.from) + (F64(it.to) - F64(it.from)) * (F64(ms) + 0.5) / F64(it.ms)
-      load += rate / 1000.0
+      load += 2 * Int(it.from) * it.ms + (Int(it.to) - it.from) * (2 * ms + 1)
       now += 1ms
-      expect (load - 1e-9).ceil() <= F64(timetable.due_by(now - 1us)) <= (load + 1e-9).ceil()
+      expect timetable.due_by(now - 1us) == load.ceil_div(2000 * it.ms)
     }
+
+    earlier = load / it.ms
   }
 
   expect timetable.size() == timetable.due_by(now)
+}
+
+test "the count that's due matches a sum of the rate" (small: List<SmallStage>) {
+  expect_counts_of_model(small)
+}
+
+test "many stages that add up to a whole number of requests don't gain one" {
+  expect_counts_of_model(List.filled(125, SmallStage { ms: 298, from: 140, to: 84 }))
 }
 
 test "requests are due in order, at any size" (stages: List<Stage>, pick: u64) {
