@@ -4,7 +4,10 @@ import tasks
 import ./ledger { Ledger, Request }
 import ./service { Service }
 
-shared port Book = Ledger { next, settle, snapshot }
+const shortest_pause = 10ms
+const longest_pause = 500ms
+
+shared port Book = Ledger { next, may_send, note_failure, settle, snapshot }
 
 // Returns the ledger once every request has its outcome.
 pub fn run(target: Service, take blank: Ledger) -> Ledger {
@@ -34,11 +37,34 @@ fn next_request(start: MonotonicTime) -> tasks.Next<Request> {
 
 // Only this task settles the request, so its response and its deadline can't both be counted.
 fn carry_out(target: Service, request: Request, start: MonotonicTime) {
-  status = tasks.limit_waits(request.expires - since(start), () => {
-    if target.attempt(request.number) is :answered(code) { return code }
-    _ = tasks.sleep(forever)
-    none
-  })
-
+  time_left = request.expires - since(start)
+  status = tasks.limit_waits(time_left, () => send_until_answered(target, request, start))
   Book.settle(request.number, status, since(start))
 }
+
+fn send_until_answered(target: Service, request: Request, start: MonotonicTime) -> u16? {
+  var pause = 0s
+  while Book.may_send(request, since(start)) {
+    match target.attempt(request.number) {
+      :answered(status) => return status
+      // An attempt that we cut short says nothing about the connection.
+      :failed(reason) => if not tasks.is_canceled() { Book.note_failure(reason) }
+    }
+
+    pause = next_pause(pause, time_left: request.expires - since(start))
+    _ = tasks.sleep(pause)
+  }
+
+  none
+}
+
+// Pauses double, so that retries don't swamp a service that's down. They shrink again near the
+// deadline, so that the time that's left isn't wasted.
+fn next_pause(last: Duration, time_left: Duration) -> Duration {
+  min(last * 2, time_left / 2).clamp(shortest_pause, longest_pause)
+}
+
+expect next_pause(0s, time_left: 10s) == 10ms
+expect next_pause(40ms, time_left: 10s) == 80ms
+expect next_pause(400ms, time_left: 10s) == 500ms
+expect next_pause(400ms, time_left: 100ms) == 50ms

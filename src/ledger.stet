@@ -26,7 +26,8 @@ pub type Ledger {
 
   pub readonly latencies: Latencies = Latencies.new(),
   pub readonly statuses: Map<u16, Int> = Map(),
-  pub readonly worst_lag: Duration = 0s,  // the latest that the driver got to a request
+  pub readonly failures: Map<Text, Int> = Map(),  // failed attempts, by their reason
+  pub readonly worst_lag: Duration = 0s,          // the latest that the driver got to a request
 }
   claim @due == @completed + @dropped + @expired + @in_flight.size
   claim @due <= @timetable.size()
@@ -93,6 +94,11 @@ fn Ledger.expire_unsent(edit self, now: Elapsed) {
     @due = overdue
   }
 }
+
+// Whether an attempt at this request may begin.
+pub fn Ledger.may_send(self, request: Request, now: Elapsed) -> Bool { now < request.expires }
+
+pub fn Ledger.note_failure(edit self, reason: Str) { @failures.increment(reason) }
 
 // Gives a request in flight its one outcome. `status` is that of its response, if one came. The
 // time alone decides a race with the deadline, and a response that ties with it wins.

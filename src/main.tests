@@ -3,7 +3,7 @@ import sim
 import time
 import server/scenarios {
   Behavior, CommandResult, FakeResponse, PeerRequest, Peers, peer_address, run_command, set_peer,
-  set_peer_behavior,
+  set_peer_behavior, start_command, wait, HostProcess,
 }
 
 data Arrival { number: Int, at: Moment }
@@ -35,6 +35,19 @@ fn drive(plan: Str, options: Str = "") -> Text {
   ended = run_command(arguments(options), input: plan)
   expect ended.exit_code == 0 and ended.stderr == ""
   ended.stdout
+}
+
+// Like `drive`, but leaves the run going.
+fn begin(plan: Str, options: Str = "") -> HostProcess {
+  process = start_command(arguments(options))
+  process.type_text(plan)
+  process.close_input()
+  process
+}
+
+fn report_of(process: HostProcess, exit_code: Int = 0, within: Duration = 1m) -> Text {
+  expect process.wait_for_exit(within) == exit_code and process.stderr() == ""
+  process.stdout()
 }
 
 // Returns the first cell after a label in the report.
@@ -102,8 +115,9 @@ test "a request expires at its deadline, which makes room for another" with scen
   with_service(() => {
     set_peer("service", :stall)
     began = Clock.monotonic()
-    expect counts(drive("1s 10", "--max-in-flight 1 --deadline 250ms"))
-      == Counts { expired: 4, dropped: 6 }
+    printed = drive("1s 10", "--max-in-flight 1 --deadline 250ms")
+    expect counts(printed) == Counts { expired: 4, dropped: 6 }
+    expect not printed.contains("Failed connection")
     expect 1150ms <= Clock.monotonic() - began < 1200ms
   })
 }
@@ -133,6 +147,58 @@ test "a response that races its deadline is counted once" with scenarios {
     expect seen.completed + seen.expired == 5 and seen.dropped == 0
     if delay + rounding < 100ms { expect seen.completed == 5 }
     if delay > 100ms { expect seen.expired == 5 }
+  })
+}
+
+test "a failed connection is retried, and timed from when the request was due" with scenarios {
+  with_service(() => {
+    set_peer("service", each(:down, :drop))
+    process = begin("1s 1")
+    wait(2s)
+    set_peer("service", :ok)
+    printed = report_of(process)
+    expect counts(printed) == Counts { completed: 1 } and Peers.arrivals.size == 1
+    expect 2s <= time_of(printed, "max") <= 2500ms + rounding
+    expect printed.contains("Failed connection")
+  })
+}
+
+test "retries hold their place under the cap, and end at the deadline" with scenarios {
+  with_service(() => {
+    set_peer("service", :down)
+    process = begin("1s 2", "--max-in-flight 1 --deadline 1s")
+    printed = report_of(process, within: 1010ms)
+    expect counts(printed) == Counts { expired: 1, dropped: 1 }
+    expect printed.contains("refused")
+  })
+}
+
+test "whatever the network does, every request is counted once" with scenarios {
+  with_service(() => {
+    set_peer("service", :flaky(40))
+    options = arguments("--max-in-flight 3 --deadline 150ms")
+    ended = simulate(
+      except: [:crash, :power_loss],  // A driver that's killed can't report.
+      () => run_command(options, input: "200ms 0..60"),
+    )
+
+    // The faults also break standard input and output.
+    if ended.stderr.starts_with(`loaddriver: "standard input"`) {
+      expect ended.exit_code == 2 and Peers.arrivals.is_empty()
+      return
+    }
+
+    if ended.stderr.starts_with(`loaddriver: the report was lost: "standard output"`) {
+      expect ended.exit_code == 1
+      return
+    }
+
+    expect ended.exit_code == 0 and ended.stderr == ""
+    printed = ended.stdout
+    seen = counts(printed)
+    expect seen.completed + seen.dropped + seen.expired == 6
+    if seen.completed > 0 { expect time_of(printed, "max") <= 150ms }
+    expect Set.of(Peers.arrivals.map(it => it.number)).size <= 6 - seen.dropped
   })
 }
 

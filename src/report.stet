@@ -19,6 +19,7 @@ pub fn text(book: Ledger) -> Text {
   sections.push(outcomes(book))
   if book.due > 0 { sections.push(response_times(book)) }
   if book.completed > 0 { sections.push(statuses(book)) }
+  if not book.failures.is_empty() { sections.push(failures(book)) }
   sections.push("The driver was at most {milliseconds(book.worst_lag)} behind the timetable.\n")
   sections.join("\n")
 }
@@ -61,6 +62,12 @@ fn nearest_rank(share: Thousandths, population: Size) -> Int {
 fn statuses(book: Ledger) -> Text {
   var rows: List<List<Text>> = [["Status", "responses"]]
   for status in book.statuses.keys().sorted() { rows.push(["{status}", "{book.statuses[status]}"]) }
+  columns(rows)
+}
+
+fn failures(book: Ledger) -> Text {
+  var rows: List<List<Text>> = [["Failed connection", "attempts"]]
+  for reason in book.failures.keys().sorted() { rows.push([reason, "{book.failures[reason]}"]) }
   columns(rows)
 }
 

@@ -29,6 +29,17 @@ def an_odd_response_still_completes_its_request():
         assert len(service.arrivals) == 1
 
 
+def a_connection_that_breaks_is_retried():
+    service = Service()
+    report = Report(start(service.url + "/hangs-up-once", "1s 20"))
+    assert report.counts["completed"] == 20 and len(service.arrivals) == 40
+    assert float(report.cell("p50")) >= 10
+    assert report.text.split("Failed connection")[1].splitlines()[1].endswith(" 20")
+
+    report = Report(start(service.url + "/garbage", "1s 1", "--deadline", "1s"))
+    assert report.counts["expired"] == 1 and "Failed connection" in report.text
+
+
 def a_stall_of_the_driver_itself_shows_in_the_times():
     service = Service()
     driver = start(service.url + "/ok", "2s 100")
@@ -48,5 +59,6 @@ def the_highest_rate_does_not_prolong_the_run():
 
 each_request_of_a_ramp_arrives_once_and_never_early()
 an_odd_response_still_completes_its_request()
+a_connection_that_breaks_is_retried()
 a_stall_of_the_driver_itself_shows_in_the_times()
 the_highest_rate_does_not_prolong_the_run()

@@ -9,12 +9,12 @@ OK = b"HTTP/1.1 200 OK\r\ncontent-length: 2\r\n\r\nok"
 
 
 class Service:
-    def __init__(self, port=0):
+    def __init__(self):
         self.arrivals = []  # (request number, time)
         self.connections = 0
         self.loop = asyncio.new_event_loop()
         server = self.loop.run_until_complete(
-            asyncio.start_server(self.serve, "127.0.0.1", port, backlog=4096))
+            asyncio.start_server(self.serve, "127.0.0.1", 0, backlog=4096))
         self.url = "http://127.0.0.1:%d" % server.sockets[0].getsockname()[1]
         threading.Thread(target=self.loop.run_forever, daemon=True).start()
 
@@ -35,6 +35,13 @@ class Service:
         match head.split()[1].split("/")[1:]:
             case ["ok"]:
                 writer.write(OK)
+            case ["hangs-up-once"]:
+                if sum(seen == number for seen, _ in self.arrivals) == 1:
+                    return False
+                writer.write(OK)
+            case ["garbage"]:
+                writer.write(b"this isn't HTTP\r\n\r\n")
+                return False
             case ["stall"]:
                 await reader.read()
                 return False
