@@ -23,13 +23,16 @@ pub type Ledger {
   pub readonly completed: Size = 0,
   pub readonly dropped: Size = 0,
   pub readonly expired: Size = 0,
+  pub readonly canceled: Size = 0,
+  pub readonly stopped_at: Duration? = none,
 
   pub readonly latencies: Latencies = Latencies.new(),
   pub readonly statuses: Map<u16, Int> = Map(),
   pub readonly failures: Map<Text, Int> = Map(),  // failed attempts, by their reason
   pub readonly worst_lag: Duration = 0s,          // the latest that the driver got to a request
 }
-  claim @due == @completed + @dropped + @expired + @in_flight.size
+  claim @due == @completed + @dropped + @expired + @canceled + @in_flight.size
+  claim @canceled == 0 or @is_stopped()
   claim @due <= @timetable.size()
   claim every number, _ in @in_flight { number < @due }
   claim @in_flight.size <= @max_in_flight
@@ -39,14 +42,19 @@ pub fn Ledger.new(take timetable: Timetable, max_in_flight: Cap, deadline: Deadl
   Ledger { timetable, max_in_flight, deadline }
 }
 
+pub fn Ledger.is_stopped(self) -> Bool { @stopped_at is not none }
+
 // Deals with the requests that have come due, up to the first that can be sent. Those that can't
 // are counted in one step, so a rate that's too high for this machine doesn't prolong the run.
 pub fn Ledger.next(edit self, now: Elapsed) -> Step {
+  claim if @is_stopped() { result is :finished and identical(self, old self) }
+  claim @stopped_at == old @stopped_at
+
   // Nothing is counted before it's due, and nothing that's due is left waiting.
   claim old @due <= @due <= max(old @due, @timetable.due_by(now))
-  claim result is :send(_) or @due >= @timetable.due_by(now)
+  claim result is :send(_) or @is_stopped() or @due >= @timetable.due_by(now)
   claim if result is :wait_until(time) { time == @timetable.due_at(@due) }
-  claim if result is :finished { @due == @timetable.size() }
+  claim if result is :finished { @is_stopped() or @due == @timetable.size() }
 
   // A request is handed out only once, between its due time and its deadline.
   claim if result is :send(request) {
@@ -60,13 +68,13 @@ pub fn Ledger.next(edit self, now: Elapsed) -> Step {
   claim every number, due in old @in_flight { @in_flight.get(number) == due }
 
   claim @dropped == old @dropped or (old @in_flight).size == @max_in_flight
-  claim @expired == old @expired + max(@timetable.due_by(now - @deadline) - old @due, 0)
-  claim @completed == old @completed
+  claim @is_stopped() or @expired == old @expired + (old self).overdue_unsent(now)
+  claim @completed == old @completed and @canceled == old @canceled
 
+  if @is_stopped() { return :finished }
   proof due_never_falls(@timetable, now - @deadline, now)
   arrived = @timetable.due_by(now)
-  if @due < arrived { @worst_lag = max(@worst_lag, now - @timetable.due_at(@due)) }
-  @expire_unsent(now)
+  @catch_up(now)
 
   if @due < arrived and @in_flight.size < @max_in_flight {
     due = @timetable.due_at(@due)
@@ -86,8 +94,33 @@ pub fn Ledger.next(edit self, now: Elapsed) -> Step {
   if @due == @timetable.size() { :finished } else { :wait_until(@timetable.due_at(@due)) }
 }
 
-// Counts the requests whose deadlines passed before the driver got to them, as when it's suspended.
-fn Ledger.expire_unsent(edit self, now: Elapsed) {
+// Stops new sends. Requests that are due, but that the driver hadn't got to, get their outcomes
+// now.
+pub fn Ledger.stop(edit self, now: Elapsed) {
+  require not @is_stopped()
+  claim @stopped_at == now and @due == max(old @due, @timetable.due_by(now))
+  claim @expired == old @expired + (old self).overdue_unsent(now)
+  claim @completed == old @completed and @dropped == old @dropped
+  claim identical(@in_flight, old @in_flight)
+
+  proof due_never_falls(@timetable, now - @deadline, now)
+  @catch_up(now)
+  @stopped_at = now
+  arrived = @timetable.due_by(now)
+  if @due < arrived {
+    @canceled += arrived - @due
+    @due = arrived
+  }
+}
+
+spec fn Ledger.overdue_unsent(self, now: Duration) -> Int {
+  max(@timetable.due_by(now - @deadline) - @due, 0)
+}
+
+// Notes how far behind the driver is, and counts the requests whose deadlines passed before it got
+// to them, as they do if it's suspended.
+fn Ledger.catch_up(edit self, now: Elapsed) {
+  if @due < @timetable.due_by(now) { @worst_lag = max(@worst_lag, now - @timetable.due_at(@due)) }
   overdue = @timetable.due_by(now - @deadline)
   if @due < overdue {
     @expired += overdue - @due
@@ -96,7 +129,9 @@ fn Ledger.expire_unsent(edit self, now: Elapsed) {
 }
 
 // Whether an attempt at this request may begin.
-pub fn Ledger.may_send(self, request: Request, now: Elapsed) -> Bool { now < request.expires }
+pub fn Ledger.may_send(self, request: Request, now: Elapsed) -> Bool {
+  not @is_stopped() and now < request.expires
+}
 
 pub fn Ledger.note_failure(edit self, reason: Str) { @failures.increment(reason) }
 
@@ -105,14 +140,20 @@ pub fn Ledger.note_failure(edit self, reason: Str) { @failures.increment(reason)
 pub fn Ledger.settle(edit self, number: Int, status: u16?, now: Elapsed) {
   require @in_flight.get(number) is some(due)
     and due <= now
-    and (status is not none or now - due >= @deadline)
+    and (status is not none or now - due >= @deadline or @is_stopped())
 
   spec took = now - (old @in_flight)[number]
   claim if status is not none and took <= @deadline {
     @completed == old @completed + 1 and @latencies.exact == old @latencies.exact + [took.micros()]
+  } else if took >= @deadline {
+    @expired == old @expired + 1
   } else {
-    @expired == old @expired + 1 and @latencies.exact == old @latencies.exact
+    @canceled == old @canceled + 1
   }
+
+  claim @completed > old @completed or @latencies.exact == old @latencies.exact
+  claim @completed >= old @completed and @expired >= old @expired and @canceled >= old @canceled
+  claim @stopped_at == old @stopped_at
 
   claim not @in_flight.has(number) and @due == old @due and @dropped == old @dropped
   claim every other, due in old @in_flight { other == number or @in_flight.get(other) == due }
@@ -122,8 +163,10 @@ pub fn Ledger.settle(edit self, number: Int, status: u16?, now: Elapsed) {
     @completed += 1
     @latencies.add(latency)
     @statuses.increment(code)
-  } else {
+  } else if latency >= @deadline {
     @expired += 1
+  } else {
+    @canceled += 1
   }
 }
 

@@ -43,24 +43,51 @@ test "after a long stall, what's past its deadline is expired without being sent
   expect ledger.expired == 3_600_000_001 and ledger.worst_lag == 1h + 1s
 }
 
-type Event = pass(ms: u8) | dispatch | respond(pick: u8) | give_up(pick: u8)
-type Fate = waiting | flying | completed | dropped | expired
+test "a stop accounts for what's due but unsent, and for nothing later" {
+  var ledger = ledger_for("10s 10")
+  expect ledger.next(0s) is :send(_)
+  ledger.stop(1500ms)
+  expect (ledger.due, ledger.expired, ledger.canceled) == (16, 5, 10)
+  expect ledger.next(5s) == :finished and ledger.due == 16
+}
+
+test "after a stop, a request in flight can still be completed or expire" {
+  var ledger = ledger_for("300ms 10")
+  while ledger.next(200ms) is :send(_) {}
+  ledger.stop(250ms)
+  ledger.settle(2, 200, 300ms)
+  ledger.settle(1, none, 1s)
+  ledger.settle(0, none, 1s)
+  expect (ledger.completed, ledger.expired, ledger.canceled) == (1, 1, 1)
+}
+
+type Event = pass(ms: u8) | dispatch | interrupt | respond(pick: u8) | give_up(pick: u8)
+type Fate = waiting | flying | completed | dropped | expired | canceled
 
 // The model follows each of 40 requests by itself. They're due every 25 ms, and have 100 ms.
 test "the counts match a model that follows each request" (events: List<Event>) {
   var ledger = ledger_for("1s 40", cap: 3, deadline: 100ms)
-  var fates = List.filled(40, Fate.waiting), now = 0ms
+  var fates = List.filled(40, Fate.waiting), now = 0ms, is_stopped = false
   for event in events {
     flying = List.filled_by(40, n => n).filter(n => fates[n] == :flying)
     match event {
       :pass(ms) => now += Int(ms) * 1ms
-      :dispatch => {
+      :dispatch | :interrupt => {
+        if is_stopped {
+          expect ledger.next(now) == :finished
+          continue
+        }
+
+        is_stopped = event == :interrupt
+        if is_stopped { ledger.stop(now) }
         while ledger.next(now) is :send(_) {}
         for n in 0..40 {
           if fates[n] != :waiting or n * 25ms > now { continue }
           has_room = fates.count(fate => fate == :flying) < 3
           fates[n] = if now >= n * 25ms + 100ms {
             :expired
+          } else if is_stopped {
+            :canceled
           } else if has_room {
             :flying
           } else {
@@ -72,13 +99,16 @@ test "the counts match a model that follows each request" (events: List<Event>) 
         ledger.settle(n, 200, now)
         fates[n] = if now <= n * 25ms + 100ms { :completed } else { :expired }
       }
-      :give_up(pick) => if flying.get(Int(pick) % 3) is some(n) and now >= n * 25ms + 100ms {
+      :give_up(pick) => if flying.get(Int(pick) % 3) is some(n) {
+        is_overdue = now >= n * 25ms + 100ms
+        if not is_overdue and not is_stopped { continue }
         ledger.settle(n, none, now)
-        fates[n] = :expired
+        fates[n] = if is_overdue { :expired } else { :canceled }
       }
     }
 
-    expect [ledger.in_flight.size, ledger.completed, ledger.dropped, ledger.expired]
-      == [Fate.flying, :completed, :dropped, :expired].map(it => fates.count(fate => fate == it))
+    modeled = Fate.all.map(it => fates.count(fate => fate == it))
+    expect modeled[..2] == [40 - ledger.due, ledger.in_flight.size]
+    expect modeled[2..] == [ledger.completed, ledger.dropped, ledger.expired, ledger.canceled]
   }
 }

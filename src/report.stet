@@ -16,6 +16,11 @@ pub fn text(book: Ledger) -> Text {
   require book.in_flight.is_empty()
 
   var sections = List<Text>()
+  if book.stopped_at is some(time) {
+    never_due = book.timetable.size() - book.due
+    sections.push("Interrupted at {milliseconds(time)}, before {never_due} more came due.\n")
+  }
+
   sections.push(outcomes(book))
   if book.due > 0 { sections.push(response_times(book)) }
   if book.completed > 0 { sections.push(statuses(book)) }
@@ -30,6 +35,7 @@ fn outcomes(book: Ledger) -> Text {
     ["completed", "{book.completed}"],
     ["dropped", "{book.dropped}"],
     ["expired", "{book.expired}"],
+    ["canceled", "{book.canceled}"],
     ["all due", "{book.due}"],
   ])
 }

@@ -21,6 +21,7 @@ test "the report has counts, percentiles and statuses" {
     completed        90
     dropped           0
     expired          10
+    canceled          0
     all due         100
 
     Response time  of completed  of all due
@@ -43,6 +44,24 @@ test "with no responses there are no times or statuses" {
   report = text(finished_run(answered: 0))
   expect report.contains("p50                       -           -\n")
   expect not report.contains("Status")
+}
+
+test "a run that's interrupted before anything is due still has a report" {
+  var book = Ledger.new(timetable_file.parse("5s 0\n1s 7"), 1, 1s)
+  book.stop(2s)
+  expect text(book) == """
+    Interrupted at 2000.000 ms, before 7 more came due.
+
+    Outcome    requests
+    completed         0
+    dropped           0
+    expired           0
+    canceled          0
+    all due           0
+
+    The driver was at most 0.000 ms behind the timetable.
+
+    """
 }
 
 expect Percentile.all.map(it => nearest_rank(it.share, 2000)) == [1000, 1800, 1980, 1998, 2000]
