@@ -1,26 +1,58 @@
 // Runs a timetable against a service, with a task for each request in flight. The ledger makes the
 // decisions, and this module gives it the time and does the waiting.
+import sockets { SignalQueue }
 import tasks
+import unix { SignalKind }
 import ./ledger { Ledger, Request }
 import ./service { Service }
 
 const shortest_pause = 10ms
 const longest_pause = 500ms
 
-shared port Book = Ledger { next, may_send, note_failure, settle, snapshot }
+// Programs such as `timeout` deliver one interrupt twice, which mustn't count as a second one.
+const echo_time = 200ms
 
-// Returns the ledger once every request has its outcome.
-pub fn run(target: Service, take blank: Ledger) -> Ledger {
+const stopping = tasks.Notify.new()
+
+shared port Book = Ledger { next, may_send, note_failure, settle, stop, is_stopped, snapshot }
+
+// Returns the ledger once every request has its outcome, and the signal that stopped the run, if
+// any.
+pub fn run(
+  target: Service,
+  take blank: Ledger,
+  signals: SignalQueue,
+  grace: Duration,
+) -> (Ledger, SignalKind?) {
   start = Clock.monotonic()
   with Book = take blank {
-    // The ledger enforces the cap. A limit here would delay requests, which have to be dropped.
-    tasks.workers(
-      max_tasks: tasks.unlimited,
-      next: () => next_request(start),
-      work: request => carry_out(target, request, start),
-    )
-    Book.snapshot()
+    (_, signal) = tasks.race(() => send_all(target, start), () => watch(signals, grace, start))
+    (Book.snapshot(), signal)
   }
+}
+
+// Stops the run at the first signal. It returns after the grace period or a second signal, which
+// cancels the requests that are still in flight.
+fn watch(signals: SignalQueue, grace: Duration, start: MonotonicTime) -> SignalKind? {
+  signal = try signals.next()
+  stopped_at = since(start)
+  Book.stop(stopped_at)
+  stopping.wake_all()
+
+  _ = tasks.limit_waits(grace, () => {
+    while signals.next() is not none and since(start) - stopped_at < echo_time {}
+  })
+
+  signal
+}
+
+fn send_all(target: Service, start: MonotonicTime) {
+  // The ledger enforces the cap. A limit here would delay requests, which have to be dropped.
+  tasks.workers(
+    max_tasks: tasks.unlimited,
+    next: () => next_request(start),
+    work: request => carry_out(target, request, start),
+  )
 }
 
 fn since(start: MonotonicTime) -> Duration { Clock.monotonic() - start }
@@ -29,7 +61,9 @@ fn next_request(start: MonotonicTime) -> tasks.Next<Request> {
   loop {
     match Book.next(since(start)) {
       :send(request) => return :ok(request)
-      :wait_until(due) => if Timer.sleep(due - since(start)) is not :woke { return :done }
+      :wait_until(due) => {
+        _ = tasks.cancel_on_wake(stopping, () => Timer.sleep(due - since(start)))
+      }
       :finished => return :done
     }
   }
@@ -52,7 +86,7 @@ fn send_until_answered(target: Service, request: Request, start: MonotonicTime) 
     }
 
     pause = next_pause(pause, time_left: request.expires - since(start))
-    _ = tasks.sleep(pause)
+    _ = stopping.wait_until(pause, () => Book.is_stopped())
   }
 
   none

@@ -5,6 +5,7 @@ import cli
 import client
 import io
 import settings
+import sockets
 import web { Http }
 import ./driver
 import ./ledger { Cap, Deadline, Ledger }
@@ -20,10 +21,12 @@ data Options {
   timetable: cli.FileOrDash,  // a file, or - for standard input
   max_in_flight: Cap = 1000,  // drop a request that comes due while this many are in flight
   deadline: Deadline = 10s,   // give up on a request this long after it was due
+  grace: Grace = 2s,          // after an interrupt, wait this long for the requests in flight
 }
 
 Options is cli.Cli { url as "URL", timetable as "TIMETABLE" }
 
+type Grace = Duration where it >= 0s, "can't be negative"
 type BadInput { message: LogLine }
 
 fn find_service(address: cli.Setting) -> Service {
@@ -49,13 +52,20 @@ fn run(options: Options) -> u8 {
   // The pool can keep a connection for each request in flight. It mustn't ration new ones to spare
   // a struggling service, since that would lighten the load.
   pool = client.new_pool(max_idle: options.max_in_flight, handshake_limit: false, quiet: true)
-  book = with Http = take pool { driver.run(target, blank) }
 
-  io.write_stdout(report.text(book)) catch e {
-    return io.report(1, "loaddriver: the report was lost: {e}")
+  // Signals are caught until the report is out, so that a late one can't lose it.
+  with Http = take pool {
+    sockets.receive_signals([:int, :term], signals => {
+      (book, interrupt) = driver.run(target, blank, signals, options.grace)
+      io.write_stdout(report.text(book)) catch e {
+        return io.report(1, "loaddriver: the report was lost: {e}")
+      }
+
+      // Shells expect a program to end by the signal that it received.
+      if interrupt is some(signal) { Signals.exit_with_signal(signal) }
+      0
+    })
   }
-
-  0
 }
 
 fn main() -> u8 {

@@ -1,6 +1,7 @@
 // These tests run the real main against a fake service, on a simulated machine and clock.
 import sim
 import time
+import unix { SignalKind }
 import server/scenarios {
   Behavior, CommandResult, FakeResponse, PeerRequest, Peers, peer_address, run_command, set_peer,
   set_peer_behavior, start_command, wait, HostProcess,
@@ -56,7 +57,7 @@ fn cell(printed: Str, label: Str) -> Text {
   line[label.size..].words().first() else "missing"
 }
 
-data Counts { completed: Int = 0, dropped: Int = 0, expired: Int = 0 }
+data Counts { completed: Int = 0, dropped: Int = 0, expired: Int = 0, canceled: Int = 0 }
 
 fn count(printed: Str, label: Str) -> Int { cell(printed, label).to_int() else panic("no {label}") }
 
@@ -64,8 +65,9 @@ fn counts(printed: Str) -> Counts {
   completed = count(printed, "completed")
   dropped = count(printed, "dropped")
   expired = count(printed, "expired")
-  expect completed + dropped + expired == count(printed, "all due")
-  Counts { completed, dropped, expired }
+  canceled = count(printed, "canceled")
+  expect completed + dropped + expired + canceled == count(printed, "all due")
+  Counts { completed, dropped, expired, canceled }
 }
 
 fn time_of(printed: Str, label: Str) -> Duration {
@@ -202,6 +204,74 @@ test "whatever the network does, every request is counted once" with scenarios {
   })
 }
 
+test "an interrupt stops new sends, and reports once those in flight are answered" with scenarios {
+  with_service(() => {
+    set_peer("service", :slow(300ms))
+    (signal, exit_code) = each((SignalKind.int, 130), (SignalKind.term, 143))
+    process = begin("1m 10")
+    wait(450ms)
+    process.signal(signal)
+    printed = report_of(process, exit_code, within: 260ms)
+    expect counts(printed) == Counts { completed: 5 } and Peers.arrivals.size == 5
+    expect printed.contains("before 595 more came due")
+  })
+}
+
+test "the grace period ends what's left, unless a deadline comes first" with scenarios {
+  with_service(() => {
+    set_peer("service", :stall)
+    process = begin("1m 1", "--deadline 4s")
+    wait(3500ms)
+    process.signal(:int)
+    expect process.wait_for_exit(1990ms) is none
+    expect counts(report_of(process, 130, within: 20ms)) == Counts { expired: 2, canceled: 2 }
+  })
+}
+
+test "a second interrupt ends the wait, but an echo of the first doesn't" with scenarios {
+  with_service(() => {
+    set_peer("service", :stall)
+    process = begin("1m 1", "--grace 1m")
+    wait(500ms)
+    process.signal(:int)
+    wait(10ms)
+    process.signal(:int)
+    expect process.wait_for_exit(1s) is none
+    process.signal(:int)
+    expect counts(report_of(process, 130, within: 10ms)) == Counts { canceled: 1 }
+  })
+}
+
+test "an interrupt cancels retries at once" with scenarios {
+  with_service(() => {
+    set_peer("service", :down)
+    process = begin("1s 2\n1h 0\n1s 1")
+    wait(2s)
+    set_peer("service", :ok, optional: true)
+    process.signal(:int)
+    expect counts(report_of(process, 130, within: 10ms)) == Counts { canceled: 2 }
+    expect Peers.arrivals.is_empty()
+  })
+}
+
+test "an interrupt can race due times, responses and deadlines" with scenarios {
+  with_service(() => {
+    set_peer("service", :slow(20ms), optional: true)
+    grace = each("0s", "10ms")
+    printed = simulate(only: [], () => {
+      process = begin("1m 100", "--max-in-flight 2 --deadline 21ms --grace {grace}")
+      wait(30ms + Sim.below(12) * 1ms)
+      process.signal(:int)
+      report_of(process, 130, within: 15ms)
+    })
+
+    seen = counts(printed)
+    stopped_at = time_of(printed, "Interrupted at")
+    expect count(printed, "all due") == stopped_at / 10ms + 1
+    expect seen.completed <= Peers.arrivals.size <= count(printed, "all due") - seen.dropped
+  })
+}
+
 fn refusal(message: Str) -> CommandResult {
   CommandResult { exit_code: 2, stderr: "loaddriver: {message}\n" }
 }
@@ -217,7 +287,7 @@ test "bad input is refused before anything is sent" with scenarios {
       == refusal(`"absent": no such file or folder`)
     expect run_command("ftp://host -", input: "1s 1")
       == refusal("expected an http or https URL, such as http://localhost:8080/")
-    for option in ["--max-in-flight 0", "--deadline 0s", "--deadline 5"] {
+    for option in ["--max-in-flight 0", "--deadline 0s", "--deadline 5", "--grace=-1s"] {
       expect run_command(arguments(option), input: "1s 1").exit_code == 2
     }
 

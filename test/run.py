@@ -53,8 +53,21 @@ def a_stall_of_the_driver_itself_shows_in_the_times():
 
 def the_highest_rate_does_not_prolong_the_run():
     service = Service()
-    report = Report(start(service.url + "/stall", "2s 1000000", "--deadline", "1s", "--max-in-flight", "200"))
+    options = ["--deadline", "1s", "--max-in-flight", "200"]
+    report = Report(start(service.url + "/stall", "2s 1000000", *options))
     assert report.due == 2_000_000 and report.counts["completed"] == 0
+
+
+def an_interrupt_of_the_largest_timetable_still_reports():
+    for interrupt in [signal.SIGINT, signal.SIGTERM]:
+        service = Service()
+        driver = start(service.url + "/stall", "365d 1000000",
+                       "--max-in-flight", "50", "--deadline", "1m", "--grace", "300ms")
+        wait_for_arrivals(service, 50)
+        driver.send_signal(interrupt)
+        report = Report(driver, exit_code=-interrupt)
+        assert report.counts["canceled"] >= 50 and len(service.arrivals) == 50
+        assert report.due == int(report.cell("Interrupted at").replace(".", "")) + 1
 
 
 each_request_of_a_ramp_arrives_once_and_never_early()
@@ -62,3 +75,4 @@ an_odd_response_still_completes_its_request()
 a_connection_that_breaks_is_retried()
 a_stall_of_the_driver_itself_shows_in_the_times()
 the_highest_rate_does_not_prolong_the_run()
+an_interrupt_of_the_largest_timetable_still_reports()

@@ -6,6 +6,7 @@ import threading
 import time
 
 OK = b"HTTP/1.1 200 OK\r\ncontent-length: 2\r\n\r\nok"
+OUTCOMES = ["completed", "dropped", "expired", "canceled"]
 
 
 class Service:
@@ -77,7 +78,7 @@ class Report:
             driver.kill()
         self.text = driver.stdout.read()
         print(self.text)
-        self.counts = {name: int(self.cell(name)) for name in ["completed", "dropped", "expired"]}
+        self.counts = {name: int(self.cell(name)) for name in OUTCOMES}
         self.due = int(self.cell("all due"))
         assert sum(self.counts.values()) == self.due
 
