@@ -71,12 +71,22 @@ fn next_request(start: MonotonicTime) -> tasks.Next<Request> {
 
 // Only this task settles the request, so its response and its deadline can't both be counted.
 fn carry_out(target: Service, request: Request, start: MonotonicTime) {
+  claim Book.settle.calls.size == 1
+  claim before Book.settle(number, _, _) { number == request.number }
+
   time_left = request.expires - since(start)
   status = tasks.limit_waits(time_left, () => send_until_answered(target, request, start))
   Book.settle(request.number, status, since(start))
 }
 
 fn send_until_answered(target: Service, request: Request, start: MonotonicTime) -> u16? {
+  // Each attempt has the ledger's permission, and none follows a response.
+  claim before Service.attempt(_, _) {
+    last Book.may_send returned true
+      and Service.attempt.calls.size < Book.may_send.calls.size
+      and every Service.attempt(_, _) returned earlier { earlier is :failed(_) }
+  }
+
   var pause = 0s
   while Book.may_send(request, since(start)) {
     match target.attempt(request.number) {

@@ -130,6 +130,8 @@ fn Ledger.catch_up(edit self, now: Elapsed) {
 
 // Whether an attempt at this request may begin.
 pub fn Ledger.may_send(self, request: Request, now: Elapsed) -> Bool {
+  claim if @stopped_at is not none or now >= request.expires { not result }
+
   not @is_stopped() and now < request.expires
 }
 

@@ -40,6 +40,10 @@ pub fn Timetable.new() -> Timetable { Timetable {} }
 
 // Adds a stage at the end.
 pub fn Timetable.add(edit self, stage: Stage) {
+  claim if succeeds {
+    @spans.map(span => span.stage) == (old @spans).map(span => span.stage) + [stage]
+  }
+
   if stage.micros > max_micros - @micros { fail TooLong {} }
   span = Span { stage, start: @micros, load_before: @whole_load }
   @spans.push(span)
@@ -75,8 +79,13 @@ pub fn Timetable.due_at(self, number: Int) -> Duration {
 
 fn Timetable.due_before(self, micros: Int) -> Int { requests_begun(@load(micros)) }
 
-fn Timetable.load(self, micros: Int) -> i128 {
+fn Timetable.load(self, micros: Int) -> Load {
   claim 0 <= result <= @whole_load
+  claim every span in @spans {
+    if span.start <= micros < span.end() {
+      result == span.load_before + span.stage.load(micros - span.start)
+    }
+  }
 
   if micros <= 0 { return 0 }
   if micros >= @micros { return @whole_load }
@@ -91,7 +100,11 @@ fn Timetable.span_index(self, micros: Int) -> Int {
   @spans.partition_point(span => span.end() <= micros)
 }
 
-fn requests_begun(load: i128) -> Int { Int((load + parts_per_request - 1) / parts_per_request) }
+fn requests_begun(load: Load) -> Int {
+  claim (result - 1) * parts_per_request < load <= result * parts_per_request
+
+  Int((load + parts_per_request - 1) / parts_per_request)
+}
 
 // A request that has come due stays due. So `due_at` has just one answer, and requests come in
 // order.
