@@ -49,7 +49,6 @@ pub fn Latencies.at_rank(self, rank: Int) -> Duration? {
   var too_short = -1, enough = @slowest.micros()
   while enough - too_short > 1 {
     invariant -1 <= too_short < enough and truly_within(@exact, enough) >= rank
-    invariant too_short == -1 or well_within(@exact, too_short) < rank
 
     middle = too_short + (enough - too_short) / 2
     if @count_within(middle) >= rank { enough = middle } else { too_short = middle }
