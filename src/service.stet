@@ -21,7 +21,8 @@ pub fn Service.attempt(self, number: Int) -> Attempt {
   read_response(@api, request) catch result { judge(result) }
 }
 
-// The body is thrown away a piece at a time, so a large one takes no memory.
+// A 2xx's body is thrown away a piece at a time, so a large one takes no memory. With any other
+// status, `open` reads up to 16 MiB of the body itself, and fails with the response.
 fn read_response(api: web.Client, request: web.Request) -> Attempt {
   var call = api.open("/", request), piece = List<u8>()
   while call.next(edit piece) { piece.clear() }

@@ -52,8 +52,8 @@ class Service:
             case ["unsized"]:
                 writer.write(b"HTTP/1.0 200 OK\r\n\r\nok")
                 return False
-            case ["megabytes", size]:
-                writer.write(b"HTTP/1.1 200 OK\r\ncontent-length: %d\r\n\r\n" % (int(size) << 20))
+            case ["megabytes", size, status]:
+                writer.write(f"HTTP/1.1 {status} X\r\ncontent-length: {int(size) << 20}\r\n\r\n".encode())
                 for _ in range(int(size)):
                     writer.write(bytes(1 << 20))
                     await writer.drain()
