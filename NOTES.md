@@ -15,5 +15,18 @@
 3. A response time runs from when the request was due, and no percentile is reported as faster than
    it was.
 4. No more requests are in flight than the cap, and none is dropped while there's room.
-5. A request is completed only if its response came by its deadline, and is never sent after that.
-6. After an interrupt nothing more is sent, and the report still comes.
+5. A request is completed only if its response came by its deadline, and no attempt begins after that.
+6. After an interrupt no attempt begins, and the report still comes.
+
+## Other rules
+- Requests are numbered from 0, and request n is due when the area under the rate passes n. So the first is due as soon as the rate is above 0, and `1s 2.5` has three.
+- Each attempt has its request's number in an `x-request-number` header, so a service can spot a retry.
+- A timetable with no requests is refused. A run ends with its last request, and doesn't sit out a closing pause.
+- A response exactly at its deadline is completed. With no response, a deadline that ties with a cancel is expired.
+- Times are when the driver sees things. If it's held up, it expires what's past its deadline without sending it, sends the rest at once as far as the cap allows, and drops what's left.
+- A connection has failed if it can't be made, or ends without a valid status and headers. It's retried after 10 ms, and the pause doubles up to 500 ms, but shrinks again near the deadline.
+- Redirects aren't followed, and no status is retried.
+- A response that isn't a 2xx and has over 16 MiB of body is completed without reading the rest, which is the HTTP library's limit.
+- A request that's waiting to retry is canceled as soon as the interrupt comes. One that's still connecting goes on.
+- A signal within 200 ms of the first doesn't count as a second one.
+- Percentiles are by nearest rank. A deadline is at most 365 days.
