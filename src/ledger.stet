@@ -1,7 +1,7 @@
 // Decides what happens to each request, and keeps the counts. It uses no ports: each method is told
 // the time, which counts from the start of the run.
 import ./latencies { Latencies }
-import ./timetable { Timetable, due_never_falls }
+import ./timetable { Timetable, due_from_its_time, due_never_falls }
 
 pub type Cap = Int where it >= 1, "must be at least 1"
 pub type Deadline = Duration where 0s < it <= 24h * 365, "must be above 0s and at most 365 days"
@@ -29,7 +29,7 @@ pub type Ledger {
   pub readonly latencies: Latencies = Latencies.new(),
   pub readonly statuses: Map<u16, Int> = Map(),
   pub readonly failures: Map<Text, Int> = Map(),  // failed attempts, by their reason
-  pub readonly worst_lag: Duration = 0s,          // the latest that the driver got to a request
+  pub readonly worst_lag: Elapsed = 0s,           // the latest that the driver got to a request
 }
   claim @due == @completed + @dropped + @expired + @canceled + @in_flight.size
   claim @canceled == 0 or @is_stopped()
@@ -71,6 +71,10 @@ pub fn Ledger.next(edit self, now: Elapsed) -> Step {
   claim @is_stopped() or @expired == old @expired + (old self).overdue_unsent(now)
   claim @completed == old @completed and @canceled == old @canceled
 
+  // The worst lag is kept, and no request is sent later than it says.
+  claim @is_stopped() or @worst_lag == max(old @worst_lag, (old self).lag(now))
+  claim if result is :send(request) { now - request.due <= @worst_lag }
+
   if @is_stopped() { return :finished }
   proof due_never_falls(@timetable, now - @deadline, now)
   arrived = @timetable.due_by(now)
@@ -78,8 +82,8 @@ pub fn Ledger.next(edit self, now: Elapsed) -> Step {
 
   if @due < arrived and @in_flight.size < @max_in_flight {
     due = @timetable.due_at(@due)
-    proof if now < due { due_never_falls(@timetable, now, due - 1us) }
-    proof if due <= now - @deadline { due_never_falls(@timetable, due, now - @deadline) }
+    proof due_from_its_time(@timetable, @due, now)
+    proof due_from_its_time(@timetable, @due, now - @deadline)
     request = Request { number: @due, due, expires: due + @deadline }
     @in_flight[request.number] = due
     @due += 1
@@ -102,6 +106,7 @@ pub fn Ledger.stop(edit self, now: Elapsed) {
   claim @expired == old @expired + (old self).overdue_unsent(now)
   claim @completed == old @completed and @dropped == old @dropped
   claim identical(@in_flight, old @in_flight)
+  claim @worst_lag == max(old @worst_lag, (old self).lag(now))
 
   proof due_never_falls(@timetable, now - @deadline, now)
   @catch_up(now)
@@ -117,13 +122,28 @@ spec fn Ledger.overdue_unsent(self, now: Duration) -> Int {
   max(@timetable.due_by(now - @deadline) - @due, 0)
 }
 
+// How long the first request that hasn't been dealt with has been due.
+spec fn Ledger.lag(self, now: Duration) -> Duration {
+  if @due < @timetable.size() { max(now - @timetable.due_at(@due), 0s) } else { 0s }
+}
+
 // Notes how far behind the driver is, and counts the requests whose deadlines passed before it got
 // to them, as they do if it's suspended.
 fn Ledger.catch_up(edit self, now: Elapsed) {
+  claim @worst_lag == max(old @worst_lag, (old self).lag(now))
+
+  // No request that's still to be dealt with has waited for longer.
+  claim @lag(now) <= @worst_lag
+
+  proof if @due < @timetable.size() { due_from_its_time(@timetable, @due, now) }
   if @due < @timetable.due_by(now) { @worst_lag = max(@worst_lag, now - @timetable.due_at(@due)) }
   overdue = @timetable.due_by(now - @deadline)
   if @due < overdue {
     @expired += overdue - @due
+    proof if overdue < @timetable.size() {
+      due_from_its_time(@timetable, @due, @timetable.due_at(overdue))
+    }
+
     @due = overdue
   }
 }
@@ -155,7 +175,7 @@ pub fn Ledger.settle(edit self, number: Int, status: u16?, now: Elapsed) {
 
   claim @completed > old @completed or @latencies.exact == old @latencies.exact
   claim @completed >= old @completed and @expired >= old @expired and @canceled >= old @canceled
-  claim @stopped_at == old @stopped_at
+  claim @stopped_at == old @stopped_at and @worst_lag == old @worst_lag
 
   claim not @in_flight.has(number) and @due == old @due and @dropped == old @dropped
   claim every other, due in old @in_flight { other == number or @in_flight.get(other) == due }

@@ -20,6 +20,13 @@ test "a request that's sent late is still timed from when it was due" {
   expect ledger.latencies.slowest == 310ms and ledger.worst_lag == 300ms
 }
 
+test "the worst lag is kept when the driver catches up" {
+  var ledger = ledger_for("3s 1")
+  for now in [300ms, 1010ms] { expect ledger.next(now) is :send(_) }
+  ledger.stop(2020ms)
+  expect ledger.worst_lag == 300ms
+}
+
 test "requests are dropped while the cap is reached, and sent again once there's room" {
   var ledger = ledger_for("1s 10", cap: 1)
   expect ledger.next(0s) is :send(_)
@@ -67,7 +74,7 @@ type Fate = waiting | flying | completed | dropped | expired | canceled
 // The model follows each of 40 requests by itself. They're due every 25 ms, and have 100 ms.
 test "the counts match a model that follows each request" (events: List<Event>) {
   var ledger = ledger_for("1s 40", cap: 3, deadline: 100ms)
-  var fates = List.filled(40, Fate.waiting), now = 0ms, is_stopped = false
+  var fates = List.filled(40, Fate.waiting), now = 0ms, is_stopped = false, worst_lag = 0ms
   for event in events {
     flying = List.filled_by(40, n => n).filter(n => fates[n] == :flying)
     match event {
@@ -83,6 +90,7 @@ test "the counts match a model that follows each request" (events: List<Event>) 
         while ledger.next(now) is :send(_) {}
         for n in 0..40 {
           if fates[n] != :waiting or n * 25ms > now { continue }
+          worst_lag = max(worst_lag, now - n * 25ms)
           has_room = fates.count(fate => fate == :flying) < 3
           fates[n] = if now >= n * 25ms + 100ms {
             :expired
@@ -110,5 +118,6 @@ test "the counts match a model that follows each request" (events: List<Event>) 
     modeled = Fate.all.map(it => fates.count(fate => fate == it))
     expect modeled[..2] == [40 - ledger.due, ledger.in_flight.size]
     expect modeled[2..] == [ledger.completed, ledger.dropped, ledger.expired, ledger.canceled]
+    expect ledger.worst_lag == worst_lag
   }
 }

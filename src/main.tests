@@ -4,7 +4,7 @@ import time
 import unix { SignalKind }
 import server/scenarios {
   Behavior, CommandResult, FakeResponse, PeerRequest, Peers, peer_address, run_command, set_peer,
-  set_peer_behavior, start_command, wait, HostProcess,
+  set_peer_behavior, start_command, wait, HostProcess, main_host,
 }
 
 data Arrival { number: Int, at: Moment }
@@ -93,6 +93,18 @@ test "requests keep to a ramp, however slowly they're answered" with scenarios {
     expect Peers.arrivals.map(it => it.number) == [0, 1, 2, 3, 4, 5]
     expect counts(printed) == Counts { completed: 6 }
     expect is_about(time_of(printed, "p50"), delay)
+  })
+}
+
+test "a freeze of the driver shows in the times, and as its worst lag" with scenarios {
+  with_service(() => {
+    process = begin("3s 2")
+    wait(250ms)
+    main_host().pause(1s)
+    printed = report_of(process)
+    expect arrived_at([0ms, 1250ms, 1250ms, 1500ms, 2s, 2500ms])
+    expect is_about(time_of(printed, "max"), 750ms)
+    expect is_about(time_of(printed, "The driver was at most"), 750ms)
   })
 }
 

@@ -121,3 +121,13 @@ pub proof fn due_never_falls(timetable: Timetable, earlier: Duration, later: Dur
     }
   }
 }
+
+// A request is counted as due from its due time on, and never before.
+pub proof fn due_from_its_time(timetable: Timetable, number: Int, time: Duration) {
+  require 0 <= number < timetable.size()
+  claim (number < timetable.due_by(time)) == (timetable.due_at(number) <= time)
+
+  due = timetable.due_at(number)
+  if time < due { due_never_falls(timetable, time, due - 1us) }
+  if due <= time { due_never_falls(timetable, due, time) }
+}
