@@ -37,6 +37,7 @@ pub type Ledger {
   claim every number, _ in @in_flight { number < @due }
   claim @in_flight.size <= @max_in_flight
   claim @latencies.size == @completed and @latencies.slowest <= @deadline
+  claim @statuses.values().sum() == @completed
 
 pub fn Ledger.new(take timetable: Timetable, max_in_flight: Cap, deadline: Deadline) -> Ledger {
   Ledger { timetable, max_in_flight, deadline }
@@ -70,6 +71,7 @@ pub fn Ledger.next(edit self, now: Elapsed) -> Step {
   claim @dropped == old @dropped or (old @in_flight).size == @max_in_flight
   claim @is_stopped() or @expired == old @expired + (old self).overdue_unsent(now)
   claim @completed == old @completed and @canceled == old @canceled
+  claim identical(@statuses, old @statuses) and identical(@latencies, old @latencies)
 
   // The worst lag is kept, and no request is sent later than it says.
   claim @is_stopped() or @worst_lag == max(old @worst_lag, (old self).lag(now))
@@ -106,6 +108,7 @@ pub fn Ledger.stop(edit self, now: Elapsed) {
   claim @expired == old @expired + (old self).overdue_unsent(now)
   claim @completed == old @completed and @dropped == old @dropped
   claim identical(@in_flight, old @in_flight)
+  claim identical(@statuses, old @statuses) and identical(@latencies, old @latencies)
   claim @worst_lag == max(old @worst_lag, (old self).lag(now))
 
   proof due_never_falls(@timetable, now - @deadline, now)
@@ -173,7 +176,13 @@ pub fn Ledger.settle(edit self, number: Int, status: u16?, now: Elapsed) {
     @canceled == old @canceled + 1
   }
 
+  // Only a completed request has a time or a status, and its status is the one that it was given.
   claim @completed > old @completed or @latencies.exact == old @latencies.exact
+  claim every code: u16 {
+    gained = if status == code { @completed - old @completed } else { 0 }
+    @responses_with(code) == (old self).responses_with(code) + gained
+  }
+
   claim @completed >= old @completed and @expired >= old @expired and @canceled >= old @canceled
   claim @stopped_at == old @stopped_at and @worst_lag == old @worst_lag
 
@@ -184,13 +193,15 @@ pub fn Ledger.settle(edit self, number: Int, status: u16?, now: Elapsed) {
   if status is some(code) and latency <= @deadline {
     @completed += 1
     @latencies.add(latency)
-    @statuses.increment(code)
+    @statuses.get_or_insert(code, 0) += 1
   } else if latency >= @deadline {
     @expired += 1
   } else {
     @canceled += 1
   }
 }
+
+spec fn Ledger.responses_with(self, status: u16) -> Int { @statuses.get(status) else 0 }
 
 // A port owns its value, so this is how the driver gets the ledger back.
 pub fn Ledger.snapshot(self) -> Ledger { self }

@@ -42,6 +42,7 @@ test "a response at its deadline is completed, and one just after it is expired"
   ledger.settle(0, 200, if is_late { 1s + 1us } else { 1s })
   expect (ledger.completed, ledger.expired) == if is_late { (0, 1) } else { (1, 0) }
   expect ledger.latencies.size == ledger.completed
+  expect ledger.statuses.get(200) == if is_late { none } else { 1 }
 }
 
 test "after a long stall, what's past its deadline is expired without being sent" {
@@ -75,6 +76,7 @@ type Fate = waiting | flying | completed | dropped | expired | canceled
 test "the counts match a model that follows each request" (events: List<Event>) {
   var ledger = ledger_for("1s 40", cap: 3, deadline: 100ms)
   var fates = List.filled(40, Fate.waiting), now = 0ms, is_stopped = false, worst_lag = 0ms
+  var statuses = Map<u16, Int>()
   for event in events {
     flying = List.filled_by(40, n => n).filter(n => fates[n] == :flying)
     match event {
@@ -104,8 +106,10 @@ test "the counts match a model that follows each request" (events: List<Event>) 
         }
       }
       :respond(pick) => if flying.get(Int(pick) % 3) is some(n) {
-        ledger.settle(n, 200, now)
+        status: u16 = if pick % 2 == 0 { 200 } else { 503 }
+        ledger.settle(n, status, now)
         fates[n] = if now <= n * 25ms + 100ms { :completed } else { :expired }
+        if fates[n] == :completed { statuses.increment(status) }
       }
       :give_up(pick) => if flying.get(Int(pick) % 3) is some(n) {
         is_overdue = now >= n * 25ms + 100ms
@@ -118,6 +122,6 @@ test "the counts match a model that follows each request" (events: List<Event>) 
     modeled = Fate.all.map(it => fates.count(fate => fate == it))
     expect modeled[..2] == [40 - ledger.due, ledger.in_flight.size]
     expect modeled[2..] == [ledger.completed, ledger.dropped, ledger.expired, ledger.canceled]
-    expect ledger.worst_lag == worst_lag
+    expect ledger.worst_lag == worst_lag and ledger.statuses == statuses
   }
 }

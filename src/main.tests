@@ -61,12 +61,19 @@ data Counts { completed: Int = 0, dropped: Int = 0, expired: Int = 0, canceled: 
 
 fn count(printed: Str, label: Str) -> Int { cell(printed, label).to_int() else panic("no {label}") }
 
+// Adds up the table of statuses.
+fn responses(printed: Str) -> Int {
+  section = printed.split_text("\n\n").first_where(it => it.starts_with("Status ")) else return 0
+  section.lines()[1..].sum(row => row.words().last()?.to_int() else panic("no count in {row}"))
+}
+
 fn counts(printed: Str) -> Counts {
   completed = count(printed, "completed")
   dropped = count(printed, "dropped")
   expired = count(printed, "expired")
   canceled = count(printed, "canceled")
   expect completed + dropped + expired + canceled == count(printed, "all due")
+  expect responses(printed) == completed
   Counts { completed, dropped, expired, canceled }
 }
 
@@ -161,6 +168,16 @@ test "a response that races its deadline is counted once" with scenarios {
     expect seen.completed + seen.expired == 5 and seen.dropped == 0
     if delay + rounding < 100ms { expect seen.completed == 5 }
     if delay > 100ms { expect seen.expired == 5 }
+  })
+}
+
+test "a response that the driver sees too late is only expired" with scenarios {
+  with_service(() => {
+    set_peer("service", :slow(100ms))
+    process = begin("1s 1", "--deadline 500ms")
+    wait(50ms)
+    main_host().pause(1s)
+    expect counts(report_of(process)) == Counts { expired: 1 } and Peers.arrivals.size == 1
   })
 }
 

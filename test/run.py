@@ -34,7 +34,7 @@ def a_connection_that_breaks_is_retried():
     report = Report(start(service.url + "/hangs-up-once", "1s 20"))
     assert report.counts["completed"] == 20 and len(service.arrivals) == 40
     assert float(report.cell("p50")) >= 10
-    assert report.text.split("Failed connection")[1].splitlines()[1].endswith(" 20")
+    assert list(report.table("Failed connection").values()) == [20]
 
     report = Report(start(service.url + "/garbage", "1s 1", "--deadline", "1s"))
     assert report.counts["expired"] == 1 and "Failed connection" in report.text

@@ -81,6 +81,13 @@ class Report:
         self.counts = {name: int(self.cell(name)) for name in OUTCOMES}
         self.due = int(self.cell("all due"))
         assert sum(self.counts.values()) == self.due
+        assert sum(self.table("Status").values()) == self.counts["completed"]
+
+    def table(self, heading):
+        """Returns the counts under a heading, by their labels."""
+        sections = [part for part in self.text.split("\n\n") if part.startswith(heading + " ")]
+        rows = [row.rsplit(None, 1) for part in sections for row in part.splitlines()[1:]]
+        return {label: int(count) for label, count in rows}
 
     def cell(self, label):
         line = next(line for line in self.text.splitlines() if line.startswith(label + " "))
