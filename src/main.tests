@@ -143,6 +143,22 @@ test "a request expires at its deadline, which makes room for another" with scen
   })
 }
 
+test "by default, a thousand requests can be in flight" with scenarios {
+  with_service(() => {
+    set_peer("service", :slow(1s))
+    expect counts(drive("1ms 1000000\n1ms 1")) == Counts { completed: 1000, dropped: 1 }
+  })
+}
+
+test "by default, a request has ten seconds" with scenarios {
+  with_service(() => {
+    set_peer("service", :stall)
+    process = begin("1s 1")
+    expect process.wait_for_exit(9990ms) is none
+    expect counts(report_of(process, within: 20ms)) == Counts { expired: 1 }
+  })
+}
+
 test "a deadline can be long" with scenarios {
   with_service(() => {
     set_peer("service", :slow(4m))
@@ -254,6 +270,18 @@ test "the grace period ends what's left, unless a deadline comes first" with sce
     process.signal(:int)
     expect process.wait_for_exit(1990ms) is none
     expect counts(report_of(process, 130, within: 20ms)) == Counts { expired: 2, canceled: 2 }
+  })
+}
+
+test "the grace period can be set" with scenarios {
+  with_service(() => {
+    set_peer("service", :stall)
+    grace = each(100ms, 5s)
+    process = begin("1m 1", "--grace {grace}")
+    wait(500ms)
+    process.signal(:int)
+    expect process.wait_for_exit(grace - 10ms) is none
+    expect counts(report_of(process, 130, within: 20ms)) == Counts { canceled: 1 }
   })
 }
 
