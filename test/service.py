@@ -10,13 +10,14 @@ OUTCOMES = ["completed", "dropped", "expired", "canceled"]
 
 
 class Service:
-    def __init__(self):
+    def __init__(self, tls=None):
         self.arrivals = []  # (request number, time)
         self.connections = 0
         self.loop = asyncio.new_event_loop()
         server = self.loop.run_until_complete(
-            asyncio.start_server(self.serve, "127.0.0.1", 0, backlog=4096))
-        self.url = "http://127.0.0.1:%d" % server.sockets[0].getsockname()[1]
+            asyncio.start_server(self.serve, "127.0.0.1", 0, backlog=4096, ssl=tls))
+        self.port = server.sockets[0].getsockname()[1]
+        self.url = f"{'https' if tls else 'http'}://127.0.0.1:{self.port}"
         threading.Thread(target=self.loop.run_forever, daemon=True).start()
 
     async def serve(self, reader, writer):

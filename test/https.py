@@ -1,0 +1,56 @@
+#!/usr/bin/env python3
+"""Runs the built program against services that use TLS, with certificates that openssl makes."""
+import os
+import ssl
+import subprocess
+from service import Report, Service, start
+
+
+def service_with_certificate(name, address="127.0.0.1"):
+    subprocess.run(
+        ["openssl", "req", "-x509", "-newkey", "ec", "-pkeyopt", "ec_paramgen_curve:P-256",
+         "-nodes", "-keyout", f"{name}.key", "-out", f"{name}.pem", "-subj", f"/CN={name}",
+         "-days", "2", "-addext", f"subjectAltName=IP:{address}",
+         "-addext", "basicConstraints=critical,CA:FALSE"],
+        check=True, capture_output=True)
+    tls = ssl.SSLContext(ssl.PROTOCOL_TLS_SERVER)
+    tls.load_cert_chain(f"{name}.pem", f"{name}.key")
+    return Service(tls)
+
+
+def trust_only(name):
+    os.environ["SSL_CERT_FILE"] = os.path.abspath(f"{name}.pem")
+
+
+def a_trusted_service_gets_each_request_once():
+    service = service_with_certificate("trusted")
+    trust_only("trusted")
+    report = Report(start(service.url + "/ok", "2s 50"))
+    assert report.table("Status") == {"200": 100} and not report.table("Failed connection")
+    assert sorted(number for number, _ in service.arrivals) == list(range(100))
+    assert service.connections < 100, "connections are reused"
+
+
+def a_service_with_a_bad_certificate_gets_no_request():
+    stranger = service_with_certificate("stranger")
+    misnamed = service_with_certificate("misnamed", address="127.0.0.2")
+    trust_only("misnamed")
+    for service in [stranger, misnamed]:
+        report = Report(start(service.url + "/ok", "1s 1", "--deadline", "2s"))
+        assert report.counts["expired"] == 1 and not service.arrivals
+        [reason] = report.table("Failed connection")
+        assert "certificate" in reason
+
+
+def handshakes_that_time_out_do_not_lighten_the_load():
+    # This service doesn't speak TLS, so it never answers a handshake. A pool that rationed its
+    # connections would begin to once the first ten had timed out.
+    service = Service()
+    report = Report(start(f"https://127.0.0.1:{service.port}/ok", "5s 20", "--deadline", "2s"))
+    assert report.counts["expired"] == 100 and not report.table("Failed connection")
+    assert service.connections == 100, service.connections
+
+
+a_trusted_service_gets_each_request_once()
+a_service_with_a_bad_certificate_gets_no_request()
+handshakes_that_time_out_do_not_lighten_the_load()
