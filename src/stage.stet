@@ -38,7 +38,7 @@ pub fn Stage.load(self, elapsed: Int) -> i128 {
 // The area of a trapezoid is its width times the mean of its sides, which here are the rates at the
 // start and at `elapsed`. This is in parts, and is multiplied by the stage's length to keep it
 // whole.
-spec fn scaled_area(stage: Stage, elapsed: Int) -> Int {
+pub spec fn scaled_area(stage: Stage, elapsed: Int) -> Int {
   first = stage.from.units * stage.micros
   last = stage.from.units * (stage.micros - elapsed) + stage.to.units * elapsed
   elapsed * (first + last)
@@ -48,6 +48,22 @@ pub proof fn load_never_falls(stage: Stage, earlier: Int, later: Int) {
   require 0 <= earlier <= later <= stage.micros
   claim stage.load(earlier) <= stage.load(later)
 }
+
+pub proof fn load_keeps_below_peak(stage: Stage, earlier: Int, later: Int) {
+  require 0 <= earlier <= later <= stage.micros
+  claim stage.load(later) - stage.load(earlier) <= 2 * stage.peak() * (later - earlier)
+
+  // What's added is the width times the sum of the rates at both ends.
+  width = later - earlier
+  sides =
+    stage.from.units * (2 * stage.micros - earlier - later) + stage.to.units * (earlier + later)
+  prove scaled_area(stage, later) - scaled_area(stage, earlier) == width * sides
+  prove sides <= 2 * stage.peak() * stage.micros
+  prove width * sides <= width * 2 * stage.peak() * stage.micros
+}
+
+// The stage's highest rate, in thousandths of a request a second.
+pub spec fn Stage.peak(self) -> Int { max(@from.units, @to.units) }
 
 test "a steady rate adds the same load each second" {
   steady = Stage { micros: 10_000_000, from: 2.5, to: 2.5 }

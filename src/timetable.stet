@@ -2,7 +2,9 @@
 // microsecond when the load passes n, so a steady 10 a second is due at 0ms, 100ms and so on.
 //
 // Nothing is stored for each request, so a long run takes no more memory than a short one.
-import ./stage { Stage, load_never_falls, max_micros, parts_per_request }
+import ./stage {
+  Stage, load_keeps_below_peak, load_never_falls, max_micros, parts_per_request, scaled_area,
+}
 
 // The highest rate is one request in each microsecond.
 const max_load = i128(max_micros) * parts_per_request
@@ -36,13 +38,17 @@ pub type Timetable { spans: List<Span> = [], micros: Micros = 0, whole_load: Loa
 
 pub type TooLong {}
 
-pub fn Timetable.new() -> Timetable { Timetable {} }
+pub spec fn Timetable.stages(self) -> [Stage] { @spans.map(span => span.stage) }
+
+pub fn Timetable.new() -> Timetable {
+  claim result.stages() == []
+
+  Timetable {}
+}
 
 // Adds a stage at the end.
 pub fn Timetable.add(edit self, stage: Stage) {
-  claim if succeeds {
-    @spans.map(span => span.stage) == (old @spans).map(span => span.stage) + [stage]
-  }
+  claim if succeeds { @stages() == (old self).stages() + [stage] }
 
   if stage.micros > max_micros - @micros { fail TooLong {} }
   span = Span { stage, start: @micros, load_before: @whole_load }
@@ -130,4 +136,83 @@ pub proof fn due_from_its_time(timetable: Timetable, number: Int, time: Duration
   due = timetable.due_at(number)
   if time < due { due_never_falls(timetable, time, due - 1us) }
   if due <= time { due_never_falls(timetable, due, time) }
+}
+
+// The claims below say what's due from the stages alone. An area is a rate in thousandths a second
+// times a length in microseconds, doubled to keep a mean whole. Its unit is written out here, so
+// that they don't share a slip in the code's.
+spec fn area_of_requests(count: Int) -> Int { count * 1000 * 1_000_000 * 2 }
+
+spec fn area_of(stages: [Stage]) -> Int {
+  stages.sum(stage => (stage.from.units + stage.to.units) * stage.micros)
+}
+
+spec fn length_of(stages: [Stage]) -> Int { stages.sum(stage => stage.micros) }
+
+// At any point in any stage, the count that's due is the area under the rate so far, rounded up.
+pub proof fn count_is_the_area(timetable: Timetable, index: Int, time: Duration) {
+  spec stages = timetable.stages()
+  spec elapsed = time.micros() + 1 - length_of(stages[..index])
+
+  require 0 <= index < stages.size and 0 <= elapsed <= stages[index].micros
+
+  // Both sides are multiplied by the stage's length, as `scaled_area` is.
+  spec scale = stages[index].micros
+  spec area = area_of(stages[..index]) * scale + scaled_area(stages[index], elapsed)
+  spec count = timetable.due_by(time)
+  claim area_of_requests(count - 1) * scale < area <= area_of_requests(count) * scale
+
+  span_follows_from_stages(timetable, index)
+  span = timetable.spans[index]
+  load = span.load_before + span.stage.load(elapsed)
+  prove timetable.load(time.micros() + 1) == load
+  prove (load - 1) * scale < area <= load * scale
+  prove area_of_requests(count - 1) <= load - 1 and load <= area_of_requests(count)
+  rounds_up_once(area, scale, load, area_of_requests(count - 1), area_of_requests(count))
+}
+
+// The whole run has the whole area's requests, and they're all due by its end.
+pub proof fn size_is_the_area(timetable: Timetable, time: Duration) {
+  spec size = timetable.size()
+  claim area_of_requests(size - 1) < area_of(timetable.stages()) <= area_of_requests(size)
+  claim if time.micros() >= length_of(timetable.stages()) { timetable.due_by(time) == size }
+
+  if timetable.spans.size > 0 {
+    span_follows_from_stages(timetable, timetable.spans.size - 1)
+  }
+}
+
+// There's no burst: no part of a stage has a whole request more than its highest rate allows. So
+// nothing comes due in a pause.
+pub proof fn never_bursts(timetable: Timetable, index: Int, earlier: Duration, later: Duration) {
+  spec stages = timetable.stages()
+  spec start = length_of(stages[..index])
+
+  require 0 <= index < stages.size
+  require start - 1 <= earlier.micros() <= later.micros() < start + stages[index].micros
+
+  spec came_due = timetable.due_by(later) - timetable.due_by(earlier)
+  claim (came_due - 1) * 1000 * 1_000_000
+    < stages[index].peak() * (later.micros() - earlier.micros())
+
+  span_follows_from_stages(timetable, index)
+  load_keeps_below_peak(stages[index], earlier.micros() + 1 - start, later.micros() + 1 - start)
+}
+
+proof fn span_follows_from_stages(timetable: Timetable, index: Int) {
+  require 0 <= index < timetable.spans.size
+
+  spec span = timetable.spans[index]
+  claim span.start == length_of(timetable.stages()[..index])
+  claim span.load_before == area_of(timetable.stages()[..index])
+  claim span.end() == length_of(timetable.stages()[..index + 1])
+  claim span.load_after() == area_of(timetable.stages()[..index + 1])
+
+  if index > 0 { span_follows_from_stages(timetable, index - 1) }
+}
+
+// Rounding up to a whole part, and then to a whole request, is the same as rounding up once.
+proof fn rounds_up_once(area: Int, scale: Int, load: Int, below: Int, above: Int) {
+  require scale > 0 and (load - 1) * scale < area <= load * scale and below < load <= above
+  claim below * scale < area <= above * scale
 }
