@@ -38,8 +38,17 @@ pub type Ledger {
   claim @in_flight.size <= @max_in_flight
   claim @latencies.size == @completed and @latencies.slowest <= @deadline
   claim @statuses.values().sum() == @completed
+  claim every method {
+    identical(@timetable, old @timetable)
+      and @max_in_flight == old @max_in_flight
+      and @deadline == old @deadline
+  }
 
 pub fn Ledger.new(take timetable: Timetable, max_in_flight: Cap, deadline: Deadline) -> Ledger {
+  claim identical(result.timetable, timetable)
+  claim result.max_in_flight == max_in_flight and result.deadline == deadline
+  claim result.due == 0 and result.stopped_at is none and result.worst_lag == 0s
+
   Ledger { timetable, max_in_flight, deadline }
 }
 
@@ -66,7 +75,9 @@ pub fn Ledger.next(edit self, now: Elapsed) -> Step {
       and request.expires == request.due + @deadline
   }
 
+  // The request that's handed out is the only change to those in flight.
   claim every number, due in old @in_flight { @in_flight.get(number) == due }
+  claim @in_flight.size == (old @in_flight).size + if result is :send(_) { 1 } else { 0 }
 
   claim @dropped == old @dropped or (old @in_flight).size == @max_in_flight
   claim @is_stopped() or @expired == old @expired + (old self).overdue_unsent(now)
@@ -153,12 +164,16 @@ fn Ledger.catch_up(edit self, now: Elapsed) {
 
 // Whether an attempt at this request may begin.
 pub fn Ledger.may_send(self, request: Request, now: Elapsed) -> Bool {
-  claim if @stopped_at is not none or now >= request.expires { not result }
+  claim result == (@stopped_at is none and now < request.expires)
 
   not @is_stopped() and now < request.expires
 }
 
-pub fn Ledger.note_failure(edit self, reason: Str) { @failures.increment(reason) }
+pub fn Ledger.note_failure(edit self, reason: Str) {
+  claim identical(self, Ledger { ..old self, failures: @failures })
+
+  @failures.increment(reason)
+}
 
 // Gives a request in flight its one outcome. `status` is that of its response, if one came. The
 // time alone decides a race with the deadline, and a response that ties with it wins.
@@ -204,4 +219,8 @@ pub fn Ledger.settle(edit self, number: Int, status: u16?, now: Elapsed) {
 spec fn Ledger.responses_with(self, status: u16) -> Int { @statuses.get(status) else 0 }
 
 // A port owns its value, so this is how the driver gets the ledger back.
-pub fn Ledger.snapshot(self) -> Ledger { self }
+pub fn Ledger.snapshot(self) -> Ledger {
+  claim identical(result, self)
+
+  self
+}

@@ -69,6 +69,14 @@ test "after a stop, a request in flight can still be completed or expire" {
   expect (ledger.completed, ledger.expired, ledger.canceled) == (1, 1, 1)
 }
 
+test "an attempt may begin until the deadline or a stop" {
+  var ledger = ledger_for("1s 1")
+  :send(request) = ledger.next(0s) else panic("the first request is due at once")
+  expect ledger.may_send(request, 1s - 1us) and not ledger.may_send(request, 1s)
+  ledger.stop(500ms)
+  expect not ledger.may_send(request, 500ms)
+}
+
 type Event = pass(ms: u8) | dispatch | interrupt | respond(pick: u8) | give_up(pick: u8)
 type Fate = waiting | flying | completed | dropped | expired | canceled
 
