@@ -34,6 +34,9 @@ pub fn run(
 // Stops the run at the first signal. It returns after the grace period or a second signal, which
 // cancels the requests that are still in flight.
 fn watch(signals: SignalQueue, grace: Duration, start: MonotonicTime) -> SignalKind? {
+  claim before Book.stop(now) { is_current(now, start) }
+  claim (result is not none) == Book.stop called
+
   signal = try signals.next()
   stopped_at = since(start)
   Book.stop(stopped_at)
@@ -55,9 +58,29 @@ fn send_all(target: Service, start: MonotonicTime) {
   )
 }
 
-fn since(start: MonotonicTime) -> Duration { Clock.monotonic() - start }
+fn since(start: MonotonicTime) -> Duration {
+  claim last Clock.monotonic returned reading and result == reading - start
+
+  Clock.monotonic() - start
+}
+
+// Whether `now` is this task's latest reading of the run's clock.
+spec fn is_current(now: Duration, start: MonotonicTime) -> Bool { last since(start) returned now }
 
 fn next_request(start: MonotonicTime) -> tasks.Next<Request> {
+  claim before Book.next(now) { is_current(now, start) }
+
+  // Each request that the ledger hands out is passed on, and only the ledger ends the run.
+  claim before Book.next(_) {
+    every Book.next(_) returned step { step is :wait_until(_) }
+  }
+
+  claim if result is :ok(request) {
+    last Book.next returned :send(request)
+  } else {
+    last Book.next returned :finished
+  }
+
   loop {
     match Book.next(since(start)) {
       :send(request) => return :ok(request)
@@ -74,9 +97,25 @@ fn carry_out(target: Service, request: Request, start: MonotonicTime) {
   claim Book.settle.calls.size == 1
   claim before Book.settle(number, _, _) { number == request.number }
 
+  // The time is read once the last attempt has ended, and the status is that attempt's.
+  claim before Book.settle(_, _, now) {
+    is_current(now, start) and after Service.attempt(_, _) returned _ { since called }
+  }
+
+  claim before Book.settle(_, status, _) { is_last_answer(status) }
+  claim before Service.attempt(_, number) { number == request.number and Book.settle never called }
+
   time_left = request.expires - since(start)
   status = tasks.limit_waits(time_left, () => send_until_answered(target, request, start))
   Book.settle(request.number, status, since(start))
+}
+
+spec fn is_last_answer(status: u16?) -> Bool {
+  if status is some(code) {
+    last Service.attempt returned :answered(code)
+  } else {
+    every Service.attempt(_, _) returned attempt { attempt is :failed(_) }
+  }
 }
 
 fn send_until_answered(target: Service, request: Request, start: MonotonicTime) -> u16? {
@@ -87,6 +126,17 @@ fn send_until_answered(target: Service, request: Request, start: MonotonicTime) 
       and every Service.attempt(_, _) returned earlier { earlier is :failed(_) }
   }
 
+  claim before Book.may_send(asked, now) {
+    asked == request
+      and is_current(now, start)
+      and after Service.attempt(_, _) returned _ { since called }
+      and after wait_to_retry returned _ { since called }
+  }
+
+  // It only gives up when the ledger says so.
+  claim is_last_answer(result)
+  claim result is not none or last Book.may_send returned false
+
   var pause = 0s
   while Book.may_send(request, since(start)) {
     match target.attempt(request.number) {
@@ -96,11 +146,13 @@ fn send_until_answered(target: Service, request: Request, start: MonotonicTime) 
     }
 
     pause = next_pause(pause, time_left: request.expires - since(start))
-    _ = stopping.wait_until(pause, () => Book.is_stopped())
+    wait_to_retry(pause)
   }
 
   none
 }
+
+fn wait_to_retry(pause: Duration) { _ = stopping.wait_until(pause, () => Book.is_stopped()) }
 
 // Pauses double, so that retries don't swamp a service that's down. They shrink again near the
 // deadline, so that the time that's left isn't wasted.
