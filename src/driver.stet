@@ -24,6 +24,13 @@ pub fn run(
   signals: SignalQueue,
   grace: Duration,
 ) -> (Ledger, SignalKind?) {
+  // There's no way around the claims of these functions.
+  claim never uses Service.attempt except [send_until_answered]
+  claim never uses send_until_answered except [carry_out]
+  claim never uses Book.settle except [carry_out]
+  claim never uses Book.next except [next_request]
+  claim never uses Book.stop except [watch]
+
   start = Clock.monotonic()
   with Book = take blank {
     (_, signal) = tasks.race(() => send_all(target, start), () => watch(signals, grace, start))
@@ -50,6 +57,9 @@ fn watch(signals: SignalQueue, grace: Duration, start: MonotonicTime) -> SignalK
 }
 
 fn send_all(target: Service, start: MonotonicTime) {
+  claim before next_request(from) { from == start }
+  claim before carry_out(_, request, from) { from == start and next_request returned :ok(request) }
+
   // The ledger enforces the cap. A limit here would delay requests, which have to be dropped.
   tasks.workers(
     max_tasks: tasks.unlimited,

@@ -26,6 +26,10 @@ data Options {
 
 Options is cli.Cli { url as "URL", timetable as "TIMETABLE" }
 
+// Nothing is sent but the driver's attempts.
+claim never uses network except [Service.attempt]
+claim never uses Service.attempt except [driver.run]
+
 type Grace = Duration where it >= 0s, "can't be negative"
 type BadInput { message: LogLine }
 

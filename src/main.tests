@@ -273,6 +273,18 @@ test "the grace period ends what's left, unless a deadline comes first" with sce
   })
 }
 
+test "a body that's still coming when the grace period ends is canceled" with scenarios {
+  with_service(() => {
+    status = each(200, 500)
+    trickle = Behavior { response: :status(status), body: "x".repeat(100), send_duration: 8s }
+    set_peer_behavior("service", trickle)
+    process = begin("1s 1")
+    wait(4s)
+    process.signal(:int)
+    expect counts(report_of(process, 130)) == Counts { canceled: 1 }
+  })
+}
+
 test "the grace period can be set" with scenarios {
   with_service(() => {
     set_peer("service", :stall)

@@ -11,6 +11,9 @@ pub fn at(url: Url) -> Service { Service { api: web.Client { site: web.site(url)
 // Sends a GET, and returns once the whole response has come. The attempt ends early at the task's
 // deadline, which is the only time limit.
 pub fn Service.attempt(self, number: Int) -> Attempt {
+  claim web.Client.open.calls.size == 1
+  claim before web.Client.open(_, _, sent, _) { sent.effect == :once and sent.max_redirects == 0 }
+
   request = web.Request {
     headers: [("x-request-number", "{number}")],
     effect: :once,  // The client mustn't resend it unseen, since the driver counts each retry.
@@ -18,12 +21,14 @@ pub fn Service.attempt(self, number: Int) -> Attempt {
     max_body: system.no_limit,
   }
 
-  read_response(@api, request) catch result { judge(result) }
+  read_response(@api, request) catch ending { judge(ending) }
 }
 
 // A 2xx's body is thrown away a piece at a time, so a large one takes no memory. With any other
 // status, `open` reads up to 16 MiB of the body itself, and fails with the response.
 fn read_response(api: web.Client, request: web.Request) -> Attempt {
+  claim if succeeds { last web.Call.next returned false }
+
   var call = api.open("/", request), piece = List<u8>()
   while call.next(edit piece) { piece.clear() }
   :answered(call.response.status)
@@ -31,11 +36,14 @@ fn read_response(api: web.Client, request: web.Request) -> Attempt {
 
 // Any status is an answer, even if the service broke its body off. But a body that we stopped
 // waiting for hasn't arrived.
-fn judge(result: web.SendResult) -> Attempt {
-  match result {
+fn judge(ending: web.SendResult) -> Attempt {
+  claim if result is :answered(status) { ending.status() == status }
+  claim if ending is :response(_) { result is :answered(_) }
+
+  match ending {
     :response(response) => :answered(response.status)
-    :truncated(_, :timed_out | :stalled | :out_of_time) => :failed(result.describe())
+    :truncated(_, :timed_out | :stalled | :out_of_time) => :failed(ending.describe())
     :truncated(status, _) | :too_large(status, _) => :answered(status)
-    :not_sent(_) | :invalid(_) | :lost(_) | :timed_out | :canceled(_) => :failed(result.describe())
+    :not_sent(_) | :invalid(_) | :lost(_) | :timed_out | :canceled(_) => :failed(ending.describe())
   }
 }

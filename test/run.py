@@ -23,9 +23,11 @@ def each_request_of_a_ramp_arrives_once_and_never_early():
 
 
 def an_odd_response_still_completes_its_request():
-    for path in ["/broken/200", "/broken/500", "/unsized", "/megabytes/99/200", "/megabytes/99/500"]:
+    for path, status in [("/broken/200", "200"), ("/broken/500", "500"), ("/unsized", "200"),
+                         ("/megabytes/99/200", "200"), ("/megabytes/99/500", "500")]:
         service = Service()
-        assert Report(start(service.url + path, "1s 1")).counts["completed"] == 1
+        report = Report(start(service.url + path, "1s 1"))
+        assert report.counts["completed"] == 1 and report.table("Status") == {status: 1}
         assert len(service.arrivals) == 1
 
 
