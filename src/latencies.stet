@@ -14,10 +14,10 @@ pub type Latencies {
   claim every limit: Int { bucketed(@counts, limit) <= truly_within(@exact, limit) }
   claim every limit: Int { bucketed(@counts, limit) >= well_within(@exact, limit) }
 
-spec fn truly_within(exact: [Int], limit: Int) -> Int { exact.count(micros => micros <= limit) }
+pub spec fn truly_within(exact: [Int], limit: Int) -> Int { exact.count(micros => micros <= limit) }
 
 // Counts the times that would be within the limit even if they were 0.1% slower.
-spec fn well_within(exact: [Int], limit: Int) -> Int {
+pub spec fn well_within(exact: [Int], limit: Int) -> Int {
   exact.count(micros => micros + micros / 1000 <= limit)
 }
 

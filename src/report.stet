@@ -1,5 +1,6 @@
 // The final report.
 import unicode
+import ./latencies { Latencies, truly_within, well_within }
 import ./ledger { Ledger }
 
 type Thousandths = Int where 1 <= it <= 1000
@@ -14,6 +15,8 @@ table Percentile | label: Str | share: Thousandths {
 
 pub fn text(book: Ledger) -> Text {
   require book.in_flight.is_empty()
+  claim result.contains(outcomes(book))
+  claim book.due == 0 or result.contains(response_times(book))
 
   var sections = List<Text>()
   if book.stopped_at is some(time) {
@@ -43,18 +46,50 @@ fn outcomes(book: Ledger) -> Text {
 // A service that answers only its quickest requests would look good in the first column. So the
 // second ranks every request that came due, and puts those that weren't completed last.
 fn response_times(book: Ledger) -> Text {
-  var rows: List<List<Text>> = [["Response time", "of completed", "of all due"]]
-  for percentile in Percentile.all {
-    of_completed = percentile_text(book, percentile, book.completed)
-    rows.push([percentile.label, of_completed, percentile_text(book, percentile, book.due)])
+  claim last columns returned result
+  claim before columns(rows) {
+    rows.size == 1 + Percentile.all.size
+      and rows[0] == ["Response time", "of completed", "of all due"]
+      and every index, percentile in Percentile.all { is_row_of(rows[index + 1], book, percentile) }
   }
 
+  var rows: List<List<Text>> = [["Response time", "of completed", "of all due"]]
+  for percentile in Percentile.all { rows.push(percentile_row(book, percentile)) }
   columns(rows)
 }
 
-fn percentile_text(book: Ledger, percentile: Percentile, population: Size) -> Text {
+fn percentile_row(book: Ledger, percentile: Percentile) -> List<Text> {
+  claim is_row_of(result, book, percentile)
+
+  of_completed = percentile_text(book.latencies, percentile.share, book.completed)
+  [percentile.label, of_completed, percentile_text(book.latencies, percentile.share, book.due)]
+}
+
+spec fn is_row_of(row: [Text], book: Ledger, percentile: Percentile) -> Bool {
+  times = book.latencies.exact
+  unanswered = book.dropped + book.expired + book.canceled + book.in_flight.size
+  row is [label, of_completed, of_all_due]
+    and label == percentile.label
+    and shows_percentile(of_completed, times, percentile.share, times.size)
+    and shows_percentile(of_all_due, times, percentile.share, times.size + unanswered)
+}
+
+// The cell has a time that this share of the population really was within, and that's at most 0.1%
+// above the least such time. It has a dash just when there's none.
+spec fn shows_percentile(cell: Str, times: [Int], share: Int, population: Int) -> Bool {
+  if population == 0 or times.size * 1000 < share * population { return cell == "-" }
+  any time: Duration {
+    cell == milliseconds(time)
+      and truly_within(times, time.micros()) * 1000 >= share * population
+      and (time == 0s or well_within(times, time.micros() - 1) * 1000 < share * population)
+  }
+}
+
+fn percentile_text(latencies: Latencies, share: Thousandths, population: Size) -> Text {
+  claim shows_percentile(result, latencies.exact, share, population)
+
   if population == 0 { return "-" }
-  time = book.latencies.at_rank(nearest_rank(percentile.share, population)) else return "-"
+  time = latencies.at_rank(nearest_rank(share, population)) else return "-"
   milliseconds(time)
 }
 

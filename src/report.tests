@@ -1,3 +1,5 @@
+import time
+import ./ledger { Deadline }
 import ./timetable_file
 
 // A hundred requests are due a second apart. Request n takes n + 1 ms, unless it's never answered.
@@ -62,6 +64,38 @@ test "a run that's interrupted before anything is due still has a report" {
     The driver was at most 0.000 ms behind the timetable.
 
     """
+}
+
+// Of 2000 requests, 1990 are answered. They take 1 to 1990 ms, with the slowest first.
+test "each percentile has its own rank, and all that weren't completed rank last" {
+  var book = Ledger.new(timetable_file.parse("20000s 0.1"), 1, 1h)
+  for number in 0..1990 {
+    _ = book.next(number * 10s)
+    book.settle(number, 200, number * 10s + (1990 - number) * 1ms)
+  }
+
+  _ = book.next(19_900s)
+  _ = book.next(19_920s)
+  book.settle(1990, none, 19_900s + 1h)
+  book.stop(19_950s + 1h)
+  expect text(book).contains("""
+    completed      1990
+    dropped           2
+    expired           4
+    canceled          4
+    all due        2000
+
+    Response time  of completed   of all due
+    p50              995.000 ms  1000.000 ms
+    p90             1791.000 ms  1800.000 ms
+    p99             1971.000 ms  1980.000 ms
+    p99.9           1989.000 ms            -
+    max             1990.000 ms            -
+    """)
+}
+
+test "a time is printed to the microsecond" (taken: Deadline) {
+  expect time.parse_duration(milliseconds(taken).replace(" ", "")) == taken
 }
 
 expect Percentile.all.map(it => nearest_rank(it.share, 2000)) == [1000, 1800, 1980, 1998, 2000]
