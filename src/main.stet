@@ -50,6 +50,27 @@ fn read_timetable(file: cli.FileOrDash) -> Timetable {
 }
 
 fn run(options: Options) -> u8 {
+  // The driver gets a fresh ledger, with the timetable and the options that were given.
+  claim before driver.run(_, blank, _, grace) {
+    any read_timetable(_) returned plan { identical(blank.timetable, plan) }
+      and blank.due == 0
+      and blank.max_in_flight == options.max_in_flight
+      and blank.deadline == options.deadline
+      and grace == options.grace
+  }
+
+  // What's written is the report of that run, and an interrupt can't end the program before it.
+  claim before report.text(book) {
+    any driver.run returned ended { identical(ended.0, book) }
+  }
+
+  claim before io.write_stdout(written) {
+    any report.text returned made { made.bytes == written }
+  }
+
+  claim before Signals.exit_with_signal(_) { io.write_stdout returned _ }
+  claim not driver.run called or io.write_stdout called
+
   target = find_service(options.url)
   blank = Ledger.new(read_timetable(options.timetable), options.max_in_flight, options.deadline)
 
