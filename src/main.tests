@@ -4,7 +4,7 @@ import time
 import unix { SignalKind }
 import server/scenarios {
   Behavior, CommandResult, FakeResponse, PeerRequest, Peers, peer_address, run_command, set_peer,
-  set_peer_behavior, start_command, wait, HostProcess, main_host,
+  set_peer_behavior, start_command, wait, HostProcess, main_host, write_file,
 }
 
 data Arrival { number: Int, at: Moment }
@@ -103,6 +103,15 @@ test "requests keep to a ramp, however slowly they're answered" with scenarios {
   })
 }
 
+test "a timetable can be a file, and its closing pause isn't sat out" with scenarios {
+  with_service(() => {
+    write_file("plan.txt", "1s 2\n1h 0\n")
+    process = start_command("{peer_address("service")}/work?size=2 plan.txt")
+    expect counts(report_of(process, within: 510ms)) == Counts { completed: 2 }
+    expect arrived_at([0ms, 500ms])
+  })
+}
+
 test "a freeze of the driver shows in the times, and as its worst lag" with scenarios {
   with_service(() => {
     process = begin("3s 2")
@@ -143,6 +152,17 @@ test "a request expires at its deadline, which makes room for another" with scen
   })
 }
 
+test "a request that's sent late gets no more time" with scenarios {
+  with_service(() => {
+    set_peer("service", :stall)
+    process = begin("1s 0\n1s 1", "--deadline 2s")
+    wait(500ms)
+    main_host().pause(2s)
+    expect process.wait_for_exit(2490ms) is none
+    expect counts(report_of(process, within: 20ms)) == Counts { expired: 1 }
+  })
+}
+
 test "by default, a thousand requests can be in flight" with scenarios {
   with_service(() => {
     set_peer("service", :slow(1s))
@@ -162,7 +182,7 @@ test "by default, a request has ten seconds" with scenarios {
 test "a deadline can be long" with scenarios {
   with_service(() => {
     set_peer("service", :slow(4m))
-    expect is_about(time_of(drive("1s 1", "--deadline 5m"), "max"), 4m)
+    expect is_about(time_of(drive("1s 1", "--deadline {each("5m", "365d")}"), "max"), 4m)
   })
 }
 
@@ -207,6 +227,16 @@ test "a failed connection is retried, and timed from when the request was due" w
     expect counts(printed) == Counts { completed: 1 } and Peers.arrivals.size == 1
     expect 2s <= time_of(printed, "max") <= 2500ms + rounding
     expect printed.contains("Failed connection")
+  })
+}
+
+test "a service that comes back just before the deadline is still reached" with scenarios {
+  with_service(() => {
+    set_peer("service", :down)
+    process = begin("1s 1", "--deadline 2s")
+    wait(1900ms)
+    set_peer("service", :ok)
+    expect counts(report_of(process)) == Counts { completed: 1 }
   })
 }
 
@@ -311,6 +341,20 @@ test "a second interrupt ends the wait, but an echo of the first doesn't" with s
   })
 }
 
+test "an echo is a signal within 200 ms of the first" with scenarios {
+  with_service(() => {
+    set_peer("service", :stall)
+    process = begin("1m 1")
+    wait(500ms)
+    process.signal(:int)
+    wait(195ms)
+    process.signal(:term)
+    expect process.wait_for_exit(10ms) is none
+    process.signal(:term)
+    expect counts(report_of(process, 130, within: 10ms)) == Counts { canceled: 1 }
+  })
+}
+
 test "an interrupt cancels retries at once" with scenarios {
   with_service(() => {
     set_peer("service", :down)
@@ -356,6 +400,8 @@ test "bad input is refused before anything is sent" with scenarios {
       == refusal(`"absent": no such file or folder`)
     expect run_command("ftp://host -", input: "1s 1")
       == refusal("expected an http or https URL, such as http://localhost:8080/")
+    expect run_command(arguments("--deadline 366d"), input: "1s 1").exit_code == 2
+    expect run_command("{peer_address("service")}/a/../work -", input: "1s 1").exit_code == 2
     for option in ["--max-in-flight 0", "--deadline 0s", "--deadline 5", "--grace=-1s"] {
       expect run_command(arguments(option), input: "1s 1").exit_code == 2
     }

@@ -48,6 +48,16 @@ test "with no responses there are no times or statuses" {
   expect not report.contains("Status")
 }
 
+test "failed attempts are counted by their reason" {
+  var book = finished_run(answered: 0)
+  for reason in ["reset", "refused", "reset"] { book.note_failure(reason) }
+  expect text(book).contains("""
+    Failed connection  attempts
+    refused                   1
+    reset                     2
+    """)
+}
+
 test "a run that's interrupted before anything is due still has a report" {
   var book = Ledger.new(timetable_file.parse("5s 0\n1s 7"), 1, 1s)
   book.stop(2s)
