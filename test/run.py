@@ -31,6 +31,27 @@ def an_odd_response_still_completes_its_request():
         assert len(service.arrivals) == 1
 
 
+def only_an_error_is_completed_without_its_huge_body():
+    for status, outcome in [(200, "expired"), (500, "completed")]:
+        service = Service()
+        report = Report(start(f"{service.url}/endless/{status}", "1s 1", "--deadline", "2s"))
+        assert report.counts[outcome] == 1 and len(service.arrivals) == 1
+
+
+def a_connection_is_kept_for_each_request_in_flight():
+    service = Service()
+    report = Report(start(service.url + "/in-batches/20", "20ms 1000\n2s 0\n20ms 1000"))
+    assert report.counts["completed"] == 40 and service.connections == 20
+
+
+def running_out_of_files_is_reported_and_does_not_hold_up_the_timetable():
+    service = Service()
+    options = ["--max-in-flight", "400", "--deadline", "3s"]
+    report = Report(start(service.url + "/stall", "500ms 1000", *options, max_files=128))
+    assert report.counts == {"completed": 0, "dropped": 100, "expired": 400, "canceled": 0}
+    assert any("file descriptor" in reason for reason in report.table("Failed connection"))
+
+
 def a_connection_that_breaks_is_retried():
     service = Service()
     report = Report(start(service.url + "/hangs-up-once", "1s 20"))
@@ -74,6 +95,9 @@ def an_interrupt_of_the_largest_timetable_still_reports():
 
 each_request_of_a_ramp_arrives_once_and_never_early()
 an_odd_response_still_completes_its_request()
+only_an_error_is_completed_without_its_huge_body()
+a_connection_is_kept_for_each_request_in_flight()
+running_out_of_files_is_reported_and_does_not_hold_up_the_timetable()
 a_connection_that_breaks_is_retried()
 a_stall_of_the_driver_itself_shows_in_the_times()
 the_highest_rate_does_not_prolong_the_run()

@@ -47,6 +47,14 @@ class Service:
             case ["stall"]:
                 await reader.read()
                 return False
+            case ["endless", status]:
+                writer.write(f"HTTP/1.1 {status} X\r\ncontent-length: {1 << 40}\r\n\r\n".encode())
+                await reader.read()
+                return False
+            case ["in-batches", size]:
+                while len(self.arrivals) < (number // int(size) + 1) * int(size):
+                    await asyncio.sleep(0.005)
+                writer.write(OK)
             case ["broken", status]:
                 writer.write(b"HTTP/1.1 %s X\r\ncontent-length: 99\r\n\r\nhalf" % status.encode())
                 return False
@@ -61,9 +69,11 @@ class Service:
         return True
 
 
-def start(url, timetable, *options):
-    driver = subprocess.Popen([os.environ["PROGRAM"], url, "-", *options], text=True,
-                              stdin=subprocess.PIPE, stdout=subprocess.PIPE)
+def start(url, timetable, *options, max_files=None):
+    command = [os.environ["PROGRAM"], url, "-", *options]
+    if max_files:
+        command = ["sh", "-c", f'ulimit -n {max_files} && exec "$@"', "sh", *command]
+    driver = subprocess.Popen(command, text=True, stdin=subprocess.PIPE, stdout=subprocess.PIPE)
     driver.stdin.write(timetable)
     driver.stdin.close()
     return driver
