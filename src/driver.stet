@@ -106,6 +106,7 @@ fn next_request(start: MonotonicTime) -> tasks.Next<Request> {
 fn carry_out(target: Service, request: Request, start: MonotonicTime) {
   claim Book.settle.calls.size == 1
   claim before Book.settle(number, _, _) { number == request.number }
+  claim before send_until_answered(_, sent, from) { sent == request and from == start }
 
   // The time is read once the last attempt has ended, and the status is that attempt's.
   claim before Book.settle(_, _, now) {
