@@ -48,6 +48,7 @@ pub fn Latencies.at_rank(self, rank: Int) -> Duration? {
   if rank > @size { return none }
   var too_short = -1, enough = @slowest.micros()
   while enough - too_short > 1 {
+    // The search may overshoot, but `enough` always has `rank` of the true times within it.
     invariant -1 <= too_short < enough and truly_within(@exact, enough) >= rank
 
     middle = too_short + (enough - too_short) / 2

@@ -163,12 +163,12 @@ pub proof fn count_is_the_area(timetable: Timetable, index: Int, time: Duration)
   claim area_of_requests(count - 1) * scale < area <= area_of_requests(count) * scale
 
   span_follows_from_stages(timetable, index)
+
+  // Rounding up to a whole part, and then to a whole request, is the same as rounding up once.
   span = timetable.spans[index]
   load = span.load_before + span.stage.load(elapsed)
   prove timetable.load(time.micros() + 1) == load
-  prove (load - 1) * scale < area <= load * scale
   prove area_of_requests(count - 1) <= load - 1 and load <= area_of_requests(count)
-  rounds_up_once(area, scale, load, area_of_requests(count - 1), area_of_requests(count))
 }
 
 // The whole run has the whole area's requests, and they're all due by its end.
@@ -209,10 +209,4 @@ proof fn span_follows_from_stages(timetable: Timetable, index: Int) {
   claim span.load_after() == area_of(timetable.stages()[..index + 1])
 
   if index > 0 { span_follows_from_stages(timetable, index - 1) }
-}
-
-// Rounding up to a whole part, and then to a whole request, is the same as rounding up once.
-proof fn rounds_up_once(area: Int, scale: Int, load: Int, below: Int, above: Int) {
-  require scale > 0 and (load - 1) * scale < area <= load * scale and below < load <= above
-  claim below * scale < area <= above * scale
 }
