@@ -24,9 +24,10 @@
 - A timetable with no requests is refused. A run ends with its last request, and doesn't sit out a closing pause.
 - A response exactly at its deadline is completed. With no response, a deadline that ties with a cancel is expired.
 - Times are when the driver sees things. If it's held up, it expires what's past its deadline without sending it, sends the rest at once as far as the cap allows, and drops what's left.
-- A connection has failed if it can't be made, or ends without a valid status and headers. It's retried after 10 ms, and the pause doubles up to 500 ms, but shrinks again near the deadline.
+- A connection has failed if it can't be made, as with a bad certificate or no file descriptor left, or if it ends without a valid status and headers. It's retried after 10 ms, and the pause doubles up to 500 ms, but shrinks again near the deadline.
+- New connections aren't rationed, however many handshakes time out.
 - Redirects aren't followed, and no status is retried.
-- A response that isn't a 2xx and has over 16 MiB of body is completed without reading the rest, which is the HTTP library's limit.
+- A response that isn't a 2xx and has over 16 MiB of body is completed without reading the rest, which is the HTTP library's limit. If its headers announce that much, it's timed only to them. A response with over 256 KiB of headers is completed in the same way.
 - A request that's waiting to retry is canceled as soon as the interrupt comes. One that's still connecting goes on.
 - A signal within 200 ms of the first doesn't count as a second one.
 - Percentiles are by nearest rank. A deadline is at most 365 days.

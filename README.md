@@ -14,6 +14,8 @@ Build it with `stet release --scripts -o out/loaddriver`. Keep the files in out/
 
     echo '2s 50' | out/loaddriver http://localhost:8080/ - --deadline 500ms
 
+An https service needs a certificate that the system trusts. To trust a private one, name its PEM file in `SSL_CERT_FILE`.
+
 A rate is from 0 to 1000000, with up to three decimal places. A length is written as `500ms`, `30s` or `1h30m`, and a timetable can last a year.
 
 | Option | Default | Meaning |
@@ -39,15 +41,40 @@ Ctrl-C or SIGTERM stops new sends, waits for the grace period and reports. A sec
 
 ## What's proved, and what isn't
 
-Proved of the bookkeeping, for whatever times it's given:
+Each part below is proved for every input. Where a proof stops is said after it.
 
-- The four outcomes and the requests in flight always add up to the requests that were taken up, and none is taken up twice or before it's due.
-- The area under each ramp is exact, and stages join with no drift. Each due time agrees with the count that's due, which never falls. Getting that count from the area is only tested, against a model.
+**The timetable**
+
+- At any time, the count of requests that are due is the area under the rate so far, rounded up. So is the total.
+- Each request's due time is when that count first includes it, and the count never falls.
+- No part of a stage has a whole request more than its highest rate allows, so nothing comes due in a pause.
+
+Reading the stages from text is only tested.
+
+**The bookkeeping,** for whatever times it's given
+
+- The four outcomes and the requests in flight always add up to the requests that were taken up. None is taken up twice or before it's due.
 - The cap is never exceeded, and a request is dropped only when the cap is reached.
 - A request in flight is completed exactly when its response came by the deadline, and its time runs from when it was due. Nothing is canceled unless the run was stopped.
-- No attempt begins without the ledger's permission, which is refused after the deadline or a stop, and none follows a response.
-- The time at a given rank is never faster than the true one, and at most 0.1% slower.
+- Each completed request is counted under its own status, and no other request is counted under any.
+- The lag that's kept is the worst one so far.
 
-Checked at run time: that no request in flight gets a second outcome or is given up early, and that none is left in flight at the report.
+**Sending**
 
-Only tested, against fake services on a simulated network and on loopback: reading the timetable, keeping to the clock, what counts as a response, retries, interrupts, and the report's text. HTTPS has no automated test.
+- The bookkeeping starts empty, with the timetable and the options that were given. Each time that it's given is the latest reading of the clock.
+- Each attempt needs the bookkeeping's permission, which is asked for after any pause, and is refused just when the deadline has come or the run was stopped. No attempt follows a response, and a request isn't given up while it has permission.
+- A request that's handed to a task is settled once, with its last attempt's status, at a time that's read after that attempt ended.
+- An attempt is one call of the HTTP library, with resending and redirects turned off. Nothing else uses the network.
+
+The waits are only tested: waking when a request is due, the pauses between retries, cutting an attempt off at its deadline, and the grace period. So is that a signal is noticed, and that it's timed from the same start as the requests. What counts as a response, HTTPS, and that the connection pool holds nothing back are only tested too.
+
+**The report**
+
+- Each percentile is a time that its share of the requests really was within, and is at most 0.1% above the least such time. The first column is of the completed requests, and the second of all that came due. There's a `-` just when there's no such time.
+- After a run, the program tries to write the report of what the driver returned, and doesn't end itself by a signal until that's written.
+
+Which share goes with which label, writing a time in milliseconds, lining up the columns, and the report's other lines are only tested. So are the defaults, the exit codes, and that the driver returns its final counts.
+
+**Checked at run time:** that no request in flight gets a second outcome or is given up early, and that none is left in flight at the report.
+
+The tests use fake services on a simulated network and on loopback. Run them with `stet test --scripts`, which needs Python and `openssl`.
