@@ -5,6 +5,7 @@ import web
 pub type Attempt = answered(status: u16) | failed(reason: Text)
 
 pub type Service { api: web.Client }
+  claim @api.retry is none
 
 pub fn at(url: Url) -> Service { Service { api: web.Client { site: web.site(url) } } }
 
@@ -12,7 +13,9 @@ pub fn at(url: Url) -> Service { Service { api: web.Client { site: web.site(url)
 // deadline, which is the only time limit.
 pub fn Service.attempt(self, number: Int) -> Attempt {
   claim web.Client.open.calls.size == 1
-  claim before web.Client.open(_, _, sent, _) { sent.effect == :once and sent.max_redirects == 0 }
+  claim before web.Client.open(api, _, sent, _) {
+    api.retry is none and sent.effect == :once and sent.max_redirects == 0
+  }
 
   request = web.Request {
     headers: [("x-request-number", "{number}")],
