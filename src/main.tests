@@ -152,6 +152,14 @@ test "a request expires at its deadline, which makes room for another" with scen
   })
 }
 
+test "a request whose deadline has come doesn't take the next one's place" with scenarios {
+  with_service(() => {
+    set_peer("service", :stall)
+    printed = simulate(only: [], () => drive("1s 10", "--max-in-flight 1 --deadline 100ms"))
+    expect counts(printed) == Counts { expired: 10 }
+  })
+}
+
 test "a request that's sent late gets no more time" with scenarios {
   with_service(() => {
     set_peer("service", :stall)

@@ -52,6 +52,12 @@ def running_out_of_files_is_reported_and_does_not_hold_up_the_timetable():
     assert any("file descriptor" in reason for reason in report.table("Failed connection"))
 
 
+def a_request_whose_deadline_has_come_does_not_take_the_next_ones_place():
+    service = Service()
+    options = ["--max-in-flight", "1", "--deadline", "100ms"]
+    assert Report(start(service.url + "/stall", "2s 10", *options)).counts["expired"] == 20
+
+
 def a_connection_that_breaks_is_retried():
     service = Service()
     report = Report(start(service.url + "/hangs-up-once", "1s 20"))
@@ -98,6 +104,7 @@ an_odd_response_still_completes_its_request()
 only_an_error_is_completed_without_its_huge_body()
 a_connection_is_kept_for_each_request_in_flight()
 running_out_of_files_is_reported_and_does_not_hold_up_the_timetable()
+a_request_whose_deadline_has_come_does_not_take_the_next_ones_place()
 a_connection_that_breaks_is_retried()
 a_stall_of_the_driver_itself_shows_in_the_times()
 the_highest_rate_does_not_prolong_the_run()
