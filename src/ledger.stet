@@ -79,7 +79,10 @@ pub fn Ledger.next(edit self, now: Elapsed) -> Step {
   claim every number, due in old @in_flight { @in_flight.get(number) == due }
   claim @in_flight.size == (old @in_flight).size + if result is :send(_) { 1 } else { 0 }
 
+  // A request is only dropped for others that still have time.
   claim @dropped == old @dropped or (old @in_flight).size == @max_in_flight
+  claim @dropped == old @dropped or every _, due in @in_flight { now < due + @deadline }
+
   claim @is_stopped() or @expired == old @expired + (old self).overdue_unsent(now)
   claim @completed == old @completed and @canceled == old @canceled
   claim identical(@statuses, old @statuses) and identical(@latencies, old @latencies)
