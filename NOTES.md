@@ -14,7 +14,8 @@
    sent early.
 3. A response time runs from when the request was due, and no percentile is reported as faster than
    it was.
-4. No more requests are in flight than the cap, and none is dropped while there's room.
+4. No more requests are in flight than the cap, and none is dropped while there's room. A request whose
+   deadline has come doesn't count against another.
 5. A request is completed only if its response came by its deadline, and no attempt begins after that.
 6. After an interrupt no attempt begins, and the report still comes.
 

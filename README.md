@@ -54,7 +54,7 @@ Reading the stages from text is only tested.
 **The bookkeeping,** for whatever times it's given
 
 - The four outcomes and the requests in flight always add up to the requests that were taken up. None is taken up twice or before it's due.
-- The cap is never exceeded, and a request is dropped only when the cap is reached.
+- The cap is never exceeded, and a request is dropped only when the cap is reached by requests whose deadlines haven't come.
 - A request in flight is completed exactly when its response came by the deadline, and its time runs from when it was due. Nothing is canceled unless the run was stopped.
 - Each completed request is counted under its own status, and no other request is counted under any.
 - The lag that's kept is the worst one so far.

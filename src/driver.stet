@@ -13,8 +13,18 @@ const longest_pause = 500ms
 const echo_time = 200ms
 
 const stopping = tasks.Notify.new()
+const settled = tasks.Notify.new()
 
-shared port Book = Ledger { next, may_send, note_failure, settle, stop, is_stopped, snapshot }
+shared port Book = Ledger {
+  next,
+  may_send,
+  note_failure,
+  settle,
+  stop,
+  is_stopped,
+  has_room,
+  snapshot,
+}
 
 // Returns the ledger once every request has its outcome, and the signal that stopped the run, if
 // any.
@@ -82,7 +92,7 @@ fn next_request(start: MonotonicTime) -> tasks.Next<Request> {
 
   // Each request that the ledger hands out is passed on, and only the ledger ends the run.
   claim before Book.next(_) {
-    every Book.next(_) returned step { step is :wait_until(_) }
+    every Book.next(_) returned step { step is :wait_until(_) | :wait_for_room }
   }
 
   claim if result is :ok(request) {
@@ -97,6 +107,7 @@ fn next_request(start: MonotonicTime) -> tasks.Next<Request> {
       :wait_until(due) => {
         _ = tasks.cancel_on_wake(stopping, () => Timer.sleep(due - since(start)))
       }
+      :wait_for_room => _ = settled.wait_until(forever, () => Book.has_room())
       :finished => return :done
     }
   }
@@ -119,6 +130,7 @@ fn carry_out(target: Service, request: Request, start: MonotonicTime) {
   time_left = request.expires - since(start)
   status = tasks.limit_waits(time_left, () => send_until_answered(target, request, start))
   Book.settle(request.number, status, since(start))
+  settled.wake_all()
 }
 
 spec fn is_last_answer(status: u16?) -> Bool {

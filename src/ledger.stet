@@ -10,7 +10,11 @@ pub type Elapsed = Duration where it >= 0s
 pub data Request { number: Int, due: Duration, expires: Duration }
 
 // What the driver should do next.
-pub type Step = send(Request) | wait_until(Duration) | finished
+pub type Step =
+  | send(Request)
+  | wait_until(Duration)
+  | wait_for_room  // A request in flight is out of time, and will leave room once it's settled.
+  | finished
 
 pub type Ledger {
   pub readonly timetable: Timetable,
@@ -53,6 +57,7 @@ pub fn Ledger.new(take timetable: Timetable, max_in_flight: Cap, deadline: Deadl
 }
 
 pub fn Ledger.is_stopped(self) -> Bool { @stopped_at is not none }
+pub fn Ledger.has_room(self) -> Bool { @in_flight.size < @max_in_flight }
 
 // Deals with the requests that have come due, up to the first that can be sent. Those that can't
 // are counted in one step, so a rate that's too high for this machine doesn't prolong the run.
@@ -60,9 +65,13 @@ pub fn Ledger.next(edit self, now: Elapsed) -> Step {
   claim if @is_stopped() { result is :finished and identical(self, old self) }
   claim @stopped_at == old @stopped_at
 
-  // Nothing is counted before it's due, and nothing that's due is left waiting.
+  // Nothing is counted before it's due, and what's due only waits for one that's out of time.
   claim old @due <= @due <= max(old @due, @timetable.due_by(now))
-  claim result is :send(_) or @is_stopped() or @due >= @timetable.due_by(now)
+  claim result is :send(_) | :wait_for_room or @is_stopped() or @due >= @timetable.due_by(now)
+  claim if result is :wait_for_room {
+    @in_flight.size == @max_in_flight and any _, due in @in_flight { due + @deadline <= now }
+  }
+
   claim if result is :wait_until(time) { time == @timetable.due_at(@due) }
   claim if result is :finished { @is_stopped() or @due == @timetable.size() }
 
@@ -96,7 +105,7 @@ pub fn Ledger.next(edit self, now: Elapsed) -> Step {
   arrived = @timetable.due_by(now)
   @catch_up(now)
 
-  if @due < arrived and @in_flight.size < @max_in_flight {
+  if @due < arrived and @has_room() {
     due = @timetable.due_at(@due)
     proof due_from_its_time(@timetable, @due, now)
     proof due_from_its_time(@timetable, @due, now - @deadline)
@@ -107,6 +116,7 @@ pub fn Ledger.next(edit self, now: Elapsed) -> Step {
   }
 
   if @due < arrived {
+    if @in_flight.any((_, due) => due + @deadline <= now) { return :wait_for_room }
     @dropped += arrived - @due
     @due = arrived
   }

@@ -35,6 +35,14 @@ test "requests are dropped while the cap is reached, and sent again once there's
   expect ledger.next(300ms) is :send(Request { number: 3, .. })
 }
 
+test "a request waits for the place of one that's out of time" {
+  var ledger = ledger_for("1s 10", cap: 1, deadline: 100ms)
+  expect ledger.next(0s) is :send(_)
+  expect ledger.next(100ms) == :wait_for_room and ledger.dropped == 0
+  ledger.settle(0, none, 101ms)
+  expect ledger.next(101ms) == :send(Request { number: 1, due: 100ms, expires: 200ms })
+}
+
 test "a response at its deadline is completed, and one just after it is expired" {
   var ledger = ledger_for("1s 1")
   _ = ledger.next(0s)
@@ -108,6 +116,8 @@ test "the counts match a model that follows each request" (events: List<Event>) 
             :canceled
           } else if has_room {
             :flying
+          } else if flying.any(other => now >= other * 25ms + 100ms) {
+            :waiting
           } else {
             :dropped
           }
