@@ -1,8 +1,10 @@
 #!/usr/bin/env python3
 """Runs the built program against services that use TLS, with certificates that openssl makes."""
 import os
+import signal
 import ssl
 import subprocess
+import time
 from service import Report, Service, start
 
 
@@ -51,6 +53,21 @@ def handshakes_that_time_out_do_not_lighten_the_load():
     assert service.connections == 100, service.connections
 
 
+def a_request_that_is_still_connecting_at_an_interrupt_is_not_sent():
+    service = service_with_certificate("busy")
+    trust_only("busy")
+    with service.frozen():
+        driver = start(service.url + "/ok", "1m 20", "--grace", "5s")
+        service.wait_for_a_caller()
+        time.sleep(0.3)
+        driver.send_signal(signal.SIGINT)
+        time.sleep(0.1)
+    report = Report(driver, exit_code=-signal.SIGINT)
+    assert not service.arrivals, len(service.arrivals)
+    assert report.counts["canceled"] == report.due > 0 and not report.table("Failed connection")
+
+
 a_trusted_service_gets_each_request_once()
 a_service_with_a_bad_certificate_gets_no_request()
 handshakes_that_time_out_do_not_lighten_the_load()
+a_request_that_is_still_connecting_at_an_interrupt_is_not_sent()

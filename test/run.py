@@ -1,5 +1,6 @@
 #!/usr/bin/env python3
 """Runs the built program against a real service. The limits on time allow for a busy machine."""
+import os
 import signal
 import time
 from service import Report, Service, start
@@ -80,6 +81,20 @@ def a_stall_of_the_driver_itself_shows_in_the_times():
     assert report.counts["completed"] == 200 and float(report.cell("max")) > 1400
 
 
+def a_suspended_driver_that_is_interrupted_does_not_send_its_backlog():
+    service = Service()
+    driver = start(service.url + "/ok", "1s 1\n1s 0\n1m 100")
+    wait_for_arrivals(service, 1)
+    driver.send_signal(signal.SIGSTOP)
+    os.waitpid(driver.pid, os.WUNTRACED)
+    time.sleep(2.5)
+    driver.send_signal(signal.SIGTERM)
+    driver.send_signal(signal.SIGCONT)
+    report = Report(driver, exit_code=-signal.SIGTERM)
+    assert len(service.arrivals) == 1, len(service.arrivals)
+    assert report.counts["canceled"] >= 50 and not report.table("Failed connection")
+
+
 def the_highest_rate_does_not_prolong_the_run():
     service = Service()
     options = ["--deadline", "1s", "--max-in-flight", "200"]
@@ -107,5 +122,6 @@ running_out_of_files_is_reported_and_does_not_hold_up_the_timetable()
 a_request_whose_deadline_has_come_does_not_take_the_next_ones_place()
 a_connection_that_breaks_is_retried()
 a_stall_of_the_driver_itself_shows_in_the_times()
+a_suspended_driver_that_is_interrupted_does_not_send_its_backlog()
 the_highest_rate_does_not_prolong_the_run()
 an_interrupt_of_the_largest_timetable_still_reports()

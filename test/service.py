@@ -1,6 +1,8 @@
 """A fake service for the scripts, on the loopback address. The path says how it behaves."""
 import asyncio
+import contextlib
 import os
+import select
 import subprocess
 import threading
 import time
@@ -16,9 +18,25 @@ class Service:
         self.loop = asyncio.new_event_loop()
         server = self.loop.run_until_complete(
             asyncio.start_server(self.serve, "127.0.0.1", 0, backlog=4096, ssl=tls))
-        self.port = server.sockets[0].getsockname()[1]
+        self.listener = server.sockets[0]
+        self.port = self.listener.getsockname()[1]
         self.url = f"{'https' if tls else 'http'}://127.0.0.1:{self.port}"
         threading.Thread(target=self.loop.run_forever, daemon=True).start()
+
+    @contextlib.contextmanager
+    def frozen(self):
+        """Accepts and answers nothing until the block ends."""
+        has_frozen, may_thaw = threading.Event(), threading.Event()
+        self.loop.call_soon_threadsafe(lambda: (has_frozen.set(), may_thaw.wait()))
+        has_frozen.wait()
+        try:
+            yield
+        finally:
+            may_thaw.set()
+
+    def wait_for_a_caller(self):
+        """Waits, while it's frozen, until there's a connection to accept."""
+        assert select.select([self.listener], [], [], 20)[0]
 
     async def serve(self, reader, writer):
         self.connections += 1
