@@ -393,6 +393,30 @@ test "an interrupt can race due times, responses and deadlines" with scenarios {
   })
 }
 
+type Millis = Int where 5 <= it <= 100
+
+// Requests may be due, overdue, waiting for room, waiting to retry or waiting for a response.
+test "whatever the driver was doing, nothing reaches the service after an interrupt" (
+  running: Millis,
+  suspended: Millis,
+) with scenarios {
+  with_service(() => {
+    set_peer("service", each(:ok, :down, :stall), optional: true)
+    process = begin("1m 100", "--max-in-flight 3 --deadline 60ms --grace 50ms")
+    wait(running * 1ms)
+    process.signal(:stop)
+    wait(suspended * 1ms)
+    set_peer("service", :ok, optional: true)
+    arrived = Peers.arrivals.size
+
+    // The driver doesn't run between these. In this order, its timers are ahead of the interrupt.
+    process.signal(:cont)
+    process.signal(:int)
+    _ = counts(report_of(process, 130))
+    expect Peers.arrivals.size == arrived
+  })
+}
+
 fn refusal(message: Str) -> CommandResult {
   CommandResult { exit_code: 2, stderr: "loaddriver: {message}\n" }
 }
