@@ -4,7 +4,8 @@
 - **Has a response arrived if only its start has?** A response is timed to its last byte. If the body
   is still coming at the deadline, the request is expired, since otherwise a service could stall
   behind quick headers. If the service breaks the body off, the request is completed.
-- **Is a retry a new send?** It's taken to be one, so nothing is retried after an interrupt.
+- **Is a retry a new send?** It's taken to be one, so nothing is retried after an interrupt. So is
+  a request that's still connecting.
 - **Which requests?** The spec names no method or body, so every request is a GET of one URL. That
   also makes it safe to retry one whose connection broke after it was sent.
 
@@ -17,7 +18,7 @@
 4. No more requests are in flight than the cap, and none is dropped while there's room. A request whose
    deadline has come doesn't count against another.
 5. A request is completed only if its response came by its deadline, and no attempt begins after that.
-6. After an interrupt no attempt begins, and the report still comes.
+6. After an interrupt nothing more is sent, and the report still comes.
 
 ## Other rules
 - Requests are numbered from 0, and request n is due when the area under the rate passes n. So the first is due as soon as the rate is above 0, and `1s 2.5` has three.
@@ -29,6 +30,6 @@
 - New connections aren't rationed, however many handshakes time out.
 - Redirects aren't followed, and no status is retried.
 - A response that isn't a 2xx and has over 16 MiB of body is completed without reading the rest, which is the HTTP library's limit. If its headers announce that much, it's timed only to them. A response with over 256 KiB of headers is completed in the same way.
-- A request that's waiting to retry is canceled as soon as the interrupt comes. One that's still connecting goes on.
+- A request that's waiting to retry is canceled as soon as the interrupt comes. One that's still connecting isn't sent, and is canceled when its connection is made or the grace period ends. Connections that fail after the interrupt aren't listed.
 - A signal within 200 ms of the first doesn't count as a second one.
 - Percentiles are by nearest rank. A deadline is at most 365 days.

@@ -3,6 +3,7 @@
 import sockets { SignalQueue }
 import tasks
 import unix { SignalKind }
+import ./interrupt
 import ./ledger { Ledger, Request }
 import ./service { Service }
 
@@ -54,7 +55,7 @@ fn watch(signals: SignalQueue, grace: Duration, start: MonotonicTime) -> SignalK
   claim before Book.stop(now) { is_current(now, start) }
   claim (result is not none) == Book.stop called
 
-  signal = try signals.next()
+  signal = try interrupt.wait_for_first(signals)
   stopped_at = since(start)
   Book.stop(stopped_at)
   stopping.wake_all()
@@ -164,8 +165,10 @@ fn send_until_answered(target: Service, request: Request, start: MonotonicTime) 
   while Book.may_send(request, since(start)) {
     match target.attempt(request.number) {
       :answered(status) => return status
-      // An attempt that we cut short says nothing about the connection.
-      :failed(reason) => if not tasks.is_canceled() { Book.note_failure(reason) }
+      // An attempt that we cut short, or may have held back, says nothing about the connection.
+      :failed(reason) => if not (tasks.is_canceled() or interrupt.has_come()) {
+        Book.note_failure(reason)
+      }
     }
 
     pause = next_pause(pause, time_left: request.expires - since(start))

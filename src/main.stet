@@ -4,10 +4,12 @@
 import cli
 import client
 import io
+import net { Net }
 import settings
 import sockets
 import web { Http }
 import ./driver
+import ./interrupt { FirstSignal, Gate, Interrupt }
 import ./ledger { Cap, Deadline, Ledger }
 import ./report
 import ./service { Service }
@@ -49,6 +51,12 @@ fn read_timetable(file: cli.FileOrDash) -> Timetable {
   parsed
 }
 
+// The pool can keep a connection for each request in flight. It mustn't ration new ones to spare a
+// struggling service, since that would lighten the load.
+fn new_pool(max_in_flight: Cap) -> client.Connections {
+  client.new_pool(max_idle: max_in_flight, handshake_limit: false, quiet: true)
+}
+
 fn run(options: Options) -> u8 {
   // The driver gets a fresh ledger, with the timetable and the options that were given.
   claim before driver.run(_, blank, _, grace) {
@@ -74,23 +82,21 @@ fn run(options: Options) -> u8 {
   target = find_service(options.url)
   blank = Ledger.new(read_timetable(options.timetable), options.max_in_flight, options.deadline)
 
-  // The pool can keep a connection for each request in flight. It mustn't ration new ones to spare
-  // a struggling service, since that would lighten the load.
-  pool = client.new_pool(max_idle: options.max_in_flight, handshake_limit: false, quiet: true)
-
   // Signals are caught until the report is out, so that a late one can't lose it.
-  with Http = take pool {
-    sockets.receive_signals([:int, :term], signals => {
-      (book, interrupt) = driver.run(target, blank, signals, options.grace)
-      io.write_stdout(report.text(book)) catch e {
-        return io.report(1, "loaddriver: the report was lost: {e}")
-      }
+  sockets.receive_signals([:int, :term], signals => {
+    pool = new_pool(options.max_in_flight)
+    (book, signal) = with Interrupt = FirstSignal.new(), Net = Gate { signals }, Http = take pool {
+      driver.run(target, blank, signals, options.grace)
+    }
 
-      // Shells expect a program to end by the signal that it received.
-      if interrupt is some(signal) { Signals.exit_with_signal(signal) }
-      0
-    })
-  }
+    io.write_stdout(report.text(book)) catch e {
+      return io.report(1, "loaddriver: the report was lost: {e}")
+    }
+
+    // Shells expect a program to end by the signal that it received.
+    if signal is some(received) { Signals.exit_with_signal(received) }
+    0
+  })
 }
 
 fn main() -> u8 {

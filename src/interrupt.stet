@@ -1,0 +1,68 @@
+// Notices the first signal, and lets nothing be written to the network after it.
+import net { Conn, Net }
+import sockets { SignalQueue }
+import tasks
+import unix { SignalKind }
+
+const noticed = tasks.Notify.new()
+
+// Either `wait_for_first` or a `Gate` may be the one that takes the signal from the queue.
+pub shared port Interrupt = FirstSignal { keep, signal }
+
+pub type FirstSignal { kept: SignalKind? = none }
+
+pub fn FirstSignal.new() -> FirstSignal { FirstSignal {} }
+
+fn FirstSignal.signal(self) -> SignalKind? { @kept }
+
+fn FirstSignal.keep(edit self, signal: SignalKind) {
+  @kept = @kept else signal
+  noticed.wake_all()
+}
+
+pub fn has_come() -> Bool { Interrupt.signal() is not none }
+
+// Returns none if the task is canceled before a signal comes.
+pub fn wait_for_first(signals: SignalQueue) -> SignalKind? {
+  while not has_come() and not tasks.is_canceled() {
+    if tasks.cancel_on_wake(noticed, () => signals.next()) is some(signal) {
+      Interrupt.keep(signal)
+    }
+  }
+
+  Interrupt.signal()
+}
+
+// Goes between the HTTP client and the network. The client connects and sends in one call, so this
+// is the only place to hold back a request that was still connecting.
+pub data Gate { signals: read SignalQueue }
+
+// A busy driver, or one that has just been resumed, can get here before `wait_for_first` has had a
+// turn. So this looks in the queue itself.
+fn Gate.is_shut(self) -> Bool {
+  if not has_come() and @signals.next(wait: 0s) is some(signal) { Interrupt.keep(signal) }
+  has_come()
+}
+
+pub Gate is Net {
+  fn write(self, c: Conn, bytes: [u8]) -> Net.write {
+    if @is_shut() { :canceled } else { Net.write(c, bytes) }
+  }
+
+  fn write_pieces(self, c: Conn, pieces: [[u8]]) -> Net.write_pieces {
+    if @is_shut() { :canceled } else { Net.write_pieces(c, pieces) }
+  }
+
+  fn write_counted(self, c: Conn, bytes: [u8], idle: Duration) -> Net.write_counted {
+    if @is_shut() { :canceled } else { Net.write_counted(c, bytes, idle) }
+  }
+
+  // This one may not wait, so it can't look in the queue.
+  fn write_some(self, c: Conn, bytes: [u8]) -> Net.write_some {
+    if has_come() { :closed } else { Net.write_some(c, bytes) }
+  }
+
+  forward listen, listen_as, accept, connect, connect_public, read, read_some, peek, wait_for_any
+  forward wait_for_close, bytes_written, unacked_bytes, peer_key, cancel_on_close, shutdown
+  forward cancel_holder, close, reset_on_close, is_open, keep_open, attach_to_task
+}
