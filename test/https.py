@@ -53,6 +53,18 @@ def handshakes_that_time_out_do_not_lighten_the_load():
     assert service.connections == 100, service.connections
 
 
+def a_slow_handshake_is_waited_for_while_the_request_has_time():
+    service = service_with_certificate("slow")
+    trust_only("slow")
+    with service.frozen():
+        driver = start(service.url + "/ok", "1s 1", "--deadline", "40s")
+        service.wait_for_a_caller()
+        time.sleep(11)
+    report = Report(driver)
+    assert report.counts["completed"] == 1 and not report.table("Failed connection")
+    assert service.connections == 1
+
+
 def a_request_that_is_still_connecting_at_an_interrupt_is_not_sent():
     service = service_with_certificate("busy")
     trust_only("busy")
@@ -70,4 +82,5 @@ def a_request_that_is_still_connecting_at_an_interrupt_is_not_sent():
 a_trusted_service_gets_each_request_once()
 a_service_with_a_bad_certificate_gets_no_request()
 handshakes_that_time_out_do_not_lighten_the_load()
+a_slow_handshake_is_waited_for_while_the_request_has_time()
 a_request_that_is_still_connecting_at_an_interrupt_is_not_sent()
