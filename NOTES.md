@@ -27,6 +27,7 @@
 - A response exactly at its deadline is completed. With no response, a deadline that ties with a cancel is expired.
 - Times are when the driver sees things. If it's held up, it expires what's past its deadline without sending it, sends the rest at once as far as the cap allows, and drops what's left.
 - A connection has failed if it can't be made, as with a bad certificate or no file descriptor left, or if it ends without a valid status and headers. It's retried after 10 ms, and the pause doubles up to 500 ms, but shrinks again near the deadline.
+- A TLS handshake that takes 25 s is a failed connection, even if the deadline is later. That's the HTTP library's limit.
 - New connections aren't rationed, however many handshakes time out.
 - Redirects aren't followed, and no status is retried.
 - A response that isn't a 2xx and has over 16 MiB of body is completed without reading the rest, which is the HTTP library's limit. If its headers announce that much, it's timed only to them. A response with over 256 KiB of headers is completed in the same way.

@@ -7,10 +7,14 @@ pub type Attempt = answered(status: u16) | failed(reason: Text)
 pub type Service { api: web.Client }
   claim @api.retry is none
 
-pub fn at(url: Url) -> Service { Service { api: web.Client { site: web.site(url) } } }
+pub fn at(url: Url) -> Service {
+  // This gives a TLS handshake 25 s, which is the most that the client allows, in place of 10 s.
+  network = web.Network { connect_timeout: forever }
+  Service { api: web.Client { site: web.site(url), network } }
+}
 
 // Sends a GET, and returns once the whole response has come. The attempt ends early at the task's
-// deadline, which is the only time limit.
+// deadline, which is the only time limit apart from the handshake's.
 pub fn Service.attempt(self, number: Int) -> Attempt {
   claim web.Client.open.calls.size == 1
   claim before web.Client.open(api, _, sent, _) {
