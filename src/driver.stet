@@ -3,6 +3,7 @@
 import sockets { SignalQueue }
 import tasks
 import unix { SignalKind }
+import web { Http }
 import ./interrupt
 import ./ledger { Ledger, Request }
 import ./service { Service }
@@ -52,7 +53,11 @@ pub fn run(
 // Stops the run at the first signal. It returns after the grace period or a second signal, which
 // cancels the requests that are still in flight.
 fn watch(signals: SignalQueue, grace: Duration, start: MonotonicTime) -> SignalKind? {
-  claim before Book.stop(now) { is_current(now, start) }
+  // The time is read once the signal has come.
+  claim before Book.stop(now) {
+    is_current(now, start) and after interrupt.wait_for_first(_) returned _ { since called }
+  }
+
   claim (result is not none) == Book.stop called
 
   signal = try interrupt.wait_for_first(signals)
@@ -149,6 +154,13 @@ fn send_until_answered(target: Service, request: Request, start: MonotonicTime) 
       and Service.attempt.calls.size < Book.may_send.calls.size
       and every Service.attempt(_, _) returned earlier { earlier is :failed(_) }
   }
+
+  // Permission goes stale, so there's no pause between it and the attempt.
+  claim before Service.attempt(_, _) {
+    after wait_to_retry returned _ { Book.may_send called }
+  }
+
+  claim never uses tasks except [wait_to_retry, Service.attempt, tasks.is_canceled, Http.close]
 
   claim before Book.may_send(asked, now) {
     asked == request
