@@ -16,6 +16,7 @@ pub fn at(url: Url) -> Service {
 // Sends a GET, and returns once the whole response has come. The attempt ends early at the task's
 // deadline, which is the only time limit apart from the handshake's.
 pub fn Service.attempt(self, number: Int) -> Attempt {
+  claim never uses network except [web.Client.open, web.Call.next, web.Http.close]
   claim web.Client.open.calls.size == 1
   claim before web.Client.open(api, _, sent, _) {
     api.retry is none and sent.effect == :once and sent.max_redirects == 0
@@ -35,6 +36,11 @@ pub fn Service.attempt(self, number: Int) -> Attempt {
 // status, `open` reads up to 16 MiB of the body itself, and fails with the response.
 fn read_response(api: web.Client, request: web.Request) -> Attempt {
   claim if succeeds { last web.Call.next returned false }
+  claim if succeeds {
+    any web.Call.next(finished, _, _) returned false {
+      result == :answered(finished.response.status)
+    }
+  }
 
   var call = api.open("/", request), piece = List<u8>()
   while call.next(edit piece) { piece.clear() }
