@@ -46,19 +46,27 @@ fn Gate.is_shut(self) -> Bool {
 
 pub Gate is Net {
   fn write(self, c: Conn, bytes: [u8]) -> Net.write {
+    claim before Net.write(_, _) { last Gate.is_shut returned false }
+
     if @is_shut() { :canceled } else { Net.write(c, bytes) }
   }
 
   fn write_pieces(self, c: Conn, pieces: [[u8]]) -> Net.write_pieces {
+    claim before Net.write_pieces(_, _) { last Gate.is_shut returned false }
+
     if @is_shut() { :canceled } else { Net.write_pieces(c, pieces) }
   }
 
   fn write_counted(self, c: Conn, bytes: [u8], idle: Duration) -> Net.write_counted {
+    claim before Net.write_counted(_, _, _) { last Gate.is_shut returned false }
+
     if @is_shut() { :canceled } else { Net.write_counted(c, bytes, idle) }
   }
 
   // This one may not wait, so it can't look in the queue.
   fn write_some(self, c: Conn, bytes: [u8]) -> Net.write_some {
+    claim before Net.write_some(_, _) { last has_come returned false }
+
     if has_come() { :closed } else { Net.write_some(c, bytes) }
   }
 
