@@ -35,7 +35,7 @@ Each request that comes due has one outcome:
 
 Percentiles are given twice. "Of completed" leaves out the requests that got no response. "Of all due" ranks those last, and shows `-` where a percentile falls among them. The report also counts statuses and failed connections.
 
-Its last line says how far the driver fell behind the timetable. That delay is part of the response times, and can cause drops, so if it's large you're measuring the driver's machine. The driver uses one core, which reached about 40,000 requests a second over loopback.
+Its last line says how far the driver fell behind the timetable. That delay is part of the response times, and can cause drops, so if it's large you're measuring the driver's machine. It leaves out any delay in reading responses, which also adds to their times. The driver uses one core, which reached about 40,000 requests a second over loopback.
 
 Ctrl-C or SIGTERM stops new sends, waits for the grace period and reports. A second one skips the wait. The program then ends by that signal. Otherwise it exits with 0 whatever the outcomes, with 2 for bad input, or with 1 if the report couldn't be written.
 
@@ -62,11 +62,12 @@ Reading the stages from text is only tested.
 **Sending**
 
 - The bookkeeping starts empty, with the timetable and the options that were given. Each time that it's given is the latest reading of the clock.
-- Each attempt needs the bookkeeping's permission, which is asked for after any pause, and is refused just when the deadline has come or the run was stopped. No attempt follows a response, and a request isn't given up while it has permission.
+- Each attempt needs the bookkeeping's permission, with no pause in between. That's refused just when the deadline has come or the run was stopped. No attempt follows a response, and a request isn't given up while it has permission.
 - A request that's handed to a task is settled once, with its last attempt's status, at a time that's read after that attempt ended.
 - An attempt is one call of the HTTP library, with resending and redirects turned off. Nothing else uses the network.
+- Each write to the network first asks whether a signal has come, and isn't made if the answer is yes.
 
-The waits are only tested: waking when a request is due, the pauses between retries, cutting an attempt off at its deadline, and the grace period. So is that a signal is noticed, and that it's timed from the same start as the requests. What counts as a response, HTTPS, and that the connection pool holds nothing back are only tested too.
+The waits are only tested: waking when a request is due or there's room for it, the pauses between retries, cutting an attempt off at its deadline, and the grace period. So is that a signal is noticed, that the HTTP library's writes go through that check, and that a signal is timed from the same start as the requests. What counts as a response, HTTPS, and that the connection pool holds nothing back are only tested too.
 
 **The report**
 
