@@ -3,7 +3,7 @@
 import os
 import signal
 import time
-from service import Report, Service, start
+from service import Report, Service, padding, response, start
 
 
 def wait_for_arrivals(service, count):
@@ -32,11 +32,14 @@ def an_odd_response_still_completes_its_request():
         assert len(service.arrivals) == 1
 
 
-def only_an_error_is_completed_without_its_huge_body():
-    for status, outcome in [(200, "expired"), (500, "completed")]:
-        service = Service()
-        report = Report(start(f"{service.url}/endless/{status}", "1s 1", "--deadline", "2s"))
-        assert report.counts[outcome] == 1 and len(service.arrivals) == 1
+def a_stalled_response_expires_whatever_its_size_or_status():
+    stalled = [response(status, size, sent=3)
+               for status in [200, 302, 503] for size in [99, 20_000_000, 1 << 40, 1 << 70]]
+    stalled.append(response(200, 99, sent=3, headers=padding(1100)))
+    service = Service(script=stalled)
+    report = Report(start(service.url + "/script", f"1s {len(stalled)}", "--deadline", "2s"))
+    assert report.counts["expired"] == len(service.arrivals) == len(stalled)
+    assert not report.table("Failed connection")
 
 
 def a_connection_is_kept_for_each_request_in_flight():
@@ -116,7 +119,7 @@ def an_interrupt_of_the_largest_timetable_still_reports():
 
 each_request_of_a_ramp_arrives_once_and_never_early()
 an_odd_response_still_completes_its_request()
-only_an_error_is_completed_without_its_huge_body()
+a_stalled_response_expires_whatever_its_size_or_status()
 a_connection_is_kept_for_each_request_in_flight()
 running_out_of_files_is_reported_and_does_not_hold_up_the_timetable()
 a_request_whose_deadline_has_come_does_not_take_the_next_ones_place()

@@ -11,8 +11,19 @@ OK = b"HTTP/1.1 200 OK\r\ncontent-length: 2\r\n\r\nok"
 OUTCOMES = ["completed", "dropped", "expired", "canceled"]
 
 
+def response(status, size, sent=None, headers=()):
+    """A response that announces a body of this size, with all of it or just the bytes `sent`."""
+    lines = [f"HTTP/1.1 {status} X", f"content-length: {size}", *headers, "", ""]
+    return "\r\n".join(lines).encode() + bytes(size if sent is None else sent)
+
+
+def padding(count):
+    return [f"x-{number}: y" for number in range(count)]
+
+
 class Service:
-    def __init__(self, tls=None):
+    def __init__(self, tls=None, script=()):
+        self.script = script  # what /script sends to each request in turn, before it goes quiet
         self.arrivals = []  # (request number, time)
         self.connections = 0
         self.loop = asyncio.new_event_loop()
@@ -65,10 +76,8 @@ class Service:
             case ["stall"]:
                 await reader.read()
                 return False
-            case ["endless", status]:
-                writer.write(f"HTTP/1.1 {status} X\r\ncontent-length: {1 << 40}\r\n\r\n".encode())
-                await reader.read()
-                return False
+            case ["script"]:
+                writer.write(self.script[number])
             case ["in-batches", size]:
                 while len(self.arrivals) < (number // int(size) + 1) * int(size):
                     await asyncio.sleep(0.005)
