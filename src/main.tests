@@ -204,6 +204,32 @@ test "a response is timed to the end of its body, which has to beat the deadline
   })
 }
 
+type Status = Int where 200 <= it <= 599 and it != 204 and it != 304  // Those two have no body.
+type HeaderCount = Int where 0 <= it <= 2000
+type HeaderSize = Int where 1 <= it <= 400
+
+fn padding(count: HeaderCount, size: HeaderSize = 1) -> List<(Text, Text)> {
+  List.filled_by(count, number => ("x-{number}", "y".repeat(size)))
+}
+
+test "no response is timed before its last byte, whatever its status or its headers" (
+  status: Status,
+  headers: HeaderCount,
+  header_size: HeaderSize,
+) with scenarios {
+  with_service(() => {
+    set_peer_behavior("service", Behavior {
+      response: :status(status),
+      headers: padding(headers, header_size),
+      body: "x".repeat(100),
+      send_duration: 2s,
+    })
+
+    printed = drive("1s 1")
+    expect counts(printed) == Counts { expired: 1 } or time_of(printed, "max") >= 2s
+  })
+}
+
 test "a response that races its deadline is counted once" with scenarios {
   with_service(() => {
     delay = each(97..=101) * 1ms

@@ -22,6 +22,11 @@ pub fn Service.attempt(self, number: Int) -> Attempt {
     api.retry is none and sent.effect == :once and sent.max_redirects == 0
   }
 
+  // An answer is a body that was read to its end, or an ending that `judge` accepts. Either of
+  // these options would have the client pass off the start of a response as all of it.
+  claim read_response returned result or judge returned result
+  claim before web.Client.open(_, _, sent, _) { not sent.truncate_body and not sent.status_only }
+
   request = web.Request {
     headers: [("x-request-number", "{number}")],
     effect: :once,  // The client mustn't resend it unseen, since the driver counts each retry.
@@ -51,7 +56,11 @@ fn read_response(api: web.Client, request: web.Request) -> Attempt {
 // waiting for hasn't arrived.
 fn judge(ending: web.SendResult) -> Attempt {
   claim if result is :answered(status) { ending.status() == status }
-  claim if ending is :response(_) { result is :answered(_) }
+
+  // Only the service can end a response. If the client stopped reading first, for whatever reason,
+  // the rest may have stalled.
+  claim (result is :answered(_))
+    == (ending is :response(_) | :truncated(_, :ended_early | :unmarked_end | :stream_reset(_)))
 
   match ending {
     :response(response) => :answered(response.status)
