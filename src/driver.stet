@@ -143,12 +143,12 @@ spec fn is_last_answer(status: u16?) -> Bool {
   if status is some(code) {
     last Service.attempt returned :answered(code)
   } else {
-    every Service.attempt(_, _) returned attempt { attempt is :failed(_) }
+    every Service.attempt(_, _) returned attempt { attempt is not :answered(_) }
   }
 }
 
 fn send_until_answered(target: Service, request: Request, start: MonotonicTime) -> u16? {
-  // Each attempt has the ledger's permission, and none follows a response.
+  // Each attempt has the ledger's permission, and none follows a response, however large.
   claim before Service.attempt(_, _) {
     last Book.may_send returned true
       and Service.attempt.calls.size < Book.may_send.calls.size
@@ -157,16 +157,21 @@ fn send_until_answered(target: Service, request: Request, start: MonotonicTime) 
 
   // Permission goes stale, so there's no pause between it and the attempt.
   claim before Service.attempt(_, _) {
-    after wait_to_retry returned _ { Book.may_send called }
+    after wait_unless_stopped returned _ { Book.may_send called }
   }
 
-  claim never uses tasks except [wait_to_retry, Service.attempt, tasks.is_canceled, Http.close]
+  claim never uses tasks except [
+    wait_unless_stopped,
+    Service.attempt,
+    tasks.is_canceled,
+    Http.close,
+  ]
 
   claim before Book.may_send(asked, now) {
     asked == request
       and is_current(now, start)
       and after Service.attempt(_, _) returned _ { since called }
-      and after wait_to_retry returned _ { since called }
+      and after wait_unless_stopped returned _ { since called }
   }
 
   // It only gives up when the ledger says so.
@@ -177,6 +182,10 @@ fn send_until_answered(target: Service, request: Request, start: MonotonicTime) 
   while Book.may_send(request, since(start)) {
     match target.attempt(request.number) {
       :answered(status) => return status
+      :too_large(_) => {
+        sit_out(request, start)
+        return none
+      }
       // An attempt that we cut short, or may have held back, says nothing about the connection.
       :failed(reason) => if not (tasks.is_canceled() or interrupt.has_come()) {
         Book.note_failure(reason)
@@ -184,13 +193,18 @@ fn send_until_answered(target: Service, request: Request, start: MonotonicTime) 
     }
 
     pause = next_pause(pause, time_left: request.expires - since(start))
-    wait_to_retry(pause)
+    wait_unless_stopped(pause)
   }
 
   none
 }
 
-fn wait_to_retry(pause: Duration) { _ = stopping.wait_until(pause, () => Book.is_stopped()) }
+// Keeps a request's place in flight until its deadline or a stop, as a stalled response would.
+fn sit_out(request: Request, start: MonotonicTime) {
+  while Book.may_send(request, since(start)) { wait_unless_stopped(request.expires - since(start)) }
+}
+
+fn wait_unless_stopped(pause: Duration) { _ = stopping.wait_until(pause, () => Book.is_stopped()) }
 
 // Pauses double, so that retries don't swamp a service that's down. They shrink again near the
 // deadline, so that the time that's left isn't wasted.

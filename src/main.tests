@@ -9,14 +9,14 @@ import server/scenarios {
 
 data Arrival { number: Int, at: Moment }
 
-shared type FakeService { arrivals: List<Arrival> = [] }
+shared type FakeService { arrivals: List<Arrival> = [], status: Int = 200 }
 
 FakeService is Peers {
   fn respond(edit self, request: PeerRequest) -> FakeResponse {
     expect request.route == ["GET", "work"] and request.query.get("size") == "2"
     number = request.header("x-request-number")?.to_int() else panic("every request is numbered")
     @arrivals.push(Arrival { number, at: request.at })
-    FakeResponse {}
+    FakeResponse { status: @status }
   }
 }
 
@@ -230,6 +230,25 @@ test "no response is timed before its last byte, whatever its status or its head
   })
 }
 
+// A 503 that announces 20,000,000 bytes, and is in no hurry to send them.
+fn answer_with_too_much() {
+  Peers.status = 503
+  set_peer_behavior("service", Behavior { body: "x".repeat(20_000_000), send_duration: 1000h })
+}
+
+test "a response that's too large keeps its place until its deadline" with scenarios {
+  with_service(() => {
+    answer_with_too_much()
+    process = begin("1s 4", "--max-in-flight 1 --deadline 600ms")
+    expect process.wait_for_exit(1340ms) is none
+    printed = report_of(process, within: 20ms)
+    expect counts(printed) == Counts { expired: 2, dropped: 2 }
+    expect Peers.arrivals.map(it => it.number) == [0, 3]
+    expect printed.count("-           -\n") == 5
+    expect not printed.contains("Status") and not printed.contains("Failed connection")
+  })
+}
+
 test "a response that races its deadline is counted once" with scenarios {
   with_service(() => {
     delay = each(97..=101) * 1ms
@@ -398,6 +417,28 @@ test "an interrupt cancels retries at once" with scenarios {
     process.signal(:int)
     expect counts(report_of(process, 130, within: 10ms)) == Counts { canceled: 2 }
     expect Peers.arrivals.is_empty()
+  })
+}
+
+test "an interrupt cancels a request at once if its response is too large" with scenarios {
+  with_service(() => {
+    answer_with_too_much()
+    process = begin("1m 1", "--deadline 30s --grace 20s")
+    wait(1500ms)
+    process.signal(:int)
+    printed = report_of(process, 130, within: 10ms)
+    expect printed.starts_with("Interrupted at ") and counts(printed) == Counts { canceled: 2 }
+  })
+}
+
+test "a response that turns out too large in the grace period is canceled then" with scenarios {
+  with_service(() => {
+    set_peer_behavior("service", Behavior { headers: padding(1100), delay: 2s })
+    process = begin("1s 1", "--grace 20s")
+    wait(1s)
+    process.signal(:int)
+    printed = report_of(process, 130, within: 1010ms)
+    expect counts(printed) == Counts { canceled: 1 }
   })
 }
 

@@ -2,7 +2,10 @@
 import system
 import web
 
-pub type Attempt = answered(status: u16) | failed(reason: Text)
+pub type Attempt =
+  | answered(status: u16)
+  | too_large(status: u16)  // A response began, but there's no telling when or whether it ended.
+  | failed(reason: Text)
 
 pub type Service { api: web.Client }
   claim @api.retry is none
@@ -13,8 +16,9 @@ pub fn at(url: Url) -> Service {
   Service { api: web.Client { site: web.site(url), network } }
 }
 
-// Sends a GET, and returns once the whole response has come. The attempt ends early at the task's
-// deadline, which is the only time limit apart from the handshake's.
+// Sends a GET, and returns once the whole response has come or is known to be too large. The
+// attempt ends early at the task's deadline, which is the only time limit apart from the
+// handshake's.
 pub fn Service.attempt(self, number: Int) -> Attempt {
   claim never uses network except [web.Client.open, web.Call.next, web.Http.close]
   claim web.Client.open.calls.size == 1
@@ -55,7 +59,8 @@ fn read_response(api: web.Client, request: web.Request) -> Attempt {
 // Any status is an answer, even if the service broke its body off. But a body that we stopped
 // waiting for hasn't arrived.
 fn judge(ending: web.SendResult) -> Attempt {
-  claim if result is :answered(status) { ending.status() == status }
+  claim if result is :answered(status) | :too_large(status) { ending.status() == status }
+  claim (result is :too_large(_)) == (ending is :too_large(_, _))
 
   // Only the service can end a response. If the client stopped reading first, for whatever reason,
   // the rest may have stalled.
@@ -65,7 +70,8 @@ fn judge(ending: web.SendResult) -> Attempt {
   match ending {
     :response(response) => :answered(response.status)
     :truncated(_, :timed_out | :stalled | :out_of_time) => :failed(ending.describe())
-    :truncated(status, _) | :too_large(status, _) => :answered(status)
+    :truncated(status, _) => :answered(status)
+    :too_large(status, _) => :too_large(status)
     :not_sent(_) | :invalid(_) | :lost(_) | :timed_out | :canceled(_) => :failed(ending.describe())
   }
 }

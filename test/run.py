@@ -25,7 +25,7 @@ def each_request_of_a_ramp_arrives_once_and_never_early():
 
 def an_odd_response_still_completes_its_request():
     for path, status in [("/broken/200", "200"), ("/broken/500", "500"), ("/unsized", "200"),
-                         ("/megabytes/99/200", "200"), ("/megabytes/99/500", "500")]:
+                         ("/megabytes/99/200", "200"), ("/megabytes/16/500", "500")]:
         service = Service()
         report = Report(start(service.url + path, "1s 1"))
         assert report.counts["completed"] == 1 and report.table("Status") == {status: 1}
@@ -40,6 +40,28 @@ def a_stalled_response_expires_whatever_its_size_or_status():
     report = Report(start(service.url + "/script", f"1s {len(stalled)}", "--deadline", "2s"))
     assert report.counts["expired"] == len(service.arrivals) == len(stalled)
     assert not report.table("Failed connection")
+
+
+def a_response_over_a_limit_never_arrives_even_if_it_is_whole():
+    service = Service(script=[response(503, 16 << 20), response(503, (16 << 20) + 1),
+                              response(200, 99, sent=0, headers=padding(1100))])
+    report = Report(start(service.url + "/script", "3s 1", "--deadline", "500ms"))
+    assert report.counts == {"completed": 1, "dropped": 0, "expired": 2, "canceled": 0}
+    assert report.table("Status") == {"503": 1}
+    assert not report.table("Failed connection") and len(service.arrivals) == 3
+
+
+def headers_are_read_up_to_their_limits():
+    room = (256 << 10) - len(response(202, 0, headers=["x: "]))
+    service = Service(script=[
+        response(200, 0, headers=padding(1023)),  # content-length is one more
+        response(201, 0, headers=padding(1024)),
+        response(202, 0, headers=["x: " + "y" * room]),
+        response(203, 0, headers=["x: " + "y" * (room + 1)]),
+    ])
+    report = Report(start(service.url + "/script", "100ms 40", "--deadline", "2s"))
+    assert report.table("Status") == {"200": 1, "202": 1}
+    assert report.counts["expired"] == 2 and len(service.arrivals) == 4
 
 
 def a_connection_is_kept_for_each_request_in_flight():
@@ -120,6 +142,8 @@ def an_interrupt_of_the_largest_timetable_still_reports():
 each_request_of_a_ramp_arrives_once_and_never_early()
 an_odd_response_still_completes_its_request()
 a_stalled_response_expires_whatever_its_size_or_status()
+a_response_over_a_limit_never_arrives_even_if_it_is_whole()
+headers_are_read_up_to_their_limits()
 a_connection_is_kept_for_each_request_in_flight()
 running_out_of_files_is_reported_and_does_not_hold_up_the_timetable()
 a_request_whose_deadline_has_come_does_not_take_the_next_ones_place()
