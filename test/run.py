@@ -3,7 +3,7 @@
 import os
 import signal
 import time
-from service import Report, Service, padding, response, start
+from service import Report, Service, chunked, padding, response, start
 
 
 def wait_for_arrivals(service, count):
@@ -25,6 +25,7 @@ def each_request_of_a_ramp_arrives_once_and_never_early():
 
 def an_odd_response_still_completes_its_request():
     for path, status in [("/broken/200", "200"), ("/broken/500", "500"), ("/unsized", "200"),
+                         ("/broken-chunk/200", "200"), ("/broken-chunk/500", "500"),
                          ("/megabytes/99/200", "200"), ("/megabytes/16/500", "500")]:
         service = Service()
         report = Report(start(service.url + path, "1s 1"))
@@ -39,6 +40,16 @@ def a_stalled_response_expires_whatever_its_size_or_status():
     service = Service(script=stalled)
     report = Report(start(service.url + "/script", f"1s {len(stalled)}", "--deadline", "2s"))
     assert report.counts["expired"] == len(service.arrivals) == len(stalled)
+    assert not report.table("Failed connection")
+
+
+def a_stall_is_not_hidden_by_chunks_that_can_not_be_read():
+    bodies = ["2\r\nok\r\n0\r\nx: " + "y" * 9000,  # a long trailer
+              "2;x=" + "y" * 17000 + "\r\nok\r\n",  # a long chunk extension
+              "not a size\r\n"]
+    service = Service(script=[chunked(status, body) for status in [200, 503] for body in bodies])
+    report = Report(start(service.url + "/script", "100ms 60", "--deadline", "2s"))
+    assert report.counts["expired"] == len(service.arrivals) == 6
     assert not report.table("Failed connection")
 
 
@@ -142,6 +153,7 @@ def an_interrupt_of_the_largest_timetable_still_reports():
 each_request_of_a_ramp_arrives_once_and_never_early()
 an_odd_response_still_completes_its_request()
 a_stalled_response_expires_whatever_its_size_or_status()
+a_stall_is_not_hidden_by_chunks_that_can_not_be_read()
 a_response_over_a_limit_never_arrives_even_if_it_is_whole()
 headers_are_read_up_to_their_limits()
 a_connection_is_kept_for_each_request_in_flight()

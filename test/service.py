@@ -17,6 +17,10 @@ def response(status, size, sent=None, headers=()):
     return "\r\n".join(lines).encode() + bytes(size if sent is None else sent)
 
 
+def chunked(status, body):
+    return f"HTTP/1.1 {status} X\r\ntransfer-encoding: chunked\r\n\r\n{body}".encode()
+
+
 def padding(count):
     return [f"x-{number}: y" for number in range(count)]
 
@@ -84,6 +88,9 @@ class Service:
                 writer.write(OK)
             case ["broken", status]:
                 writer.write(b"HTTP/1.1 %s X\r\ncontent-length: 99\r\n\r\nhalf" % status.encode())
+                return False
+            case ["broken-chunk", status]:
+                writer.write(chunked(status, "9\r\nhalf"))
                 return False
             case ["unsized"]:
                 writer.write(b"HTTP/1.0 200 OK\r\n\r\nok")
