@@ -57,10 +57,10 @@ fn read_response(api: web.Client, request: web.Request) -> Attempt {
 }
 
 // Any status is an answer, even if the service broke its body off. But a body that we stopped
-// waiting for hasn't arrived.
+// reading or waiting for hasn't arrived.
 fn judge(ending: web.SendResult) -> Attempt {
   claim if result is :answered(status) | :too_large(status) { ending.status() == status }
-  claim (result is :too_large(_)) == (ending is :too_large(_, _))
+  claim (result is :too_large(_)) == (ending is :too_large(_, _) | :truncated(_, :bad_framing))
 
   // Only the service can end a response. If the client stopped reading first, for whatever reason,
   // the rest may have stalled.
@@ -69,9 +69,10 @@ fn judge(ending: web.SendResult) -> Attempt {
 
   match ending {
     :response(response) => :answered(response.status)
-    :truncated(_, :timed_out | :stalled | :out_of_time) => :failed(ending.describe())
-    :truncated(status, _) => :answered(status)
-    :too_large(status, _) => :too_large(status)
+    :truncated(status, :ended_early | :unmarked_end | :stream_reset(_)) => :answered(status)
+    // The client calls it bad framing when trailers or chunk extensions are over its limits.
+    :too_large(status, _) | :truncated(status, :bad_framing) => :too_large(status)
+    :truncated(_, _) => :failed(ending.describe())
     :not_sent(_) | :invalid(_) | :lost(_) | :timed_out | :canceled(_) => :failed(ending.describe())
   }
 }
