@@ -21,6 +21,7 @@ shared port Book = Ledger {
   next,
   may_send,
   note_failure,
+  note_too_large,
   settle,
   stop,
   is_stopped,
@@ -40,6 +41,7 @@ pub fn run(
   claim never uses Service.attempt except [send_until_answered]
   claim never uses send_until_answered except [carry_out]
   claim never uses Book.settle except [carry_out]
+  claim never uses Book.note_too_large except [send_until_answered]
   claim never uses Book.next except [next_request]
   claim never uses Book.stop except [watch]
 
@@ -178,11 +180,18 @@ fn send_until_answered(target: Service, request: Request, start: MonotonicTime) 
   claim is_last_answer(result)
   claim result is not none or last Book.may_send returned false
 
+  // A response that's too large is noted once, under its own status, and isn't a failed connection.
+  claim after Service.attempt(_, _) returned :too_large(_) { Book.note_too_large called }
+  claim before Book.note_too_large(status) { last Service.attempt returned :too_large(status) }
+  claim Book.note_too_large.calls.size <= 1
+  claim before Book.note_failure(_) { last Service.attempt returned :failed(_) }
+
   var pause = 0s
   while Book.may_send(request, since(start)) {
     match target.attempt(request.number) {
       :answered(status) => return status
-      :too_large(_) => {
+      :too_large(status) => {
+        Book.note_too_large(status)
         sit_out(request, start)
         return none
       }

@@ -32,6 +32,7 @@ pub type Ledger {
 
   pub readonly latencies: Latencies = Latencies.new(),
   pub readonly statuses: Map<u16, Int> = Map(),
+  pub readonly too_large: Map<u16, Int> = Map(),  // responses that weren't read, by their status
   pub readonly failures: Map<Text, Int> = Map(),  // failed attempts, by their reason
   pub readonly worst_lag: Elapsed = 0s,           // the latest that the driver got to a request
 }
@@ -186,6 +187,17 @@ pub fn Ledger.note_failure(edit self, reason: Str) {
   claim identical(self, Ledger { ..old self, failures: @failures })
 
   @failures.increment(reason)
+}
+
+// This isn't an outcome. The request stays in flight, as one that's had no response.
+pub fn Ledger.note_too_large(edit self, status: u16) {
+  claim identical(self, Ledger { ..old self, too_large: @too_large })
+  claim every code: u16 {
+    gained = if code == status { 1 } else { 0 }
+    (@too_large.get(code) else 0) == ((old @too_large).get(code) else 0) + gained
+  }
+
+  @too_large.get_or_insert(status, 0) += 1
 }
 
 // Gives a request in flight its one outcome. `status` is that of its response, if one came. The

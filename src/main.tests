@@ -61,10 +61,18 @@ data Counts { completed: Int = 0, dropped: Int = 0, expired: Int = 0, canceled: 
 
 fn count(printed: Str, label: Str) -> Int { cell(printed, label).to_int() else panic("no {label}") }
 
+// Returns the rows under a heading, with one space between their cells.
+fn rows(printed: Str, heading: Str) -> List<Text> {
+  section =
+    printed.split_text("\n\n").first_where(it => it.starts_with("{heading} ")) else return []
+  section.lines()[1..].map(row => row.words().list().join(" "))
+}
+
+fn too_large(printed: Str) -> List<Text> { rows(printed, "Too large to read") }
+
 // Adds up the table of statuses.
 fn responses(printed: Str) -> Int {
-  section = printed.split_text("\n\n").first_where(it => it.starts_with("Status ")) else return 0
-  section.lines()[1..].sum(row => row.words().last()?.to_int() else panic("no count in {row}"))
+  rows(printed, "Status").sum(row => row.words().last()?.to_int() else panic("no count in {row}"))
 }
 
 fn counts(printed: Str) -> Counts {
@@ -226,7 +234,11 @@ test "no response is timed before its last byte, whatever its status or its head
     })
 
     printed = drive("1s 1")
-    expect counts(printed) == Counts { expired: 1 } or time_of(printed, "max") >= 2s
+    if too_large(printed).is_empty() {
+      expect counts(printed) == Counts { completed: 1 } and time_of(printed, "max") >= 2s
+    } else {
+      expect counts(printed) == Counts { expired: 1 } and too_large(printed) == ["{status} 1"]
+    }
   })
 }
 
@@ -242,7 +254,7 @@ test "a response that's too large keeps its place until its deadline" with scena
     process = begin("1s 4", "--max-in-flight 1 --deadline 600ms")
     expect process.wait_for_exit(1340ms) is none
     printed = report_of(process, within: 20ms)
-    expect counts(printed) == Counts { expired: 2, dropped: 2 }
+    expect counts(printed) == Counts { expired: 2, dropped: 2 } and too_large(printed) == ["503 2"]
     expect Peers.arrivals.map(it => it.number) == [0, 3]
     expect printed.count("-           -\n") == 5
     expect not printed.contains("Status") and not printed.contains("Failed connection")
@@ -267,6 +279,16 @@ test "a response that the driver sees too late is only expired" with scenarios {
     wait(50ms)
     main_host().pause(1s)
     expect counts(report_of(process)) == Counts { expired: 1 } and Peers.arrivals.size == 1
+  })
+}
+
+test "responses that are too large can race each other and their deadlines" with scenarios {
+  with_service(() => {
+    delay = each(50ms, 99ms, 100ms)
+    set_peer_behavior("service", Behavior { headers: padding(1100), delay })
+    printed = simulate(only: [], () => drive("3ms 1000", "--deadline 100ms"))
+    expect counts(printed) == Counts { expired: 3 } and Peers.arrivals.size == 3
+    if delay == 50ms { expect too_large(printed) == ["200 3"] }
   })
 }
 
@@ -428,6 +450,7 @@ test "an interrupt cancels a request at once if its response is too large" with 
     process.signal(:int)
     printed = report_of(process, 130, within: 10ms)
     expect printed.starts_with("Interrupted at ") and counts(printed) == Counts { canceled: 2 }
+    expect too_large(printed) == ["503 2"]
   })
 }
 
@@ -438,7 +461,7 @@ test "a response that turns out too large in the grace period is canceled then" 
     wait(1s)
     process.signal(:int)
     printed = report_of(process, 130, within: 1010ms)
-    expect counts(printed) == Counts { canceled: 1 }
+    expect counts(printed) == Counts { canceled: 1 } and too_large(printed) == ["200 1"]
   })
 }
 

@@ -26,7 +26,11 @@ pub fn text(book: Ledger) -> Text {
 
   sections.push(outcomes(book))
   if book.due > 0 { sections.push(response_times(book)) }
-  if book.completed > 0 { sections.push(statuses(book)) }
+  if book.completed > 0 { sections.push(by_status("Status", book.statuses)) }
+  if not book.too_large.is_empty() {
+    sections.push(by_status("Too large to read", book.too_large))
+  }
+
   if not book.failures.is_empty() { sections.push(failures(book)) }
   sections.push("The driver was at most {milliseconds(book.worst_lag)} behind the timetable.\n")
   sections.join("\n")
@@ -100,9 +104,9 @@ fn nearest_rank(share: Thousandths, population: Size) -> Int {
   Int((i128(share) * population + 999) / 1000)
 }
 
-fn statuses(book: Ledger) -> Text {
-  var rows: List<List<Text>> = [["Status", "responses"]]
-  for status in book.statuses.keys().sorted() { rows.push(["{status}", "{book.statuses[status]}"]) }
+fn by_status(heading: Str, responses: Map<u16, Int>) -> Text {
+  var rows: List<List<Text>> = [[heading, "responses"]]
+  for status in responses.keys().sorted() { rows.push(["{status}", "{responses[status]}"]) }
   columns(rows)
 }
 

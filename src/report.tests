@@ -58,6 +58,23 @@ test "failed attempts are counted by their reason" {
     """)
 }
 
+test "responses that were too large come between the statuses and the failed connections" {
+  var book = finished_run(answered: 90)
+  book.note_failure("reset")
+  for status in [u16(503), 200, 503] { book.note_too_large(status) }
+  expect text(book).contains("""
+    Status  responses
+    200            87
+    503             3
+
+    Too large to read  responses
+    200                        1
+    503                        2
+
+    Failed connection  attempts
+    """)
+}
+
 test "a run that's interrupted before anything is due still has a report" {
   var book = Ledger.new(timetable_file.parse("5s 0\n1s 7"), 1, 1s)
   book.stop(2s)

@@ -50,6 +50,7 @@ def a_stall_is_not_hidden_by_chunks_that_can_not_be_read():
     service = Service(script=[chunked(status, body) for status in [200, 503] for body in bodies])
     report = Report(start(service.url + "/script", "100ms 60", "--deadline", "2s"))
     assert report.counts["expired"] == len(service.arrivals) == 6
+    assert report.table("Too large to read") == {"200": 3, "503": 3}
     assert not report.table("Failed connection")
 
 
@@ -59,6 +60,7 @@ def a_response_over_a_limit_never_arrives_even_if_it_is_whole():
     report = Report(start(service.url + "/script", "3s 1", "--deadline", "500ms"))
     assert report.counts == {"completed": 1, "dropped": 0, "expired": 2, "canceled": 0}
     assert report.table("Status") == {"503": 1}
+    assert list(report.table("Too large to read").items()) == [("200", 1), ("503", 1)]
     assert not report.table("Failed connection") and len(service.arrivals) == 3
 
 
@@ -72,6 +74,7 @@ def headers_are_read_up_to_their_limits():
     ])
     report = Report(start(service.url + "/script", "100ms 40", "--deadline", "2s"))
     assert report.table("Status") == {"200": 1, "202": 1}
+    assert report.table("Too large to read") == {"201": 1, "203": 1}
     assert report.counts["expired"] == 2 and len(service.arrivals) == 4
 
 
