@@ -1,7 +1,9 @@
 #!/usr/bin/env python3
 """Runs the built program against a real service. The limits on time allow for a busy machine."""
+import fcntl
 import os
 import signal
+import termios
 import time
 from service import Report, Service, chunked, padding, response, start
 
@@ -153,6 +155,45 @@ def an_interrupt_of_the_largest_timetable_still_reports():
         assert report.due == int(report.cell("Interrupted at").replace(".", "")) + 1
 
 
+def a_hangup_is_an_interrupt():
+    service = Service(script=[response(503, 20_000_000, sent=3)] * 2)
+    driver = start(service.url + "/script", "1m 1", "--deadline", "30s", "--grace", "20s")
+    wait_for_arrivals(service, 2)
+    time.sleep(0.3)
+    driver.send_signal(signal.SIGHUP)
+    driver.wait(timeout=10)
+    report = Report(driver, exit_code=-signal.SIGHUP)
+    assert report.text.startswith("Interrupted at ")
+    assert report.counts["canceled"] == report.due == 2
+    assert report.table("Too large to read") == {"503": 2}
+
+
+def a_hangup_is_ignored_under_nohup():
+    service = Service()
+    driver = start(service.url + "/ok", "2s 10", under=["nohup"])
+    wait_for_arrivals(service, 5)
+    driver.send_signal(signal.SIGHUP)
+    report = Report(driver)
+    assert report.counts["completed"] == 20 and "Interrupted" not in report.text
+
+
+def closing_the_terminal_only_loses_a_report_that_was_going_to_it():
+    for is_redirected in [True, False]:
+        service = Service()
+        window, terminal = os.openpty()
+        output = {} if is_redirected else {"stdout": terminal}
+        driver = start(service.url + "/ok", "1m 10", stderr=terminal, **output,
+                       start_new_session=True,
+                       preexec_fn=lambda: fcntl.ioctl(2, termios.TIOCSCTTY, 0))
+        os.close(terminal)
+        wait_for_arrivals(service, 1)
+        os.close(window)
+        if is_redirected:
+            assert Report(driver, exit_code=-signal.SIGHUP).text.startswith("Interrupted at ")
+        else:
+            assert driver.wait(timeout=20) == 1, driver.returncode
+
+
 each_request_of_a_ramp_arrives_once_and_never_early()
 an_odd_response_still_completes_its_request()
 a_stalled_response_expires_whatever_its_size_or_status()
@@ -167,3 +208,6 @@ a_stall_of_the_driver_itself_shows_in_the_times()
 a_suspended_driver_that_is_interrupted_does_not_send_its_backlog()
 the_highest_rate_does_not_prolong_the_run()
 an_interrupt_of_the_largest_timetable_still_reports()
+a_hangup_is_an_interrupt()
+a_hangup_is_ignored_under_nohup()
+closing_the_terminal_only_loses_a_report_that_was_going_to_it()

@@ -3,6 +3,7 @@ import asyncio
 import contextlib
 import os
 import select
+import signal
 import subprocess
 import threading
 import time
@@ -103,11 +104,13 @@ class Service:
         return True
 
 
-def start(url, timetable, *options, max_files=None):
-    command = [os.environ["PROGRAM"], url, "-", *options]
+def start(url, timetable, *options, max_files=None, under=(), stdout=subprocess.PIPE, **popen):
+    # The tests may have been started with hangups ignored, which the driver would inherit.
+    signal.signal(signal.SIGHUP, signal.SIG_DFL)
+    command = [*under, os.environ["PROGRAM"], url, "-", *options]
     if max_files:
         command = ["sh", "-c", f'ulimit -n {max_files} && exec "$@"', "sh", *command]
-    driver = subprocess.Popen(command, text=True, stdin=subprocess.PIPE, stdout=subprocess.PIPE)
+    driver = subprocess.Popen(command, text=True, stdin=subprocess.PIPE, stdout=stdout, **popen)
     driver.stdin.write(timetable)
     driver.stdin.close()
     return driver
