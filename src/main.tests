@@ -354,10 +354,15 @@ test "whatever the network does, every request is counted once" with scenarios {
   })
 }
 
+// The test runs once for each. A program that ends by a signal has 128 more than its number.
+fn each_interrupt() -> (SignalKind, Int) {
+  each((SignalKind.hup, 129), (SignalKind.int, 130), (SignalKind.term, 143))
+}
+
 test "an interrupt stops new sends, and reports once those in flight are answered" with scenarios {
   with_service(() => {
     set_peer("service", :slow(300ms))
-    (signal, exit_code) = each((SignalKind.int, 130), (SignalKind.term, 143))
+    (signal, exit_code) = each_interrupt()
     process = begin("1m 10")
     wait(450ms)
     process.signal(signal)
@@ -405,14 +410,16 @@ test "the grace period can be set" with scenarios {
 test "a second interrupt ends the wait, but an echo of the first doesn't" with scenarios {
   with_service(() => {
     set_peer("service", :stall)
+    (first, exit_code) = each_interrupt()
+    (second, _) = each_interrupt()
     process = begin("1m 1", "--grace 1m")
     wait(500ms)
-    process.signal(:int)
+    process.signal(first)
     wait(10ms)
-    process.signal(:int)
+    process.signal(second)
     expect process.wait_for_exit(1s) is none
-    process.signal(:int)
-    expect counts(report_of(process, 130, within: 10ms)) == Counts { canceled: 1 }
+    process.signal(second)
+    expect counts(report_of(process, exit_code, within: 10ms)) == Counts { canceled: 1 }
   })
 }
 
@@ -447,8 +454,9 @@ test "an interrupt cancels a request at once if its response is too large" with 
     answer_with_too_much()
     process = begin("1m 1", "--deadline 30s --grace 20s")
     wait(1500ms)
-    process.signal(:int)
-    printed = report_of(process, 130, within: 10ms)
+    (signal, exit_code) = each_interrupt()
+    process.signal(signal)
+    printed = report_of(process, exit_code, within: 10ms)
     expect printed.starts_with("Interrupted at ") and counts(printed) == Counts { canceled: 2 }
     expect too_large(printed) == ["503 2"]
   })
@@ -501,8 +509,9 @@ test "whatever the driver was doing, nothing reaches the service after an interr
 
     // The driver doesn't run between these. In this order, its timers are ahead of the interrupt.
     process.signal(:cont)
-    process.signal(:int)
-    _ = counts(report_of(process, 130))
+    (signal, exit_code) = each_interrupt()
+    process.signal(signal)
+    _ = counts(report_of(process, exit_code))
     expect Peers.arrivals.size == arrived
   })
 }
