@@ -82,8 +82,9 @@ fn run(options: Options) -> u8 {
   target = find_service(options.url)
   blank = Ledger.new(read_timetable(options.timetable), options.max_in_flight, options.deadline)
 
-  // Signals are caught until the report is out, so that a late one can't lose it.
-  sockets.receive_signals([:int, :term], signals => {
+  // Signals are caught until the report is out, so that a late one can't lose it. Under nohup, a
+  // hangup never reaches this queue.
+  sockets.receive_signals([:int, :term, :hup], signals => {
     pool = new_pool(options.max_in_flight)
     (book, signal) = with Interrupt = FirstSignal.new(), Net = Gate { signals }, Http = take pool {
       driver.run(target, blank, signals, options.grace)
