@@ -20,7 +20,7 @@ A rate is from 0 to 1000000, with up to three decimal places. A length is writte
 
 | Option | Default | Meaning |
 |-|-|-|
-| `--max-in-flight N` | 1000 | The cap on requests in flight, including those waiting to retry |
+| `--max-in-flight N` | 1000 | The cap on requests in flight, including those waiting to retry and those whose response was too large |
 | `--deadline TIME` | 10s | How long a request has, from when it was due |
 | `--grace TIME` | 2s | How long to wait for the requests in flight after an interrupt |
 
@@ -28,16 +28,36 @@ A rate is from 0 to 1000000, with up to three decimal places. A length is writte
 
 Each request that comes due has one outcome:
 
-- **completed**: a response came by the deadline, with any status.
+- **completed**: a response came by the deadline, with any status. It's timed to its last byte, or to when the service broke its body off.
 - **dropped**: the cap left no room, so it wasn't sent.
 - **expired**: its deadline passed first. Failed connections are retried until then.
 - **canceled**: the run was interrupted first.
 
-Percentiles are given twice. "Of completed" leaves out the requests that got no response. "Of all due" ranks those last, and shows `-` where a percentile falls among them. The report also counts statuses and failed connections.
+Percentiles are given twice. "Of completed" leaves out the requests that got no response. "Of all due" ranks those last, and shows `-` where a percentile falls among them. The report also counts statuses, responses that were too large to read, and failed connections.
 
 Its last line says how far the driver fell behind the timetable. That delay is part of the response times, and can cause drops, so if it's large you're measuring the driver's machine. It leaves out any delay in reading responses, which also adds to their times. The driver uses one core, which reached about 40,000 requests a second over loopback.
 
-Ctrl-C or SIGTERM stops new sends, waits for the grace period and reports. A second one skips the wait. The program then ends by that signal. Otherwise it exits with 0 whatever the outcomes, with 2 for bad input, or with 1 if the report couldn't be written.
+## Responses that are too large to read
+
+The driver reads at most:
+
+- 16 MiB of body, if the status isn't a 2xx
+- 256 KiB of headers
+- 1,024 headers
+
+A response that's over a limit, or announces that it will be, never counts as having arrived, even if the service sent all of it. It has no response time, and is listed under "Too large to read" and not among the statuses or the failed connections. Its request isn't retried. It keeps its place in flight and expires at its deadline, unless an interrupt comes first, which cancels it at once.
+
+The same goes for a chunked body with over 8 KiB of trailers or about 16 KiB of chunk extensions, and for one whose chunks are garbled, since the HTTP library doesn't tell those apart.
+
+A smaller error body can take up to 16 MiB of memory for each request in flight. A 2xx's body is thrown away as it comes.
+
+## Interrupts and exit codes
+
+Ctrl-C, SIGTERM or a hangup (SIGHUP) stops new sends, waits for the grace period and reports. A second one skips the wait. Under `nohup` a hangup is ignored.
+
+A retry is a new send, and so is a request that's still connecting. But a write that was already being made when the signal came may still arrive.
+
+After the report, the program ends by the first signal. With no signal it exits with 0 whatever the outcomes, or with 2 for bad input. Either way it exits with 1 if the report couldn't be written, as when the terminal has gone.
 
 ## What's proved, and what isn't
 
@@ -56,7 +76,7 @@ Reading the stages from text is only tested.
 - The four outcomes and the requests in flight always add up to the requests that were taken up. None is taken up twice or before it's due.
 - The cap is never exceeded, and a request is dropped only when the cap is reached by requests whose deadlines haven't come.
 - A request in flight is completed exactly when its response came by the deadline, and its time runs from when it was due. Nothing is canceled unless the run was stopped.
-- Each completed request is counted under its own status, and no other request is counted under any.
+- Each completed request is counted under its own status, and no other request is in the table of statuses.
 - The lag that's kept is the worst one so far.
 
 **Sending**
@@ -65,9 +85,11 @@ Reading the stages from text is only tested.
 - Each attempt needs the bookkeeping's permission, with no pause in between. That's refused just when the deadline has come or the run was stopped. No attempt follows a response, and a request isn't given up while it has permission.
 - A request that's handed to a task is settled once, with its last attempt's status, at a time that's read after that attempt ended.
 - An attempt is one call of the HTTP library, with resending and redirects turned off. Nothing else uses the network.
+- An attempt has an answer only if the HTTP library read the response to its end, or says that the service broke it off.
+- A response that the library gives up on for its size or its chunks isn't an answer or a failed connection, and isn't retried. It's noted once as too large, under its own status.
 - Each write to the network first asks whether a signal has come, and isn't made if the answer is yes.
 
-The waits are only tested: waking when a request is due or there's room for it, the pauses between retries, cutting an attempt off at its deadline, and the grace period. So is that a signal is noticed, that the HTTP library's writes go through that check, and that a signal is timed from the same start as the requests. What counts as a response, HTTPS, and that the connection pool holds nothing back are only tested too.
+The waits are only tested: waking when a request is due or there's room for it, the pauses between retries, cutting an attempt off at its deadline, and the grace period. So is that each of the three signals is noticed, that the HTTP library's writes go through that check, and that a signal is timed from the same start as the requests. How the library reads a response and where its limits are, HTTPS, and that the connection pool holds nothing back are only tested too.
 
 **The report**
 
