@@ -540,3 +540,18 @@ test "bad input is refused before anything is sent" with scenarios {
     expect Peers.arrivals.is_empty()
   })
 }
+
+test "a refusal says what's wrong" with scenarios {
+  with_service(() => {
+    write_file("plan.txt", "1s 10\n\n1s 1000001\n")
+    (command, input, complaint) = each(
+      ("http://127.0.0.1:1/ -", "# only a pause\n5s 0\n", "requests"),
+      ("http://127.0.0.1:1/ plan.txt", "", "line 3"),
+      ("http://127.0.0.1:1/ - --deadline 0s", "1s 1\n", "deadline"),
+      ("ftp://127.0.0.1:1/ -", "1s 1\n", "URL"),
+    )
+
+    ended = run_command(command, input: input)
+    expect ended.exit_code == 2 and ended.stdout == "" and ended.stderr.contains(complaint)
+  })
+}
