@@ -1,10 +1,7 @@
 # Notes
 
 ## Open questions
-- **Is a body with garbled chunks broken off, or too large?** The HTTP library stops reading at a
-  garbled chunk, at over 8 KiB of trailers and at over about 16 KiB of chunk extensions, and reports
-  them all alike. Completing those would let a stall look fast, which breaks rule 3. So they all
-  count as too large to read, even if the service then closes the connection.
+None.
 
 ## Rules that must always hold
 1. Every request that comes due is counted exactly once: completed, dropped, expired or canceled.
@@ -16,6 +13,9 @@
    deadline has come doesn't count against another.
 5. A request is completed only if its response came by its deadline, and no attempt begins after that.
 6. After Ctrl-C, SIGTERM or a hangup, nothing more is sent, and the report still comes.
+7. Each request that came due is in exactly one slice, so the rows add up to the report's counts.
+8. No slice passes unless its share really was good, however the run ended.
+9. After an early stop, nothing more is sent.
 
 ## Other rules
 - Requests are numbered from 0, and request n is due when the area under the rate passes n. So the first is due as soon as the rate is above 0, and `1s 2.5` has three.
@@ -34,3 +34,10 @@
 - A request that's waiting to retry is canceled as soon as the interrupt comes. One that's still connecting isn't sent, and is canceled when its connection is made or the grace period ends. Connections that fail after the interrupt aren't listed.
 - A signal within 200 ms of the first doesn't count as a second one.
 - Percentiles are by nearest rank. A deadline is at most 365 days.
+- The limit of 10,000 slices also holds without `--every`, where it's a limit on stages. With slices off there's none.
+- "Held" compares rates as the table shows them, rounded down, so it never names the same rate as "Gave way".
+- If nothing came due, the table of slices still has its headings.
+- Requests that the driver drops or expires in one go all get that outcome, even if the first of them is enough for an early stop.
+- The report begins `Stopped at` even if the outcome that failed a slice was the run's last.
+- Of a signal and an early stop, the one that the driver sees first stops the run. So a slice that fails after an interrupt changes neither the first line nor the wait.
+- After an early stop, even a signal within 200 ms skips the wait.
