@@ -35,6 +35,16 @@ pub fn Stage.load(self, elapsed: Int) -> i128 {
   (2 * time * @from.units * @micros + rise * time * time + @micros - 1) / @micros
 }
 
+// Returns the mean rate between two times in the stage, rounded down.
+pub fn Stage.mean_rate(self, start: Int, end: Int) -> Rate {
+  require 0 <= start < end <= @micros
+
+  // It's the rate halfway between them.
+  halves = i128(start) + end
+  weighted = (2 * @micros - halves) * @from.units + halves * @to.units
+  Rate(Thousandths.units(Int(weighted / (2 * @micros))))
+}
+
 // The area of a trapezoid is its width times the mean of its sides, which here are the rates at the
 // start and at `elapsed`. This is in parts, and is multiplied by the stage's length to keep it
 // whole.

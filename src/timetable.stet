@@ -3,11 +3,14 @@
 //
 // Nothing is stored for each request, so a long run takes no more memory than a short one.
 import ./stage {
-  Stage, load_keeps_below_peak, load_never_falls, max_micros, parts_per_request, scaled_area,
+  Length, Rate, Stage, load_keeps_below_peak, load_never_falls, max_micros, parts_per_request,
+  scaled_area,
 }
 
 // The highest rate is one request in each microsecond.
 const max_load = i128(max_micros) * parts_per_request
+
+pub const max_slices = 10_000
 
 type Micros = Int where 0 <= it <= max_micros
 type Load = i128 where 0 <= it <= max_load
@@ -36,7 +39,12 @@ pub type Timetable { spans: List<Span> = [], micros: Micros = 0, whole_load: Loa
   }
   claim every span in @spans { span.end() <= @micros and span.load_after() <= @whole_load }
 
+// The part of the timetable that a slice covers. Its requests are numbered from `first`, up to but
+// not including `end`.
+pub data Period { start: Duration, length: Duration, rate: Rate, first: Size, end: Size }
+
 pub type TooLong {}
+pub type TooManySlices {}
 
 pub spec fn Timetable.stages(self) -> [Stage] { @spans.map(span => span.stage) }
 
@@ -81,6 +89,29 @@ pub fn Timetable.due_at(self, number: Int) -> Duration {
   }
 
   low * 1us
+}
+
+// Cuts each stage into periods of this length, from its own start, so its last may be shorter.
+pub fn Timetable.cut(self, length: Length) -> List<Period> {
+  var periods = List<Period>()
+  for span in @spans {
+    var start = span.start
+    while start < span.end() {
+      if periods.size == max_slices { fail TooManySlices {} }
+      end = min(start + length, span.end())
+      periods.push(Period {
+        start: start * 1us,
+        length: (end - start) * 1us,
+        rate: span.stage.mean_rate(start - span.start, end - span.start),
+        first: @due_before(start),
+        end: @due_before(end),
+      })
+
+      start = end
+    }
+  }
+
+  periods
 }
 
 fn Timetable.due_before(self, micros: Int) -> Int { requests_begun(@load(micros)) }

@@ -86,3 +86,31 @@ test "requests are due in order, at any size" (stages: List<Stage>, pick: u64) {
   number = Int(pick % u64(timetable.size() - 1))
   expect timetable.due_at(number) < timetable.due_at(number + 1)
 }
+
+fn periods_of(stages: [Stage], length: Duration) -> List<Period> {
+  timetable_of(stages).cut(length.micros())
+}
+
+test "each stage is cut from its own start, and its last period may be shorter" {
+  periods = periods_of([ramp(900ms, 0, 10), ramp(250ms, 0, 0), ramp(500ms, 5, 5)], 200ms)
+  expect periods.map(it => it.start.ms()) == [0, 200, 400, 600, 800, 900, 1100, 1150, 1350, 1550]
+  expect periods.map(it => it.length.ms()) == [200, 200, 200, 200, 100, 200, 50, 200, 200, 100]
+  expect periods.map(it => it.rate) == [1.111, 3.333, 5.555, 7.777, 9.444, 0, 0, 5, 5, 5]
+  expect periods.map(it => it.end - it.first) == [1, 0, 1, 2, 1, 0, 0, 1, 1, 0]
+}
+
+test "a request that's due just as a period begins belongs to it" {
+  expect periods_of([ramp(1s, 4, 4)], 500ms).map(it => (it.first, it.end)) == [(0, 2), (2, 4)]
+  expect periods_of([ramp(1s, 4, 4)], 500_001us).map(it => (it.first, it.end)) == [(0, 3), (3, 4)]
+}
+
+test "there can be 10,000 periods, empty ones included" {
+  expect periods_of([ramp(500ms, 1, 1), ramp(9999s, 0, 0)], 1s).size == 10_000
+  expect periods_of([ramp(500ms, 1, 1), ramp(9_999_500ms, 0, 0)], 1s) fails TooManySlices {}
+  expect periods_of([ramp(24h * 365, 1, 1)], 1us) fails TooManySlices {}
+}
+
+test "the longest and steepest ramp has its mean rates" {
+  periods = periods_of([ramp(24h * 365, 1_000_000, 0)], 24h * 73)
+  expect periods.map(it => it.rate) == [900_000, 700_000, 500_000, 300_000, 100_000]
+}
