@@ -1,6 +1,8 @@
 // Decides what happens to each request, and keeps the counts. It uses no ports: each method is told
 // the time, which counts from the start of the run.
 import ./latencies { Latencies }
+import ./slice { Miss }
+import ./slices { Slices, Slicing }
 import ./timetable { Timetable, due_from_its_time, due_never_falls }
 
 pub type Cap = Int where it >= 1, "must be at least 1"
@@ -35,6 +37,7 @@ pub type Ledger {
   pub readonly too_large: Map<u16, Int> = Map(),  // responses that weren't read, by their status
   pub readonly failures: Map<Text, Int> = Map(),  // failed attempts, by their reason
   pub readonly worst_lag: Elapsed = 0s,           // the latest that the driver got to a request
+  pub readonly slices: Slices?,                   // the same outcomes, by when they were due
 }
   claim @due == @completed + @dropped + @expired + @canceled + @in_flight.size
   claim @canceled == 0 or @is_stopped()
@@ -49,12 +52,24 @@ pub type Ledger {
       and @deadline == old @deadline
   }
 
-pub fn Ledger.new(take timetable: Timetable, max_in_flight: Cap, deadline: Deadline) -> Ledger {
-  claim identical(result.timetable, timetable)
-  claim result.max_in_flight == max_in_flight and result.deadline == deadline
-  claim result.due == 0 and result.stopped_at is none and result.worst_lag == 0s
+pub fn Ledger.new(
+  take timetable: Timetable,
+  max_in_flight: Cap,
+  deadline: Deadline,
+  slicing: Slicing? = none,
+) -> Ledger {
+  claim succeeds or slicing is not none
+  claim if succeeds {
+    identical(result.timetable, timetable)
+      and result.max_in_flight == max_in_flight
+      and result.deadline == deadline
+      and result.due == 0
+      and result.stopped_at is none
+      and result.worst_lag == 0s
+  }
 
-  Ledger { timetable, max_in_flight, deadline }
+  sliced = slicing.map(asked => Slices.new(timetable, asked))
+  Ledger { timetable, max_in_flight, deadline, slices: sliced }
 }
 
 pub fn Ledger.is_stopped(self) -> Bool { @stopped_at is not none }
@@ -118,8 +133,7 @@ pub fn Ledger.next(edit self, now: Elapsed) -> Step {
 
   if @due < arrived {
     if @in_flight.any((_, due) => due + @deadline <= now) { return :wait_for_room }
-    @dropped += arrived - @due
-    @due = arrived
+    @skip_to(arrived, :dropped)
   }
 
   if @due == @timetable.size() { :finished } else { :wait_until(@timetable.due_at(@due)) }
@@ -140,10 +154,21 @@ pub fn Ledger.stop(edit self, now: Elapsed) {
   @catch_up(now)
   @stopped_at = now
   arrived = @timetable.due_by(now)
-  if @due < arrived {
-    @canceled += arrived - @due
-    @due = arrived
+  if @due < arrived { @skip_to(arrived, :canceled) }
+}
+
+// Gives one outcome to all the requests below `end` that haven't been dealt with.
+fn Ledger.skip_to(edit self, end: Int, miss: Miss) {
+  require @due <= end <= @timetable.size() and (miss != :canceled or @is_stopped())
+
+  match miss {
+    :dropped => @dropped += end - @due
+    :expired => @expired += end - @due
+    :canceled => @canceled += end - @due
   }
+
+  if edit @slices is some(sliced) { sliced.count_misses(miss, @due, end) }
+  @due = end
 }
 
 spec fn Ledger.overdue_unsent(self, now: Duration) -> Int {
@@ -167,12 +192,11 @@ fn Ledger.catch_up(edit self, now: Elapsed) {
   if @due < @timetable.due_by(now) { @worst_lag = max(@worst_lag, now - @timetable.due_at(@due)) }
   overdue = @timetable.due_by(now - @deadline)
   if @due < overdue {
-    @expired += overdue - @due
     proof if overdue < @timetable.size() {
       due_from_its_time(@timetable, @due, @timetable.due_at(overdue))
     }
 
-    @due = overdue
+    @skip_to(overdue, :expired)
   }
 }
 
@@ -234,10 +258,13 @@ pub fn Ledger.settle(edit self, number: Int, status: u16?, now: Elapsed) {
     @completed += 1
     @latencies.add(latency)
     @statuses.get_or_insert(code, 0) += 1
+    if edit @slices is some(sliced) { sliced.count_response(number, code, latency) }
   } else if latency >= @deadline {
     @expired += 1
+    if edit @slices is some(sliced) { sliced.count_misses(:expired, number, number + 1) }
   } else {
     @canceled += 1
+    if edit @slices is some(sliced) { sliced.count_misses(:canceled, number, number + 1) }
   }
 }
 

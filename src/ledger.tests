@@ -85,12 +85,58 @@ test "an attempt may begin until the deadline or a stop" {
   expect not ledger.may_send(request, 500ms)
 }
 
+fn sliced_ledger(text: Str, length: Duration, cap: Cap = 100, deadline: Deadline = 1s) -> Ledger {
+  Ledger.new(timetable_file.parse(text), cap, deadline, Slicing { length: length.micros() })
+}
+
+fn Ledger.sliced(self) -> Slices { @slices else panic("slices are on") }
+
+// Returns how many were completed, dropped, expired and canceled in each slice.
+fn Ledger.outcomes_by_slice(self) -> List<List<Int>> {
+  @sliced().list.map(it => [it.completed, it.dropped, it.expired, it.canceled])
+}
+
+test "a request is counted in the slice in which it came due, whenever it ends" {
+  var ledger = sliced_ledger("1s 2", 500ms, deadline: 5s)
+  while ledger.next(500ms) is :send(_) {}
+  ledger.settle(1, none, 5500ms)
+  ledger.settle(0, 200, 3s)
+  expect ledger.outcomes_by_slice() == [[1, 0, 0, 0], [0, 0, 1, 0]]
+}
+
+test "requests that are counted in one step are shared among their slices, and skip empty ones" {
+  var ledger = sliced_ledger("2h 1000000\n1h 0\n2h 1", 1h, deadline: 2h)
+  ledger.stop(3h + 30m - 1us)
+  expect ledger.outcomes_by_slice() == [
+    [0, 0, 3_600_000_000, 0],
+    [0, 0, 1_800_000_000, 1_800_000_000],
+    [0, 0, 0, 0],
+    [0, 0, 0, 1800],
+    [0, 0, 0, 0],
+  ]
+}
+
+test "an error is a status of 400 or more, and isn't among a slice's times" {
+  var ledger = sliced_ledger("1s 1", 1s)
+  _ = ledger.next(0s)
+  (status, errors) = each((u16(200), 0), (399, 0), (400, 1), (599, 1))
+  ledger.settle(0, status, 1ms)
+  only = ledger.sliced().list[0]
+  expect (only.completed, only.errors, only.latencies.size) == (1, errors, 1 - errors)
+}
+
 type Event = pass(ms: u8) | dispatch | interrupt | respond(pick: u8) | give_up(pick: u8)
 type Fate = waiting | flying | completed | dropped | expired | canceled
 
+fn numbers_in(index: Int) -> List<Int> {
+  List.filled_by(40, n => n).filter(n => n * 25ms / 110ms == index)
+}
+
 // The model follows each of 40 requests by itself. They're due every 25 ms, and have 100 ms.
+// A slice lasts 110 ms, so the last is shorter and has none.
 test "the counts match a model that follows each request" (events: List<Event>) {
-  var ledger = ledger_for("1s 40", cap: 3, deadline: 100ms)
+  slicing: Slicing? = each(none, Slicing { length: 110_000 })
+  var ledger = Ledger.new(timetable_file.parse("1s 40"), 3, 100ms, slicing)
   var fates = List.filled(40, Fate.waiting), now = 0ms, is_stopped = false, worst_lag = 0ms
   var statuses = Map<u16, Int>()
   for event in events {
@@ -141,5 +187,10 @@ test "the counts match a model that follows each request" (events: List<Event>) 
     expect modeled[..2] == [40 - ledger.due, ledger.in_flight.size]
     expect modeled[2..] == [ledger.completed, ledger.dropped, ledger.expired, ledger.canceled]
     expect ledger.worst_lag == worst_lag and ledger.statuses == statuses
+    if slicing is none { continue }
+
+    expect ledger.outcomes_by_slice() == List.filled_by(10, index => {
+      Fate.all[2..].map(it => numbers_in(index).count(n => fates[n] == it))
+    })
   }
 }

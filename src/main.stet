@@ -80,7 +80,13 @@ fn run(options: Options) -> u8 {
   claim not driver.run called or io.write_stdout called
 
   target = find_service(options.url)
-  blank = Ledger.new(read_timetable(options.timetable), options.max_in_flight, options.deadline)
+  blank = Ledger.new(
+    read_timetable(options.timetable),
+    options.max_in_flight,
+    options.deadline,
+  ) catch timetable.TooManySlices(_) {
+    fail BadInput { message: "that's more than {timetable.max_slices} slices" }
+  }
 
   // Signals are caught until the report is out, so that a late one can't lose it. Under nohup, a
   // hangup never reaches this queue.
