@@ -2,6 +2,7 @@
 // Each time is rounded up to four significant digits, so none is made to look faster than it was.
 
 pub type Latency = Duration where it >= 0s
+pub type Thousandths = Int where 1 <= it <= 1000
 
 pub type Latencies {
   counts: Map<Int, Size> = Map(),  // by rounded microseconds
@@ -34,6 +35,18 @@ pub fn Latencies.add(edit self, latency: Latency) {
   @size += 1
   @slowest = max(@slowest, latency)
   @exact = proof_only(@exact + [latency.micros()])
+}
+
+// Returns the time that this share of a population was within. Those that have no time rank last.
+pub fn Latencies.percentile(self, share: Thousandths, population: Size) -> Duration? {
+  if population == 0 { none } else { @at_rank(nearest_rank(share, population)) }
+}
+
+// Returns the lowest rank that covers this share of the population.
+pub fn nearest_rank(share: Thousandths, population: Size) -> Int {
+  claim (result - 1) * 1000 < share * population <= result * 1000
+
+  Int((i128(share) * population + 999) / 1000)
 }
 
 // Returns the time that `rank` of the responses were within, or none if there aren't that many.

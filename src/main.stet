@@ -13,6 +13,8 @@ import ./interrupt { FirstSignal, Gate, Interrupt }
 import ./ledger { Cap, Deadline, Ledger }
 import ./report
 import ./service { Service }
+import ./slices { Slicing }
+import ./stage { Length }
 import ./timetable { Timetable }
 import ./timetable_file
 
@@ -24,9 +26,12 @@ data Options {
   max_in_flight: Cap = 1000,  // drop a request that comes due while this many are in flight
   deadline: Deadline = 10s,   // give up on a request this long after it was due
   grace: Grace = 2s,          // after an interrupt, wait this long for the requests in flight
+  every: SliceLength?,        // cut each stage into slices of this length, and report on each
 }
 
-Options is cli.Cli { url as "URL", timetable as "TIMETABLE" }
+Options is cli.Cli {
+  url as "URL", timetable as "TIMETABLE", every as "--every TIME"
+}
 
 // Nothing is sent but the driver's attempts.
 claim never uses network except [Service.attempt]
@@ -34,6 +39,24 @@ claim never uses Service.attempt except [driver.run]
 
 type Grace = Duration where it >= 0s, "can't be negative"
 type BadInput { message: LogLine }
+
+// It's read as a stage's length is, which allows more than an option's Duration does.
+type SliceLength { micros: Length }
+
+SliceLength is Shown {
+  fn text(self) -> Text { "{@micros * 1us}" }
+}
+
+SliceLength is FromText {
+  misfit = "must be a length from 1us to 365d, such as 500ms, 30s or 1h30m"
+
+  fn read(text: Str) -> SliceLength? {
+    SliceLength { micros: try timetable_file.parse_length(text) }
+  }
+}
+
+// Returns none if slices are off.
+fn Options.slicing(self) -> Slicing? { Slicing { length: (try @every).micros } }
 
 fn find_service(address: cli.Setting) -> Service {
   url = settings.parse_url(address.setting())
@@ -60,7 +83,7 @@ fn new_pool(max_in_flight: Cap) -> client.Connections {
 fn run(options: Options) -> u8 {
   // The driver gets a fresh ledger, with the timetable and the options that were given.
   claim before driver.run(_, blank, _, grace) {
-    any read_timetable(_) returned plan { identical(blank.timetable, plan) }
+    any read_timetable(_) returned given { identical(blank.timetable, given) }
       and blank.due == 0
       and blank.max_in_flight == options.max_in_flight
       and blank.deadline == options.deadline
@@ -80,12 +103,9 @@ fn run(options: Options) -> u8 {
   claim not driver.run called or io.write_stdout called
 
   target = find_service(options.url)
-  blank = Ledger.new(
-    read_timetable(options.timetable),
-    options.max_in_flight,
-    options.deadline,
-  ) catch timetable.TooManySlices(_) {
-    fail BadInput { message: "that's more than {timetable.max_slices} slices" }
+  plan = read_timetable(options.timetable)
+  blank = Ledger.new(plan, options.max_in_flight, options.deadline, options.slicing()) catch _ {
+    fail BadInput { message: "the timetable would have more than {timetable.max_slices} slices" }
   }
 
   // Signals are caught until the report is out, so that a late one can't lose it. Under nohup, a

@@ -555,3 +555,41 @@ test "a refusal says what's wrong" with scenarios {
     expect ended.exit_code == 2 and ended.stdout == "" and ended.stderr.contains(complaint)
   })
 }
+
+test "the table of slices comes before the report's last line, and only if it's asked for"
+    with scenarios {
+  with_service(() => {
+    set_peer("service", :status(503))
+    expect not drive("1s 3").contains("verdict")
+    printed = drive("1s 3\n1s 0..4", "--every 600ms")
+    expect rows(printed, "start") == [
+      "0.000 3.000 2 2 0 0 0 2 - - - -",
+      "0.600 3.000 1 1 0 0 0 1 - - - -",
+      "1.000 1.200 1 1 0 0 0 1 - - - -",
+      "1.600 3.200 1 1 0 0 0 1 - - - -",
+    ]
+    expect printed.split_text("\n\n").list() is [.., slices, last]
+      and slices.starts_with("start ")
+      and last.starts_with("The driver was at most ")
+  })
+}
+
+test "bad slices are refused before anything is sent" with scenarios {
+  with_service(() => {
+    expect run_command(arguments("--every 1s"), input: "500ms 1\n9999500ms 0\n")
+      == refusal("the timetable would have more than 10000 slices")
+    for length in ["0s", "-1s", "999ns", "365d1us", "5"] {
+      ended = run_command(arguments("--every={length}"), input: "1s 1")
+      expect ended.exit_code == 2 and ended.stdout == "" and ended.stderr.contains("--every")
+    }
+
+    expect Peers.arrivals.is_empty()
+  })
+}
+
+test "a slice's length is written like a stage's" with scenarios {
+  with_service(() => {
+    (length, slices) = each(("1us", 2), ("1.5us", 2), ("2us", 1), ("1h30m", 1), ("365d", 1))
+    expect rows(drive("2us 1000000", "--every {length}"), "start").size == slices
+  })
+}

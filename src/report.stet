@@ -1,9 +1,8 @@
 // The final report.
 import unicode
-import ./latencies { Latencies, truly_within, well_within }
+import ./latencies { Latencies, Thousandths, truly_within, well_within }
 import ./ledger { Ledger }
-
-type Thousandths = Int where 1 <= it <= 1000
+import ./slice_report
 
 table Percentile | label: Str | share: Thousandths {
   p50            | "p50"      | 500
@@ -32,6 +31,7 @@ pub fn text(book: Ledger) -> Text {
   }
 
   if not book.failures.is_empty() { sections.push(failures(book)) }
+  if book.slices is some(sliced) { sections.push(slice_report.text(sliced)) }
   sections.push("The driver was at most {milliseconds(book.worst_lag)} behind the timetable.\n")
   sections.join("\n")
 }
@@ -92,16 +92,8 @@ spec fn shows_percentile(cell: Str, times: [Int], share: Int, population: Int) -
 fn percentile_text(latencies: Latencies, share: Thousandths, population: Size) -> Text {
   claim shows_percentile(result, latencies.exact, share, population)
 
-  if population == 0 { return "-" }
-  time = latencies.at_rank(nearest_rank(share, population)) else return "-"
+  time = latencies.percentile(share, population) else return "-"
   milliseconds(time)
-}
-
-// Returns the lowest rank that covers this share of the population.
-fn nearest_rank(share: Thousandths, population: Size) -> Int {
-  claim (result - 1) * 1000 < share * population <= result * 1000
-
-  Int((i128(share) * population + 999) / 1000)
 }
 
 fn by_status(heading: Str, responses: Map<u16, Int>) -> Text {
@@ -116,6 +108,10 @@ fn failures(book: Ledger) -> Text {
   columns(rows)
 }
 
-fn milliseconds(time: Duration) -> Text { "{time.ms()}.{(time.micros() % 1000).zero_pad(3)} ms" }
+fn milliseconds(time: Duration) -> Text { "{in_milliseconds(time)} ms" }
+
+pub fn in_milliseconds(time: Duration) -> Text {
+  "{time.ms()}.{(time.micros() % 1000).zero_pad(3)}"
+}
 
 fn columns(rows: [List<Text>]) -> Text { unicode.format_table(rows, [:left, :right, :right]) }

@@ -1,4 +1,5 @@
 import time
+import ./latencies { nearest_rank }
 import ./ledger { Deadline }
 import ./timetable_file
 

@@ -1,5 +1,5 @@
 // What became of the requests that came due in one period of the timetable.
-import ./latencies { Latencies, Latency }
+import ./latencies { Latencies, Latency, Thousandths }
 import ./timetable { Period }
 
 // The outcomes that have no response.
@@ -22,6 +22,11 @@ pub fn Slice.planned(self) -> Int { @period.end - @period.first }
 
 // How many have their outcomes. Once the run is over, that's all that came due.
 pub fn Slice.settled(self) -> Int { @completed + @dropped + @expired + @canceled }
+
+// Errors rank last, along with the requests that weren't completed.
+pub fn Slice.percentile(self, share: Thousandths) -> Duration? {
+  @latencies.percentile(share, @settled())
+}
 
 pub fn Slice.count_response(edit self, status: u16, latency: Latency) {
   require @settled() < @planned()

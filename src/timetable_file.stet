@@ -35,7 +35,7 @@ fn parse_stage(line: Str) -> Stage {
   Stage { micros, from: parse_rate(from), to: parse_rate(to else from) }
 }
 
-fn parse_length(text: Str) -> Length? { Length.of((try time.parse_duration(text)).micros()) }
+pub fn parse_length(text: Str) -> Length? { Length.of((try time.parse_duration(text)).micros()) }
 
 fn parse_rate(text: Str) -> Rate {
   if text.starts_with(".") { fail Problem.bad_rate }  // Otherwise 0...5 would ramp to 0.5.

@@ -1,0 +1,40 @@
+import ./ledger { Ledger }
+import ./slices { Slicing }
+import ./timetable_file
+
+// Runs a timetable with one request at a time. Each takes as many ms as its number, and gets the
+// next of these statuses, or no response for a 0. The run is stopped when they run out.
+fn run_of(plan: Str, statuses: [u16], slicing: Slicing) -> Slices {
+  var book = Ledger.new(timetable_file.parse(plan), 1, 50ms, slicing)
+  for number, status in statuses {
+    due = book.timetable.due_at(number)
+    _ = book.next(due)
+    if status == 0 {
+      book.settle(number, none, due + 50ms)
+    } else {
+      book.settle(number, status, due + number * 1ms)
+    }
+  }
+
+  if book.due < book.timetable.size() { book.stop(book.timetable.due_at(book.due)) }
+  book.slices else panic("slices are on")
+}
+
+test "a slice has a row if a request came due in it, and errors and misses rank last" {
+  statuses: List<u16> = [200, 302, 200, 200, 503, 200, 0, 200, 404, 0, 200]
+  sliced = run_of("2s 4\n1000900us 0\n1m 2.5", statuses, Slicing { length: 1_000_000 })
+  expect text(sliced) == """
+    start   rate  due  completed  dropped  expired  canceled  errors    p50    p99  good  verdict
+    0.000  4.000    4          4        0        0         0       0  1.000  3.000     -        -
+    1.000  4.000    4          3        0        1         0       1  7.000      -     -        -
+    3.000  2.500    3          2        0        1         0       1      -      -     -        -
+    4.000  2.500    1          0        0        0         1       0      -      -     -        -
+
+    """
+}
+
+test "the table has its headings even if nothing came due" {
+  sliced = Slices.new(timetable_file.parse("1s 1"), Slicing { length: 1_000_000 })
+  expect text(sliced).words().list().join(" ")
+    == "start rate due completed dropped expired canceled errors p50 p99 good verdict"
+}
