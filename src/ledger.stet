@@ -73,6 +73,7 @@ pub fn Ledger.new(
 }
 
 pub fn Ledger.is_stopped(self) -> Bool { @stopped_at is not none }
+pub fn Ledger.has_failed(self) -> Bool { @slices?.first_failed() is not none }
 pub fn Ledger.has_room(self) -> Bool { @in_flight.size < @max_in_flight }
 
 // Deals with the requests that have come due, up to the first that can be sent. Those that can't

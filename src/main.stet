@@ -13,8 +13,9 @@ import ./interrupt { FirstSignal, Gate, Interrupt }
 import ./ledger { Cap, Deadline, Ledger }
 import ./report
 import ./service { Service }
+import ./slice { Share, Target }
 import ./slices { Slicing }
-import ./stage { Length }
+import ./stage { Length, max_micros }
 import ./timetable { Timetable }
 import ./timetable_file
 
@@ -27,10 +28,14 @@ data Options {
   deadline: Deadline = 10s,   // give up on a request this long after it was due
   grace: Grace = 2s,          // after an interrupt, wait this long for the requests in flight
   every: SliceLength?,        // cut each stage into slices of this length, and report on each
+  within: Within?,            // a request is good if it's completed this soon, and isn't an error
+  share: Share?,              // how many of a slice's requests must be good (99 by default)
 }
+  where (within else deadline) <= deadline, "--within can't be above the deadline",
+    share is none or within is not none, "--share needs --within"
 
 Options is cli.Cli {
-  url as "URL", timetable as "TIMETABLE", every as "--every TIME"
+  url as "URL", timetable as "TIMETABLE", every as "--every TIME", share as "--share PERCENT"
 }
 
 // Nothing is sent but the driver's attempts.
@@ -38,6 +43,7 @@ claim never uses network except [Service.attempt]
 claim never uses Service.attempt except [driver.run]
 
 type Grace = Duration where it >= 0s, "can't be negative"
+type Within = Duration where it > 0s, "must be above 0s"
 type BadInput { message: LogLine }
 
 // It's read as a stage's length is, which allows more than an option's Duration does.
@@ -56,7 +62,13 @@ SliceLength is FromText {
 }
 
 // Returns none if slices are off.
-fn Options.slicing(self) -> Slicing? { Slicing { length: (try @every).micros } }
+fn Options.slicing(self) -> Slicing? {
+  if @every is none and @within is none { return none }
+  target = @within.map(within => Target { within, share: @share else 99 })
+
+  // No stage is longer than `max_micros`, so by default each is one slice.
+  Slicing { length: @every?.micros else max_micros, target }
+}
 
 fn find_service(address: cli.Setting) -> Service {
   url = settings.parse_url(address.setting())
@@ -122,7 +134,7 @@ fn run(options: Options) -> u8 {
 
     // Shells expect a program to end by the signal that it received.
     if signal is some(received) { Signals.exit_with_signal(received) }
-    0
+    if book.has_failed() { 3 } else { 0 }
   })
 }
 

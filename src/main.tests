@@ -9,14 +9,18 @@ import server/scenarios {
 
 data Arrival { number: Int, at: Moment }
 
-shared type FakeService { arrivals: List<Arrival> = [], status: Int = 200 }
+shared type FakeService {
+  arrivals: List<Arrival> = [],
+  status: Int = 200,
+  exceptions: Map<Int, FakeResponse> = Map(),  // by the request's number
+}
 
 FakeService is Peers {
   fn respond(edit self, request: PeerRequest) -> FakeResponse {
     expect request.route == ["GET", "work"] and request.query.get("size") == "2"
     number = request.header("x-request-number")?.to_int() else panic("every request is numbered")
     @arrivals.push(Arrival { number, at: request.at })
-    FakeResponse { status: @status }
+    @exceptions.get(number) else FakeResponse { status: @status }
   }
 }
 
@@ -32,9 +36,9 @@ fn with_service(story: fn()) {
 fn arguments(options: Str) -> Text { "{peer_address("service")}/work?size=2 - {options}" }
 
 // Runs a timetable to its end, and returns the report.
-fn drive(plan: Str, options: Str = "") -> Text {
+fn drive(plan: Str, options: Str = "", exit_code: Int = 0) -> Text {
   ended = run_command(arguments(options), input: plan)
-  expect ended.exit_code == 0 and ended.stderr == ""
+  expect ended.exit_code == exit_code and ended.stderr == ""
   ended.stdout
 }
 
@@ -591,5 +595,116 @@ test "a slice's length is written like a stage's" with scenarios {
   with_service(() => {
     (length, slices) = each(("1us", 2), ("1.5us", 2), ("2us", 1), ("1h30m", 1), ("365d", 1))
     expect rows(drive("2us 1000000", "--every {length}"), "start").size == slices
+  })
+}
+
+// Returns one column of the table of slices.
+fn column(printed: Str, heading: Str) -> List<Text> {
+  headings = printed.lines().first_where(it => it.starts_with("start ")) else panic("no table")
+  index = headings.words().list().find(heading) else panic("no column for {heading}")
+  rows(printed, "start").map(row => "{row.words().list()[index]}")
+}
+
+// Returns the lines between the table of slices and the report's last line.
+fn conclusion(printed: Str) -> Text {
+  [.., lines, _] = printed.split_text("\n\n").list() else panic("a report has several sections")
+  lines
+}
+
+test "the report says which rate held, and where the service gave way" with scenarios {
+  with_service(() => {
+    Peers.exceptions[9] = FakeResponse { delay_ms: 500 }
+    for number in [10, 11, 30, 31, 32, 33] {
+      Peers.exceptions[number] = FakeResponse { status: 503 }
+    }
+
+    printed = drive("1s 10\n1s 20\n1s 30\n1s 10", "--within 200ms --share 90", exit_code: 3)
+    expect counts(printed) == Counts { completed: 70 }
+    expect column(printed, "errors") == ["0", "2", "4", "0"]
+    expect column(printed, "good") == ["9", "18", "26", "10"]
+    expect column(printed, "verdict") == ["pass", "pass", "fail", "pass"]
+    expect column(printed, "p99") is [first, "-", "-", _]
+      and time.parse_duration("{first}ms") is some(took)
+      and is_about(took, 500ms)
+    expect conclusion(printed)
+      == "Held 20.000 a second.\nGave way at 30.000 a second, in the slice from 2.000 s."
+  })
+}
+
+test "a rate that passes and then gives way wasn't held" with scenarios {
+  with_service(() => {
+    Peers.exceptions[5] = FakeResponse { status: 302 }
+    Peers.exceptions[40] = FakeResponse { status: 404 }
+    printed = drive("1s 10\n2s 20", "--every 1s --within 200ms", exit_code: 3)
+    expect column(printed, "good") == ["10", "20", "19"]
+    expect column(printed, "verdict") == ["pass", "pass", "fail"]
+    expect conclusion(printed)
+      == "Held 10.000 a second.\nGave way at 20.000 a second, in the slice from 2.000 s."
+  })
+}
+
+test "an interrupted slice has no verdict, though all that came due were good" with scenarios {
+  with_service(() => {
+    process = begin("1s 10\n10s 20\n1s 30", "--within 200ms")
+    wait(2s)
+    process.signal(:int)
+    printed = report_of(process, 130)
+    expect column(printed, "rate") == ["10.000", "20.000"]
+    expect column(printed, "verdict") == ["pass", "-"]
+    expect conclusion(printed) == "Held 10.000 a second."
+  })
+}
+
+test "by default, 99% have to be good" with scenarios {
+  with_service(() => {
+    for number in [0, 100, 101] { Peers.exceptions[number] = FakeResponse { status: 500 } }
+    expect conclusion(drive("1s 100", "--within 10s")) == "Held 100.000 a second."
+    printed = drive("1s 100\n1s 199", "--within 1s", exit_code: 3)
+    expect column(printed, "verdict") == ["pass", "fail"]
+  })
+}
+
+test "a signal or a lost report comes before a failed slice" with scenarios {
+  with_service(() => {
+    set_peer("service", :status(503))
+    process = begin("2s 1", "--within 1s")
+    wait(500ms)
+    if each(false, true) {
+      process.signal(:term)
+      expect column(report_of(process, 143), "verdict") == ["fail"]
+    } else {
+      process.close_output()
+      expect process.wait_for_exit(1s) == 1
+    }
+  })
+}
+
+test "a bad target is refused before anything is sent" with scenarios {
+  with_service(() => {
+    (options, complaint) = each(
+      ("--within 11s", "--within"),
+      ("--within 1000001us --deadline 1s", "--within"),
+      ("--within 0s", "--within"),
+      ("--share 50", "--within"),
+      ("--share 99 --every 1s", "--within"),
+      ("--within 1s --share 0", "--share"),
+      ("--within 1s --share -1", "--share"),
+      ("--within 1s --share 100.001", "--share"),
+      ("--within 1s --share 99.9999", "--share"),
+      ("--within 1s --share 99%", "--share"),
+    )
+
+    ended = run_command(arguments(options), input: "1s 1")
+    expect ended.exit_code == 2 and ended.stdout == "" and ended.stderr.contains(complaint)
+    expect Peers.arrivals.is_empty()
+  })
+}
+
+test "over 10,000 stages are only refused with slices on" with scenarios {
+  with_service(() => {
+    plan = "1s 1\n" + "1s 0\n".repeat(10_000)
+    expect counts(drive(plan)) == Counts { completed: 1 }
+    expect run_command(arguments("--within 1s"), input: plan)
+      == refusal("the timetable would have more than 10000 slices")
   })
 }

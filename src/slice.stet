@@ -5,23 +5,46 @@ import ./timetable { Period }
 // The outcomes that have no response.
 pub type Miss = dropped | expired | canceled
 
+pub type Percent = Decimal(3)
+pub type Share = Percent where 0 < it <= 100, "must be above 0 and at most 100"
+
+// This share of a slice's requests have to be completed within the time, and not be errors.
+pub data Target { within: Duration, share: Share }
+
+pub type Verdict = passed | failed | open
+
 pub type Slice {
   pub readonly period: Period,
+  pub readonly target: Target?,
   pub readonly completed: Size = 0,
   pub readonly dropped: Size = 0,
   pub readonly expired: Size = 0,
   pub readonly canceled: Size = 0,
   pub readonly errors: Size = 0,
+  pub readonly good: Size = 0,
   pub readonly latencies: Latencies = Latencies.new(),  // of the responses that weren't errors
 }
 
-pub fn Slice.new(period: Period) -> Slice { Slice { period } }
+pub fn Slice.new(period: Period, target: Target?) -> Slice { Slice { period, target } }
 
 // How many requests the timetable gives it, including any that never come due.
 pub fn Slice.planned(self) -> Int { @period.end - @period.first }
 
 // How many have their outcomes. Once the run is over, that's all that came due.
 pub fn Slice.settled(self) -> Int { @completed + @dropped + @expired + @canceled }
+
+pub fn Slice.has_row(self) -> Bool { @settled() > 0 }
+
+pub fn Slice.verdict(self) -> Verdict {
+  target = @target else return :open
+  bad = @completed - @good + @dropped + @expired
+  if not @makes_share(@planned() - bad, target.share) { return :failed }
+  if @makes_share(@good, target.share) { :passed } else { :open }
+}
+
+fn Slice.makes_share(self, count: Int, share: Share) -> Bool {
+  i128(count) * Percent(100).units >= i128(@planned()) * share.units
+}
 
 // Errors rank last, along with the requests that weren't completed.
 pub fn Slice.percentile(self, share: Thousandths) -> Duration? {
@@ -32,7 +55,13 @@ pub fn Slice.count_response(edit self, status: u16, latency: Latency) {
   require @settled() < @planned()
 
   @completed += 1
-  if status >= 400 { @errors += 1 } else { @latencies.add(latency) }
+  if status >= 400 {
+    @errors += 1
+    return
+  }
+
+  @latencies.add(latency)
+  if @target is some(target) and latency <= target.within { @good += 1 }
 }
 
 pub fn Slice.count_misses(edit self, miss: Miss, count: Size) {

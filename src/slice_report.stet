@@ -12,12 +12,19 @@ const headings: List<Text> = [
 pub fn text(sliced: Slices) -> Text {
   alignments =
     List.filled_by(headings.size, at => if at == 0 { unicode.Align.left } else { :right })
-  unicode.format_table(rows(sliced, missing: "-"), alignments)
+  lined_up = unicode.format_table(rows(sliced, missing: "-"), alignments)
+  if sliced.slicing.target is none { lined_up } else { "{lined_up}\n{conclusion(sliced)}" }
+}
+
+fn conclusion(sliced: Slices) -> Text {
+  held = sliced.held_rate().map(rate => "Held {rate} a second.\n") else "Held no rate.\n"
+  period = sliced.first_failed()?.period else return held
+  "{held}Gave way at {period.rate} a second, in the slice from {in_seconds(period.start)} s.\n"
 }
 
 // Returns the headings, and a row for each slice in which a request came due.
 fn rows(sliced: Slices, missing: Str) -> List<List<Text>> {
-  [headings] + sliced.list.filter(it => it.settled() > 0).map(it => row(it, missing))
+  [headings] + sliced.list.filter(it => it.has_row()).map(it => row(it, missing))
 }
 
 fn row(slice: Slice, missing: Str) -> List<Text> {
@@ -32,8 +39,12 @@ fn row(slice: Slice, missing: Str) -> List<Text> {
     "{slice.errors}",
     slice.percentile(500).map(time => in_milliseconds(time)) else missing,
     slice.percentile(990).map(time => in_milliseconds(time)) else missing,
-    missing,
-    missing,
+    if slice.target is none { missing } else { "{slice.good}" },
+    match slice.verdict() {
+      :passed => "pass"
+      :failed => "fail"
+      :open => missing
+    },
   ]
 }
 

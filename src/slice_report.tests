@@ -1,4 +1,5 @@
 import ./ledger { Ledger }
+import ./slice { Target }
 import ./slices { Slicing }
 import ./timetable_file
 
@@ -37,4 +38,31 @@ test "the table has its headings even if nothing came due" {
   sliced = Slices.new(timetable_file.parse("1s 1"), Slicing { length: 1_000_000 })
   expect text(sliced).words().list().join(" ")
     == "start rate due completed dropped expired canceled errors p50 p99 good verdict"
+}
+
+// Each stage is a slice, in which every request has to be good.
+fn concluded(plan: Str, statuses: [u16]) -> Text {
+  target = Target { within: 50ms, share: 100 }
+  conclusion(run_of(plan, statuses, Slicing { length: 60_000_000, target }))
+}
+
+expect concluded("1s 1", []) == "Held no rate.\n"
+expect concluded("1s 2\n1s 0\n1s 3\n1s 1", [200; 6]) == "Held 3.000 a second.\n"
+
+test "the earliest failed slice gave way, and nothing after it was held" {
+  expect concluded("1s 2\n1s 1\n1s 1", [200, 500, 200, 500])
+    == "Held no rate.\nGave way at 2.000 a second, in the slice from 0.000 s.\n"
+}
+
+test "only rates below the one that gave way were held" {
+  expect concluded("1s 1\n1s 3\n1s 2\n1s 2", [200, 200, 200, 200, 200, 200, 0, 200])
+    == "Held 1.000 a second.\nGave way at 2.000 a second, in the slice from 3.000 s.\n"
+}
+
+test "a row with no verdict ends what was held" {
+  slicing = Slicing { length: 1_000_000, target: Target { within: 1s, share: 100 } }
+  var sliced = Slices.new(timetable_file.parse("1s 1\n1s 2\n1s 3"), slicing)
+  for number in [0, 1, 3, 4, 5] { sliced.count_response(number, 200, 1ms) }
+  sliced.count_misses(:canceled, 2, 3)
+  expect conclusion(sliced) == "Held 1.000 a second.\n"
 }

@@ -1,16 +1,34 @@
 // Counts each request in the slice in which it came due, which it finds by the request's number.
 import ./latencies { Latency }
-import ./slice { Miss, Slice }
-import ./stage { Length }
+import ./slice { Miss, Slice, Target }
+import ./stage { Length, Rate }
 import ./timetable { Timetable }
 
 // How the user asked for the run to be sliced.
-pub data Slicing { length: Length }
+pub data Slicing { length: Length, target: Target? = none }
 
-pub type Slices { pub readonly list: List<Slice> }
+pub type Slices { pub readonly slicing: Slicing, pub readonly list: List<Slice> }
 
 pub fn Slices.new(timetable: Timetable, slicing: Slicing) -> Slices {
-  Slices { list: timetable.cut(slicing.length).map(period => Slice.new(period)) }
+  periods = timetable.cut(slicing.length)
+  Slices { slicing, list: periods.map(period => Slice.new(period, slicing.target)) }
+}
+
+pub fn Slices.first_failed(self) -> read Slice? { @list.first_where(it => it.verdict() == :failed) }
+
+// Returns the highest rate that passed before any row didn't, and is below the one that gave way.
+pub fn Slices.held_rate(self) -> Rate? {
+  gave_way_at = @first_failed()?.period.rate
+  var held: Rate? = none
+  for slice in @list {
+    if not slice.has_row() { continue }
+    if slice.verdict() != :passed { break }
+    rate = slice.period.rate
+    if gave_way_at is some(limit) and rate >= limit { continue }
+    held = max(held else rate, rate)
+  }
+
+  held
 }
 
 pub fn Slices.count_response(edit self, number: Int, status: u16, latency: Latency) {
