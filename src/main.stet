@@ -7,6 +7,7 @@ import io
 import net { Net }
 import settings
 import sockets
+import unix { Stderr }
 import web { Http }
 import ./driver
 import ./interrupt { FirstSignal, Gate, Interrupt }
@@ -14,6 +15,7 @@ import ./ledger { Cap, Deadline, Ledger }
 import ./report
 import ./service { Service }
 import ./slice { Share, Target }
+import ./slice_report
 import ./slices { Slicing }
 import ./stage { Length, max_micros }
 import ./timetable { Timetable }
@@ -30,6 +32,7 @@ data Options {
   every: SliceLength?,        // cut each stage into slices of this length, and report on each
   within: Within?,            // a request is good if it's completed this soon, and isn't an error
   share: Share?,              // how many of a slice's requests must be good (99 by default)
+  csv: Bool,                  // print only the table of slices, and the report on standard error
 }
   where (within else deadline) <= deadline, "--within can't be above the deadline",
     share is none or within is not none, "--share needs --within"
@@ -45,6 +48,7 @@ claim never uses Service.attempt except [driver.run]
 type Grace = Duration where it >= 0s, "can't be negative"
 type Within = Duration where it > 0s, "must be above 0s"
 type BadInput { message: LogLine }
+type Lost { message: LogLine }
 
 // It's read as a stage's length is, which allows more than an option's Duration does.
 type SliceLength { micros: Length }
@@ -63,7 +67,7 @@ SliceLength is FromText {
 
 // Returns none if slices are off.
 fn Options.slicing(self) -> Slicing? {
-  if @every is none and @within is none { return none }
+  if @every is none and @within is none and not @csv { return none }
   target = @within.map(within => Target { within, share: @share else 99 })
 
   // No stage is longer than `max_micros`, so by default each is one slice.
@@ -92,6 +96,40 @@ fn new_pool(max_in_flight: Cap) -> client.Connections {
   client.new_pool(max_idle: max_in_flight, handshake_limit: false, quiet: true)
 }
 
+// With `as_csv`, it tries both streams before it fails for either.
+fn write_output(book: Ledger, as_csv: Bool) {
+  claim before report.text(reported) { identical(reported, book) }
+  claim before slice_report.csv(sliced) { identical(sliced, book.slices) }
+  claim before Stderr.write(written) { as_csv and is_report(written) }
+  claim before io.write_stdout(written) {
+    if as_csv {
+      any slice_report.csv returned made { made.bytes == written }
+    } else {
+      is_report(written)
+    }
+  }
+
+  claim io.write_stdout called and (Stderr.write called) == as_csv
+  claim if succeeds {
+    io.write_stdout returned _ and (not as_csv or Stderr.write returned :done)
+  }
+
+  whole = report.text(book)
+  if not as_csv {
+    io.write_stdout(whole) catch e { fail Lost { message: "the report was lost: {e}" } }
+    return
+  }
+
+  to_stderr = Stderr.write(whole)
+  csv = slice_report.csv(book.slices else panic("--csv turns slices on"))
+  io.write_stdout(csv) catch e { fail Lost { message: "the table was lost: {e}" } }
+  if to_stderr is :failed(reason) { fail Lost { message: "the report was lost: {reason}" } }
+}
+
+spec fn is_report(written: [u8]) -> Bool {
+  any report.text returned made { made.bytes == written }
+}
+
 fn run(options: Options) -> u8 {
   // The driver gets a fresh ledger, with the timetable and the options that were given.
   claim before driver.run(_, blank, _, grace) {
@@ -103,16 +141,12 @@ fn run(options: Options) -> u8 {
   }
 
   // What's written is the report of that run, and an interrupt can't end the program before it.
-  claim before report.text(book) {
-    any driver.run returned ended { identical(ended.0, book) }
+  claim before write_output(book, as_csv) {
+    as_csv == options.csv and any driver.run returned ended { identical(ended.0, book) }
   }
 
-  claim before io.write_stdout(written) {
-    any report.text returned made { made.bytes == written }
-  }
-
-  claim before Signals.exit_with_signal(_) { io.write_stdout returned _ }
-  claim not driver.run called or io.write_stdout called
+  claim before Signals.exit_with_signal(_) { write_output returned _ }
+  claim not driver.run called or write_output called
 
   target = find_service(options.url)
   plan = read_timetable(options.timetable)
@@ -128,9 +162,7 @@ fn run(options: Options) -> u8 {
       driver.run(target, blank, signals, options.grace)
     }
 
-    io.write_stdout(report.text(book)) catch e {
-      return io.report(1, "loaddriver: the report was lost: {e}")
-    }
+    write_output(book, options.csv) catch lost { return io.report(1, "loaddriver: {lost.message}") }
 
     // Shells expect a program to end by the signal that it received.
     if signal is some(received) { Signals.exit_with_signal(received) }

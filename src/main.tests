@@ -708,3 +708,51 @@ test "over 10,000 stages are only refused with slices on" with scenarios {
       == refusal("the timetable would have more than 10000 slices")
   })
 }
+
+const csv_headings =
+  "start,rate,due,completed,dropped,expired,canceled,errors,p50,p99,good,verdict\n"
+
+test "--csv prints only the table, and the report goes to standard error" with scenarios {
+  with_service(() => {
+    ended = run_command(
+      "http://127.0.0.1:1/ - --every 200ms --deadline 50ms --csv",
+      input: "900ms 0..10\n250ms 0\n500ms 5\n",
+    )
+
+    expect ended.exit_code == 0 and counts(ended.stderr) == Counts { expired: 7 }
+    expect rows(ended.stderr, "start").size == 6
+    expect ended.stdout == csv_headings + """
+      0.000,1.111,1,0,0,1,0,0,,,,
+      0.400,5.555,1,0,0,1,0,0,,,,
+      0.600,7.777,2,0,0,2,0,0,,,,
+      0.800,9.444,1,0,0,1,0,0,,,,
+      1.150,5.000,1,0,0,1,0,0,,,,
+      1.350,5.000,1,0,0,1,0,0,,,,
+
+      """
+  })
+}
+
+test "--csv turns slices on by itself" with scenarios {
+  with_service(() => {
+    set_peer("service", :status(500))
+    ended = run_command(arguments("--csv"), input: "1h 0\n1s 2")
+    expect ended.exit_code == 0
+      and ended.stdout == csv_headings + "3600.000,2.000,2,2,0,0,0,2,,,,\n"
+  })
+}
+
+test "drops and expiries fail a slice" with scenarios {
+  with_service(() => {
+    write_file("plan.txt", "1s 4\n")
+    options = "--max-in-flight 1 --deadline 625ms --within 625ms --every 500ms --csv"
+    ended = run_command("http://127.0.0.1:1/ plan.txt {options}")
+    expect ended.exit_code == 3
+    expect ended.stderr.contains("Gave way at 4.000 a second, in the slice from 0.000 s.")
+    expect ended.stdout == csv_headings + """
+      0.000,4.000,2,0,1,1,0,0,,,0,fail
+      0.500,4.000,2,0,1,1,0,0,,,0,fail
+
+      """
+  })
+}

@@ -16,6 +16,11 @@ pub fn text(sliced: Slices) -> Text {
   if sliced.slicing.target is none { lined_up } else { "{lined_up}\n{conclusion(sliced)}" }
 }
 
+// No cell has a comma or a quote, so none needs quoting.
+pub fn csv(sliced: Slices) -> Text {
+  rows(sliced, missing: "").map(cells => "{cells.join(",")}\n").join("")
+}
+
 fn conclusion(sliced: Slices) -> Text {
   held = sliced.held_rate().map(rate => "Held {rate} a second.\n") else "Held no rate.\n"
   period = sliced.first_failed()?.period else return held

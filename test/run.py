@@ -3,6 +3,7 @@
 import fcntl
 import os
 import signal
+import subprocess
 import termios
 import time
 from service import Report, Service, chunked, padding, response, start
@@ -194,6 +195,22 @@ def closing_the_terminal_only_loses_a_report_that_was_going_to_it():
             assert driver.wait(timeout=20) == 1, driver.returncode
 
 
+def with_csv_each_stream_is_written_even_if_the_other_is_lost():
+    reader, closed_pipe = os.pipe()
+    os.close(reader)
+    full_disk = os.open("/dev/full", os.O_WRONLY)
+    for lost in [closed_pipe, full_disk]:
+        arguments = ["http://127.0.0.1:1/", "1s 1", "--deadline", "1ms", "--within", "1ms", "--csv"]
+        driver = start(*arguments, stderr=lost)
+        assert driver.stdout.read().splitlines()[1:] == ["0.000,1.000,1,0,0,1,0,0,,,0,fail"]
+        assert driver.wait(timeout=20) == 1, driver.returncode
+
+        driver = start(*arguments, stdout=lost, stderr=subprocess.PIPE)
+        printed = driver.stderr.read()
+        assert "Gave way at 1.000" in printed and "was lost" in printed
+        assert driver.wait(timeout=20) == 1, driver.returncode
+
+
 each_request_of_a_ramp_arrives_once_and_never_early()
 an_odd_response_still_completes_its_request()
 a_stalled_response_expires_whatever_its_size_or_status()
@@ -211,3 +228,4 @@ an_interrupt_of_the_largest_timetable_still_reports()
 a_hangup_is_an_interrupt()
 a_hangup_is_ignored_under_nohup()
 closing_the_terminal_only_loses_a_report_that_was_going_to_it()
+with_csv_each_stream_is_written_even_if_the_other_is_lost()
