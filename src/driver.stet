@@ -43,7 +43,7 @@ pub fn run(
   claim never uses Book.settle except [carry_out]
   claim never uses Book.note_too_large except [send_until_answered]
   claim never uses Book.next except [next_request]
-  claim never uses Book.stop except [watch]
+  claim never uses Book.stop except [watch, Ledger.stop_if_failed]
 
   start = Clock.monotonic()
   with Book = take blank {

@@ -31,6 +31,7 @@ pub type Ledger {
   pub readonly expired: Size = 0,
   pub readonly canceled: Size = 0,
   pub readonly stopped_at: Duration? = none,
+  pub readonly stopped_early: Bool = false,  // by a slice that failed, and not by an interrupt
 
   pub readonly latencies: Latencies = Latencies.new(),
   pub readonly statuses: Map<u16, Int> = Map(),
@@ -73,7 +74,7 @@ pub fn Ledger.new(
 }
 
 pub fn Ledger.is_stopped(self) -> Bool { @stopped_at is not none }
-pub fn Ledger.has_failed(self) -> Bool { @slices?.first_failed() is not none }
+pub fn Ledger.has_failed(self) -> Bool { @slices?.has_failed else false }
 pub fn Ledger.has_room(self) -> Bool { @in_flight.size < @max_in_flight }
 
 // Deals with the requests that have come due, up to the first that can be sent. Those that can't
@@ -121,6 +122,7 @@ pub fn Ledger.next(edit self, now: Elapsed) -> Step {
   proof due_never_falls(@timetable, now - @deadline, now)
   arrived = @timetable.due_by(now)
   @catch_up(now)
+  if @stop_if_failed(now) { return :finished }
 
   if @due < arrived and @has_room() {
     due = @timetable.due_at(@due)
@@ -135,6 +137,7 @@ pub fn Ledger.next(edit self, now: Elapsed) -> Step {
   if @due < arrived {
     if @in_flight.any((_, due) => due + @deadline <= now) { return :wait_for_room }
     @skip_to(arrived, :dropped)
+    if @stop_if_failed(now) { return :finished }
   }
 
   if @due == @timetable.size() { :finished } else { :wait_until(@timetable.due_at(@due)) }
@@ -157,6 +160,16 @@ pub fn Ledger.stop(edit self, now: Elapsed) {
   arrived = @timetable.due_by(now)
   if @due < arrived { @skip_to(arrived, :canceled) }
 }
+
+// Stops the run if that was asked for and a slice has failed. Returns whether it did.
+fn Ledger.stop_if_failed(edit self, now: Elapsed) -> Bool {
+  if @is_stopped() or not (@stops_early() and @has_failed()) { return false }
+  @stop(now)
+  @stopped_early = true
+  true
+}
+
+fn Ledger.stops_early(self) -> Bool { @slices?.slicing.stops_early else false }
 
 // Gives one outcome to all the requests below `end` that haven't been dealt with.
 fn Ledger.skip_to(edit self, end: Int, miss: Miss) {
@@ -267,6 +280,8 @@ pub fn Ledger.settle(edit self, number: Int, status: u16?, now: Elapsed) {
     @canceled += 1
     if edit @slices is some(sliced) { sliced.count_misses(:canceled, number, number + 1) }
   }
+
+  _ = @stop_if_failed(now)
 }
 
 spec fn Ledger.responses_with(self, status: u16) -> Int { @statuses.get(status) else 0 }

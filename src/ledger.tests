@@ -1,3 +1,4 @@
+import ./slice { Share, Target }
 import ./timetable_file
 
 fn ledger_for(text: Str, cap: Cap = 100, deadline: Deadline = 1s) -> Ledger {
@@ -125,6 +126,43 @@ test "an error is a status of 400 or more, and isn't among a slice's times" {
   expect (only.completed, only.errors, only.latencies.size) == (1, errors, 1 - errors)
 }
 
+// Each stage is a slice, in which half of the requests have to take at most 50 ms.
+fn stopping_ledger(text: Str, cap: Cap = 100) -> Ledger {
+  target = Target { within: 50ms, share: 50 }
+  slicing = Slicing { length: 60_000_000, target, stops_early: true }
+  Ledger.new(timetable_file.parse(text), cap, 1s, slicing)
+}
+
+test "the response that fails a slice stops the run, and cancels what's due but unsent" {
+  var ledger = stopping_ledger("200ms 10\n1s 10")
+  while ledger.next(100ms) is :send(_) {}
+  ledger.settle(0, 200, 100ms)
+  expect not ledger.is_stopped()
+  ledger.settle(1, 500, 300ms)
+  expect ledger.stopped_at == 300ms and ledger.stopped_early and ledger.next(1s) == :finished
+  expect ledger.outcomes_by_slice() == [[2, 0, 0, 0], [0, 0, 0, 2]]
+}
+
+test "the drop that fails a slice stops the run" {
+  var ledger = stopping_ledger("400ms 10\n1s 10", cap: 1)
+  expect ledger.next(0s) is :send(_) and ledger.next(200ms) == :wait_until(300ms)
+  expect ledger.next(300ms) == :finished and ledger.stopped_at == 300ms and ledger.stopped_early
+}
+
+test "a backlog isn't sent if the part of it that expired fails a slice" {
+  var ledger = stopping_ledger("200ms 10\n1m 10")
+  expect ledger.next(1100ms) == :finished and ledger.stopped_early
+  expect ledger.outcomes_by_slice() == [[0, 0, 2, 0], [0, 0, 0, 10]]
+}
+
+test "a slice that fails at or after an interrupt doesn't make it an early stop" {
+  var ledger = stopping_ledger("200ms 10")
+  _ = ledger.next(0s)
+  ledger.stop(1500ms)
+  ledger.settle(0, none, 1600ms)
+  expect ledger.has_failed() and ledger.stopped_at == 1500ms and not ledger.stopped_early
+}
+
 type Event = pass(ms: u8) | dispatch | interrupt | respond(pick: u8) | give_up(pick: u8)
 type Fate = waiting | flying | completed | dropped | expired | canceled
 
@@ -192,5 +230,53 @@ test "the counts match a model that follows each request" (events: List<Event>) 
     expect ledger.outcomes_by_slice() == List.filled_by(10, index => {
       Fate.all[2..].map(it => numbers_in(index).count(n => fates[n] == it))
     })
+  }
+}
+
+// The model takes drops and expiries from the ledger, and works out each verdict after every event.
+test "a run stops early just when a slice is out of reach" (events: List<Event>, share: Share) {
+  target = Target { within: 60ms, share }
+  slicing = Slicing { length: 110_000, target, stops_early: true }
+  var ledger = Ledger.new(timetable_file.parse("1s 40"), 3, 100ms, slicing)
+  var now = 0ms, good = List.filled(10, 0), bad_responses = List.filled(10, 0)
+  var is_interrupted = false
+  for event in events {
+    was_stopped = ledger.is_stopped()
+    due_before = ledger.due
+    flying = ledger.in_flight.keys().sorted()
+    match event {
+      :pass(ms) => now += Int(ms) * 1ms
+      :dispatch => while ledger.next(now) is :send(_) { expect not ledger.has_failed() }
+      :interrupt => if not was_stopped {
+        ledger.stop(now)
+        is_interrupted = true
+      }
+      :respond(pick) => if flying.get(Int(pick) % 3) is some(n) {
+        ledger.settle(n, if pick % 5 == 0 { 503 } else { 200 }, now)
+        if pick % 5 != 0 and now <= n * 25ms + 60ms {
+          good[n * 25ms / 110ms] += 1
+        } else if now <= n * 25ms + 100ms {
+          bad_responses[n * 25ms / 110ms] += 1
+        }
+      }
+      :give_up(pick) => if flying.get(Int(pick) % 3) is some(n) {
+        if was_stopped or now >= n * 25ms + 100ms { ledger.settle(n, none, now) }
+      }
+    }
+
+    var has_failed = false
+    for index, slice in ledger.sliced().list[..9] {
+      given = numbers_in(index).size
+      at_best = given - bad_responses[index] - slice.dropped - slice.expired
+      expect slice.good == good[index]
+      expect (slice.verdict() == :passed) == (good[index] * 100_000 >= share.units * given)
+      expect (slice.verdict() == :failed) == (at_best * 100_000 < share.units * given)
+      if slice.verdict() == :failed { has_failed = true }
+    }
+
+    expect ledger.has_failed() == has_failed
+    expect ledger.stopped_early == (has_failed and not is_interrupted)
+    expect ledger.is_stopped() == (has_failed or is_interrupted)
+    if was_stopped { expect ledger.due == due_before }
   }
 }

@@ -20,7 +20,8 @@ pub fn text(book: Ledger) -> Text {
   var sections = List<Text>()
   if book.stopped_at is some(time) {
     never_due = book.timetable.size() - book.due
-    sections.push("Interrupted at {milliseconds(time)}, before {never_due} more came due.\n")
+    how = if book.stopped_early { "Stopped" } else { "Interrupted" }
+    sections.push("{how} at {milliseconds(time)}, before {never_due} more came due.\n")
   }
 
   sections.push(outcomes(book))

@@ -5,9 +5,13 @@ import ./stage { Length, Rate }
 import ./timetable { Timetable }
 
 // How the user asked for the run to be sliced.
-pub data Slicing { length: Length, target: Target? = none }
+pub data Slicing { length: Length, target: Target? = none, stops_early: Bool = false }
 
-pub type Slices { pub readonly slicing: Slicing, pub readonly list: List<Slice> }
+pub type Slices {
+  pub readonly slicing: Slicing,
+  pub readonly list: List<Slice>,
+  pub readonly has_failed: Bool = false,  // kept so that no outcome needs a search for a failure
+}
 
 pub fn Slices.new(timetable: Timetable, slicing: Slicing) -> Slices {
   periods = timetable.cut(slicing.length)
@@ -34,6 +38,7 @@ pub fn Slices.held_rate(self) -> Rate? {
 pub fn Slices.count_response(edit self, number: Int, status: u16, latency: Latency) {
   index = @index_of(number)
   @list[index].count_response(status, latency)
+  if @list[index].verdict() == :failed { @has_failed = true }
 }
 
 // Counts the requests from `first` up to but not including `end`, with one step for each slice.
@@ -43,6 +48,7 @@ pub fn Slices.count_misses(edit self, miss: Miss, first: Int, end: Int) {
     index = @index_of(number)
     next = min(@list[index].period.end, end)
     @list[index].count_misses(miss, next - number)
+    if @list[index].verdict() == :failed { @has_failed = true }
     number = next
   }
 }
