@@ -1,11 +1,13 @@
 // Runs a timetable against a service, with a task for each request in flight. The ledger makes the
 // decisions, and this module gives it the time and does the waiting.
+import client
+import net { Net }
 import sockets { SignalQueue }
 import tasks
 import unix { SignalKind }
 import web { Http }
-import ./interrupt
-import ./ledger { Ledger, Request }
+import ./interrupt { FirstSignal, Gate, Interrupt }
+import ./ledger { Book, Ledger, Request }
 import ./service { Service }
 
 const shortest_pause = 10ms
@@ -17,25 +19,13 @@ const echo_time = 200ms
 const stopping = tasks.Notify.new()
 const settled = tasks.Notify.new()
 
-shared port Book = Ledger {
-  next,
-  may_send,
-  note_failure,
-  note_too_large,
-  settle,
-  stop,
-  is_stopped,
-  has_room,
-  snapshot,
-}
-
-// Returns the ledger once every request has its outcome, and the signal that stopped the run, if
-// any.
+// Returns the ledger once every request has its outcome, and the first signal, if one came.
 pub fn run(
   target: Service,
   take blank: Ledger,
   signals: SignalQueue,
   grace: Duration,
+  take pool: client.Connections,
 ) -> (Ledger, SignalKind?) {
   // There's no way around the claims of these functions.
   claim never uses Service.attempt except [send_until_answered]
@@ -46,23 +36,33 @@ pub fn run(
   claim never uses Book.stop except [watch, Ledger.stop_if_failed]
 
   start = Clock.monotonic()
-  with Book = take blank {
+  with Book = take blank, Interrupt = FirstSignal.new(), Net = Gate { signals }, Http = take pool {
     (_, signal) = tasks.race(() => send_all(target, start), () => watch(signals, grace, start))
     (Book.snapshot(), signal)
   }
 }
 
-// Stops the run at the first signal. It returns after the grace period or a second signal, which
-// cancels the requests that are still in flight.
+// Stops the run at the first signal, unless it has stopped early. It returns after the grace period
+// or a further signal, which cancels the requests that are still in flight.
 fn watch(signals: SignalQueue, grace: Duration, start: MonotonicTime) -> SignalKind? {
   // The time is read once the signal has come.
   claim before Book.stop(now) {
     is_current(now, start) and after interrupt.wait_for_first(_) returned _ { since called }
   }
 
-  claim (result is not none) == Book.stop called
+  claim if wait_after_early_stop called {
+    wait_after_early_stop returned result and Book.stop never called
+  } else {
+    (result is not none) == Book.stop called
+  }
 
-  signal = try interrupt.wait_for_first(signals)
+  while not (interrupt.has_come() or Book.is_stopped() or tasks.is_canceled()) {
+    _ = tasks.cancel_on_wake(stopping, () => interrupt.wait_for_first(signals))
+  }
+
+  if Book.is_stopped() { return wait_after_early_stop(signals, grace) }
+
+  signal = try Interrupt.signal()
   stopped_at = since(start)
   Book.stop(stopped_at)
   stopping.wake_all()
@@ -72,6 +72,11 @@ fn watch(signals: SignalQueue, grace: Duration, start: MonotonicTime) -> SignalK
   })
 
   signal
+}
+
+// The first signal ends this wait, however soon it comes, since it can't be an echo.
+fn wait_after_early_stop(signals: SignalQueue, grace: Duration) -> SignalKind? {
+  tasks.limit_waits(grace, () => interrupt.wait_for_first(signals))
 }
 
 fn send_all(target: Service, start: MonotonicTime) {
@@ -116,7 +121,10 @@ fn next_request(start: MonotonicTime) -> tasks.Next<Request> {
         _ = tasks.cancel_on_wake(stopping, () => Timer.sleep(due - since(start)))
       }
       :wait_for_room => _ = settled.wait_until(forever, () => Book.has_room())
-      :finished => return :done
+      :finished => {
+        announce_any_stop()
+        return :done
+      }
     }
   }
 }
@@ -139,6 +147,12 @@ fn carry_out(target: Service, request: Request, start: MonotonicTime) {
   status = tasks.limit_waits(time_left, () => send_until_answered(target, request, start))
   Book.settle(request.number, status, since(start))
   settled.wake_all()
+  announce_any_stop()
+}
+
+// The ledger stops itself at the outcome that fails a slice, but can't wake those that are waiting.
+fn announce_any_stop() {
+  if Book.is_stopped() { stopping.wake_all() }
 }
 
 spec fn is_last_answer(status: u16?) -> Bool {
@@ -196,7 +210,7 @@ fn send_until_answered(target: Service, request: Request, start: MonotonicTime) 
         return none
       }
       // An attempt that we cut short, or may have held back, says nothing about the connection.
-      :failed(reason) => if not (tasks.is_canceled() or interrupt.has_come()) {
+      :failed(reason) => if not (tasks.is_canceled() or interrupt.is_stopping()) {
         Book.note_failure(reason)
       }
     }

@@ -1,8 +1,9 @@
-// Notices the first signal, and lets nothing be written to the network after it.
+// Notices the first signal, and lets nothing be written to the network after it or an early stop.
 import net { Conn, Net }
 import sockets { SignalQueue }
 import tasks
 import unix { SignalKind }
+import ./ledger { Book }
 
 const noticed = tasks.Notify.new()
 
@@ -21,6 +22,9 @@ fn FirstSignal.keep(edit self, signal: SignalKind) {
 }
 
 pub fn has_come() -> Bool { Interrupt.signal() is not none }
+
+// A signal counts from when it's noticed, which may be before the ledger is told.
+pub fn is_stopping() -> Bool { has_come() or Book.is_stopped() }
 
 // Returns none if the task is canceled before a signal comes.
 pub fn wait_for_first(signals: SignalQueue) -> SignalKind? {
@@ -41,7 +45,7 @@ pub data Gate { signals: read SignalQueue }
 // turn. So this looks in the queue itself.
 fn Gate.is_shut(self) -> Bool {
   if not has_come() and @signals.next(wait: 0s) is some(signal) { Interrupt.keep(signal) }
-  has_come()
+  is_stopping()
 }
 
 pub Gate is Net {
@@ -65,9 +69,9 @@ pub Gate is Net {
 
   // This one may not wait, so it can't look in the queue.
   fn write_some(self, c: Conn, bytes: [u8]) -> Net.write_some {
-    claim before Net.write_some(_, _) { last has_come returned false }
+    claim before Net.write_some(_, _) { last is_stopping returned false }
 
-    if has_come() { :closed } else { Net.write_some(c, bytes) }
+    if is_stopping() { :closed } else { Net.write_some(c, bytes) }
   }
 
   forward listen, listen_as, accept, connect, connect_public, read, read_some, peek, wait_for_any

@@ -18,6 +18,18 @@ pub type Step =
   | wait_for_room  // A request in flight is out of time, and will leave room once it's settled.
   | finished
 
+pub shared port Book = Ledger {
+  next,
+  may_send,
+  note_failure,
+  note_too_large,
+  settle,
+  stop,
+  is_stopped,
+  has_room,
+  snapshot,
+}
+
 pub type Ledger {
   pub readonly timetable: Timetable,
   pub readonly max_in_flight: Cap,

@@ -4,13 +4,10 @@
 import cli
 import client
 import io
-import net { Net }
 import settings
 import sockets
 import unix { Stderr }
-import web { Http }
 import ./driver
-import ./interrupt { FirstSignal, Gate, Interrupt }
 import ./ledger { Cap, Deadline, Ledger }
 import ./report
 import ./service { Service }
@@ -32,10 +29,12 @@ data Options {
   every: SliceLength?,        // cut each stage into slices of this length, and report on each
   within: Within?,            // a request is good if it's completed this soon, and isn't an error
   share: Share?,              // how many of a slice's requests must be good (99 by default)
+  stop_early: Bool,           // stop as soon as a slice fails
   csv: Bool,                  // print only the table of slices, and the report on standard error
 }
   where (within else deadline) <= deadline, "--within can't be above the deadline",
-    share is none or within is not none, "--share needs --within"
+    share is none or within is not none, "--share needs --within",
+    not stop_early or within is not none, "--stop-early needs --within"
 
 Options is cli.Cli {
   url as "URL", timetable as "TIMETABLE", every as "--every TIME", share as "--share PERCENT"
@@ -71,7 +70,7 @@ fn Options.slicing(self) -> Slicing? {
   target = @within.map(within => Target { within, share: @share else 99 })
 
   // No stage is longer than `max_micros`, so by default each is one slice.
-  Slicing { length: @every?.micros else max_micros, target }
+  Slicing { length: @every?.micros else max_micros, target, stops_early: @stop_early }
 }
 
 fn find_service(address: cli.Setting) -> Service {
@@ -132,7 +131,7 @@ spec fn is_report(written: [u8]) -> Bool {
 
 fn run(options: Options) -> u8 {
   // The driver gets a fresh ledger, with the timetable and the options that were given.
-  claim before driver.run(_, blank, _, grace) {
+  claim before driver.run(_, blank, _, grace, _) {
     any read_timetable(_) returned given { identical(blank.timetable, given) }
       and blank.due == 0
       and blank.max_in_flight == options.max_in_flight
@@ -158,9 +157,7 @@ fn run(options: Options) -> u8 {
   // hangup never reaches this queue.
   sockets.receive_signals([:int, :term, :hup], signals => {
     pool = new_pool(options.max_in_flight)
-    (book, signal) = with Interrupt = FirstSignal.new(), Net = Gate { signals }, Http = take pool {
-      driver.run(target, blank, signals, options.grace)
-    }
+    (book, signal) = driver.run(target, blank, signals, options.grace, pool)
 
     write_output(book, options.csv) catch lost { return io.report(1, "loaddriver: {lost.message}") }
 

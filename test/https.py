@@ -79,8 +79,24 @@ def a_request_that_is_still_connecting_at_an_interrupt_is_not_sent():
     assert report.counts["canceled"] == report.due > 0 and not report.table("Failed connection")
 
 
+def a_request_that_is_still_connecting_at_an_early_stop_is_not_sent():
+    # The third request is dropped, which stops the run while the first two are in their handshakes.
+    service = service_with_certificate("overloaded")
+    trust_only("overloaded")
+    with service.frozen():
+        driver = start(service.url + "/ok", "1m 10", "--max-in-flight", "2", "--grace", "8s",
+                       "--within", "10s", "--share", "100", "--stop-early")
+        service.wait_for_a_caller()
+        time.sleep(2)
+    report = Report(driver, exit_code=3)
+    assert not service.arrivals, len(service.arrivals)
+    assert report.text.startswith("Stopped at ") and report.counts["canceled"] == 2
+    assert not report.table("Failed connection")
+
+
 a_trusted_service_gets_each_request_once()
 a_service_with_a_bad_certificate_gets_no_request()
 handshakes_that_time_out_do_not_lighten_the_load()
 a_slow_handshake_is_waited_for_while_the_request_has_time()
 a_request_that_is_still_connecting_at_an_interrupt_is_not_sent()
+a_request_that_is_still_connecting_at_an_early_stop_is_not_sent()
