@@ -161,8 +161,10 @@ fn run(options: Options) -> u8 {
 
     write_output(book, options.csv) catch lost { return io.report(1, "loaddriver: {lost.message}") }
 
-    // Shells expect a program to end by the signal that it received.
-    if signal is some(received) { Signals.exit_with_signal(received) }
+    // Shells expect a program to end by the signal that it received. After an early stop, that may
+    // have come as the report was being written.
+    late_signal = if book.stopped_early { signals.next(wait: 0s) } else { none }
+    if (signal else late_signal) is some(received) { Signals.exit_with_signal(received) }
     if book.has_failed() { 3 } else { 0 }
   })
 }

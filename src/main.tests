@@ -851,6 +851,18 @@ test "nothing is sent after a suspension that failed a slice" with scenarios {
   })
 }
 
+test "a signal still ends the program if the run stops early before it's read" with scenarios {
+  with_service(() => {
+    process = begin("1m 10", "--every 1s --deadline 1s --within 1s --stop-early")
+    wait(50ms)
+    process.signal(:stop)
+    wait(3s)
+    process.signal(:cont)
+    process.signal(:term)
+    expect column(report_of(process, 143), "verdict")[0] == "fail" and Peers.arrivals.size == 1
+  })
+}
+
 fn expect_rows_to_add_up(printed: Str) {
   for (heading, label) in [
     ("due", "all due"),

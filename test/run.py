@@ -211,6 +211,20 @@ def with_csv_each_stream_is_written_even_if_the_other_is_lost():
         assert driver.wait(timeout=20) == 1, driver.returncode
 
 
+def a_signal_while_an_early_stop_is_being_reported_ends_the_program():
+    reader, writer = os.pipe()
+    os.write(writer, bytes(fcntl.fcntl(writer, fcntl.F_GETPIPE_SZ)))  # so the report has to wait
+    service = Service(script=[response(503, 0)])
+    driver = start(service.url + "/script", "1m 1", "--within", "5s", "--stop-early", stdout=writer)
+    os.close(writer)
+    wait_for_arrivals(service, 1)
+    time.sleep(0.5)
+    driver.send_signal(signal.SIGTERM)
+    with open(reader) as output:
+        assert "The driver was at most" in output.read()
+    assert driver.wait(timeout=20) == -signal.SIGTERM, driver.returncode
+
+
 each_request_of_a_ramp_arrives_once_and_never_early()
 an_odd_response_still_completes_its_request()
 a_stalled_response_expires_whatever_its_size_or_status()
@@ -229,3 +243,4 @@ a_hangup_is_an_interrupt()
 a_hangup_is_ignored_under_nohup()
 closing_the_terminal_only_loses_a_report_that_was_going_to_it()
 with_csv_each_stream_is_written_even_if_the_other_is_lost()
+a_signal_while_an_early_stop_is_being_reported_ends_the_program()
