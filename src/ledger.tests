@@ -123,7 +123,8 @@ test "an error is a status of 400 or more, and isn't among a slice's times" {
   (status, errors) = each((u16(200), 0), (399, 0), (400, 1), (599, 1))
   ledger.settle(0, status, 1ms)
   only = ledger.sliced().list[0]
-  expect (only.completed, only.errors, only.latencies.size) == (1, errors, 1 - errors)
+  expect (only.completed, only.errors) == (1, errors)
+  expect only.percentiles().p50 == if errors == 0 { 1ms } else { none }
 }
 
 // Each stage is a slice, in which half of the requests have to take at most 50 ms.

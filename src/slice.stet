@@ -1,5 +1,5 @@
 // What became of the requests that came due in one period of the timetable.
-import ./latencies { Latencies, Latency, Thousandths }
+import ./latencies { Latencies, Latency }
 import ./timetable { Period }
 
 // The outcomes that have no response.
@@ -13,6 +13,8 @@ pub data Target { within: Duration, share: Share }
 
 pub type Verdict = passed | failed | open
 
+pub data Percentiles { p50: Duration?, p99: Duration? }
+
 pub type Slice {
   pub readonly period: Period,
   pub readonly target: Target?,
@@ -22,7 +24,11 @@ pub type Slice {
   pub readonly canceled: Size = 0,
   pub readonly errors: Size = 0,
   pub readonly good: Size = 0,
-  pub readonly latencies: Latencies = Latencies.new(),  // of the responses that weren't errors
+
+  // The times of the responses that weren't errors. Thousands of slices' times could take
+  // gigabytes, so once every request has its outcome, only the percentiles are kept.
+  latencies: Latencies = Latencies.new(),
+  kept: Percentiles? = none,
 }
 
 pub fn Slice.new(period: Period, target: Target?) -> Slice { Slice { period, target } }
@@ -47,8 +53,11 @@ fn Slice.makes_share(self, count: Int, share: Share) -> Bool {
 }
 
 // Errors rank last, along with the requests that weren't completed.
-pub fn Slice.percentile(self, share: Thousandths) -> Duration? {
-  @latencies.percentile(share, @settled())
+pub fn Slice.percentiles(self) -> Percentiles {
+  @kept else Percentiles {
+    p50: @latencies.percentile(500, @settled()),
+    p99: @latencies.percentile(990, @settled()),
+  }
 }
 
 pub fn Slice.count_response(edit self, status: u16, latency: Latency) {
@@ -57,11 +66,12 @@ pub fn Slice.count_response(edit self, status: u16, latency: Latency) {
   @completed += 1
   if status >= 400 {
     @errors += 1
-    return
+  } else {
+    @latencies.add(latency)
+    if @target is some(target) and latency <= target.within { @good += 1 }
   }
 
-  @latencies.add(latency)
-  if @target is some(target) and latency <= target.within { @good += 1 }
+  @free_times_if_done()
 }
 
 pub fn Slice.count_misses(edit self, miss: Miss, count: Size) {
@@ -72,4 +82,12 @@ pub fn Slice.count_misses(edit self, miss: Miss, count: Size) {
     :expired => @expired += count
     :canceled => @canceled += count
   }
+
+  @free_times_if_done()
+}
+
+fn Slice.free_times_if_done(edit self) {
+  if @settled() < @planned() { return }
+  @kept = @percentiles()
+  @latencies = Latencies.new()
 }

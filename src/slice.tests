@@ -37,3 +37,12 @@ test "canceled requests neither pass a slice nor fail it" {
   slice.count_misses(:canceled, 10)
   expect slice.verdict() == :open
 }
+
+test "a slice keeps only its percentiles once every request has its outcome" {
+  var slice = slice_of(200, share: 99)
+  for number in 1..200 { slice.count_response(200, number * 1ms) }
+  expect slice.percentiles() == Percentiles { p50: 100ms, p99: 198ms }
+  if each(false, true) { slice.count_response(500, 0s) } else { slice.count_misses(:expired, 1) }
+  expect slice.percentiles() == Percentiles { p50: 100ms, p99: 198ms }
+  expect slice.latencies.size == 0
+}

@@ -33,6 +33,7 @@ fn rows(sliced: Slices, missing: Str) -> List<List<Text>> {
 }
 
 fn row(slice: Slice, missing: Str) -> List<Text> {
+  times = slice.percentiles()
   [
     in_seconds(slice.period.start),
     "{slice.period.rate}",
@@ -42,8 +43,8 @@ fn row(slice: Slice, missing: Str) -> List<Text> {
     "{slice.expired}",
     "{slice.canceled}",
     "{slice.errors}",
-    slice.percentile(500).map(time => in_milliseconds(time)) else missing,
-    slice.percentile(990).map(time => in_milliseconds(time)) else missing,
+    times.p50.map(time => in_milliseconds(time)) else missing,
+    times.p99.map(time => in_milliseconds(time)) else missing,
     if slice.target is none { missing } else { "{slice.good}" },
     match slice.verdict() {
       :passed => "pass"
