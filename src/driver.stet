@@ -1,13 +1,11 @@
 // Runs a timetable against a service, with a task for each request in flight. The ledger makes the
 // decisions, and this module gives it the time and does the waiting.
-import client
-import net { Net }
 import sockets { SignalQueue }
 import tasks
 import unix { SignalKind }
 import web { Http }
-import ./interrupt { FirstSignal, Gate, Interrupt }
-import ./ledger { Book, Ledger, Request }
+import ./interrupt { Interrupt }
+import ./ledger { Ledger, Request }
 import ./service { Service }
 
 const shortest_pause = 10ms
@@ -19,13 +17,24 @@ const echo_time = 200ms
 const stopping = tasks.Notify.new()
 const settled = tasks.Notify.new()
 
+shared port Book = Ledger {
+  next,
+  may_send,
+  note_failure,
+  note_too_large,
+  settle,
+  stop,
+  is_stopped,
+  has_room,
+  snapshot,
+}
+
 // Returns the ledger once every request has its outcome, and the first signal, if one came.
 pub fn run(
   target: Service,
   take blank: Ledger,
   signals: SignalQueue,
   grace: Duration,
-  take pool: client.Connections,
 ) -> (Ledger, SignalKind?) {
   // There's no way around the claims of these functions.
   claim never uses Service.attempt except [send_until_answered]
@@ -36,7 +45,7 @@ pub fn run(
   claim never uses Book.stop except [watch, Ledger.stop_if_failed]
 
   start = Clock.monotonic()
-  with Book = take blank, Interrupt = FirstSignal.new(), Net = Gate { signals }, Http = take pool {
+  with Book = take blank {
     (_, signal) = tasks.race(() => send_all(target, start), () => watch(signals, grace, start))
     (Book.snapshot(), signal)
   }
@@ -111,7 +120,7 @@ fn next_request(start: MonotonicTime) -> tasks.Next<Request> {
   claim if result is :ok(request) {
     last Book.next returned :send(request)
   } else {
-    last Book.next returned :finished
+    last Book.next returned :finished and announce_any_stop called
   }
 
   loop {
@@ -132,6 +141,7 @@ fn next_request(start: MonotonicTime) -> tasks.Next<Request> {
 // Only this task settles the request, so its response and its deadline can't both be counted.
 fn carry_out(target: Service, request: Request, start: MonotonicTime) {
   claim Book.settle.calls.size == 1
+  claim after Book.settle(_, _, _) returned _ { announce_any_stop called }
   claim before Book.settle(number, _, _) { number == request.number }
   claim before send_until_answered(_, sent, from) { sent == request and from == start }
 
@@ -150,9 +160,15 @@ fn carry_out(target: Service, request: Request, start: MonotonicTime) {
   announce_any_stop()
 }
 
-// The ledger stops itself at the outcome that fails a slice, but can't wake those that are waiting.
+// The ledger stops itself at the outcome that fails a slice. This has to follow before any wait, or
+// a request that was still connecting could be sent.
 fn announce_any_stop() {
-  if Book.is_stopped() { stopping.wake_all() }
+  claim Book.is_stopped returned false or Interrupt.note_stop called
+
+  if Book.is_stopped() {
+    Interrupt.note_stop()
+    stopping.wake_all()
+  }
 }
 
 spec fn is_last_answer(status: u16?) -> Bool {
@@ -210,7 +226,7 @@ fn send_until_answered(target: Service, request: Request, start: MonotonicTime) 
         return none
       }
       // An attempt that we cut short, or may have held back, says nothing about the connection.
-      :failed(reason) => if not (tasks.is_canceled() or interrupt.is_stopping()) {
+      :failed(reason) => if not (tasks.is_canceled() or Interrupt.is_stopping()) {
         Book.note_failure(reason)
       }
     }

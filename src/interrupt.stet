@@ -3,14 +3,13 @@ import net { Conn, Net }
 import sockets { SignalQueue }
 import tasks
 import unix { SignalKind }
-import ./ledger { Book }
 
 const noticed = tasks.Notify.new()
 
 // Either `wait_for_first` or a `Gate` may be the one that takes the signal from the queue.
-pub shared port Interrupt = FirstSignal { keep, signal }
+pub shared port Interrupt = FirstSignal { keep, signal, note_stop, is_stopping }
 
-pub type FirstSignal { kept: SignalKind? = none }
+pub type FirstSignal { kept: SignalKind? = none, has_stopped: Bool = false }
 
 pub fn FirstSignal.new() -> FirstSignal { FirstSignal {} }
 
@@ -21,10 +20,12 @@ fn FirstSignal.keep(edit self, signal: SignalKind) {
   noticed.wake_all()
 }
 
-pub fn has_come() -> Bool { Interrupt.signal() is not none }
+// A run that stops early has no signal to show for it.
+fn FirstSignal.note_stop(edit self) { @has_stopped = true }
 
-// A signal counts from when it's noticed, which may be before the ledger is told.
-pub fn is_stopping() -> Bool { has_come() or Book.is_stopped() }
+fn FirstSignal.is_stopping(self) -> Bool { @kept is not none or @has_stopped }
+
+pub fn has_come() -> Bool { Interrupt.signal() is not none }
 
 // Returns none if the task is canceled before a signal comes.
 pub fn wait_for_first(signals: SignalQueue) -> SignalKind? {
@@ -44,8 +45,10 @@ pub data Gate { signals: read SignalQueue }
 // A busy driver, or one that has just been resumed, can get here before `wait_for_first` has had a
 // turn. So this looks in the queue itself.
 fn Gate.is_shut(self) -> Bool {
+  claim last Interrupt.is_stopping returned result
+
   if not has_come() and @signals.next(wait: 0s) is some(signal) { Interrupt.keep(signal) }
-  is_stopping()
+  Interrupt.is_stopping()
 }
 
 pub Gate is Net {
@@ -69,9 +72,9 @@ pub Gate is Net {
 
   // This one may not wait, so it can't look in the queue.
   fn write_some(self, c: Conn, bytes: [u8]) -> Net.write_some {
-    claim before Net.write_some(_, _) { last is_stopping returned false }
+    claim before Net.write_some(_, _) { last Interrupt.is_stopping returned false }
 
-    if is_stopping() { :closed } else { Net.write_some(c, bytes) }
+    if Interrupt.is_stopping() { :closed } else { Net.write_some(c, bytes) }
   }
 
   forward listen, listen_as, accept, connect, connect_public, read, read_some, peek, wait_for_any

@@ -39,7 +39,19 @@ pub fn Latencies.add(edit self, latency: Latency) {
 
 // Returns the time that this share of a population was within. Those that have no time rank last.
 pub fn Latencies.percentile(self, share: Thousandths, population: Size) -> Duration? {
+  claim is_percentile(result, @exact, share, population)
+
   if population == 0 { none } else { @at_rank(nearest_rank(share, population)) }
+}
+
+// This share of the population really was within the time, which is at most 0.1% above the least
+// such time. It's none just when there isn't one.
+pub spec fn is_percentile(found: Duration?, times: [Int], share: Int, population: Int) -> Bool {
+  time = found else return population == 0 or times.size * 1000 < share * population
+  population > 0
+    and times.size * 1000 >= share * population
+    and truly_within(times, time.micros()) * 1000 >= share * population
+    and (time == 0s or well_within(times, time.micros() - 1) * 1000 < share * population)
 }
 
 // Returns the lowest rank that covers this share of the population.

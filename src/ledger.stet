@@ -2,8 +2,8 @@
 // the time, which counts from the start of the run.
 import ./latencies { Latencies }
 import ./slice { Miss }
-import ./slices { Slices, Slicing }
-import ./timetable { Timetable, due_from_its_time, due_never_falls }
+import ./slices { Slices, Slicing, count_below }
+import ./timetable { Period, Timetable, due_from_its_time, due_never_falls }
 
 pub type Cap = Int where it >= 1, "must be at least 1"
 pub type Deadline = Duration where 0s < it <= 24h * 365, "must be above 0s and at most 365 days"
@@ -17,18 +17,6 @@ pub type Step =
   | wait_until(Duration)
   | wait_for_room  // A request in flight is out of time, and will leave room once it's settled.
   | finished
-
-pub shared port Book = Ledger {
-  next,
-  may_send,
-  note_failure,
-  note_too_large,
-  settle,
-  stop,
-  is_stopped,
-  has_room,
-  snapshot,
-}
 
 pub type Ledger {
   pub readonly timetable: Timetable,
@@ -55,15 +43,38 @@ pub type Ledger {
   claim @due == @completed + @dropped + @expired + @canceled + @in_flight.size
   claim @canceled == 0 or @is_stopped()
   claim @due <= @timetable.size()
-  claim every number, _ in @in_flight { number < @due }
+  claim every number, _ in @in_flight { 0 <= number < @due }
   claim @in_flight.size <= @max_in_flight
   claim @latencies.size == @completed and @latencies.slowest <= @deadline
   claim @statuses.values().sum() == @completed
+  claim not @stopped_early or @is_stopped()
+
+  // The slices add up to the whole run.
+  claim if @slices is some(sliced) {
+    @timetable.is_covered_by(sliced.periods)
+      and sliced.completed() == @completed
+      and sliced.missed(:dropped) == @dropped
+      and sliced.missed(:expired) == @expired
+      and sliced.missed(:canceled) == @canceled
+  }
+
+  // Each slice accounts for just its own requests that have been taken up.
+  claim if @slices is some(sliced) {
+    every slice in sliced.list {
+      slice.settled() + count_among(@in_flight, slice.period) == count_below(slice.period, @due)
+    }
+  }
   claim every method {
     identical(@timetable, old @timetable)
       and @max_in_flight == old @max_in_flight
       and @deadline == old @deadline
+      and @slices?.slicing == (old @slices)?.slicing
+      and (@has_failed() or not (old self).has_failed())
   }
+
+spec fn count_among(in_flight: Map<Int, Duration>, period: Period) -> Int {
+  in_flight.keys().count(number => period.first <= number < period.end)
+}
 
 pub fn Ledger.new(
   take timetable: Timetable,
@@ -76,6 +87,8 @@ pub fn Ledger.new(
     identical(result.timetable, timetable)
       and result.max_in_flight == max_in_flight
       and result.deadline == deadline
+      and result.slices?.slicing == slicing
+      and not result.has_failed()
       and result.due == 0
       and result.stopped_at is none
       and result.worst_lag == 0s
@@ -92,12 +105,15 @@ pub fn Ledger.has_room(self) -> Bool { @in_flight.size < @max_in_flight }
 // Deals with the requests that have come due, up to the first that can be sent. Those that can't
 // are counted in one step, so a rate that's too high for this machine doesn't prolong the run.
 pub fn Ledger.next(edit self, now: Elapsed) -> Step {
-  claim if @is_stopped() { result is :finished and identical(self, old self) }
-  claim @stopped_at == old @stopped_at
+  claim if (old self).is_stopped() { result is :finished and identical(self, old self) }
+  claim if @is_stopped() { result is :finished }
+  claim @stops_just_if_failed(old self, now)
 
   // Nothing is counted before it's due, and what's due only waits for one that's out of time.
   claim old @due <= @due <= max(old @due, @timetable.due_by(now))
-  claim result is :send(_) | :wait_for_room or @is_stopped() or @due >= @timetable.due_by(now)
+  claim result is :send(_) | :wait_for_room
+    or (old self).is_stopped()
+    or @due >= @timetable.due_by(now)
   claim if result is :wait_for_room {
     @in_flight.size == @max_in_flight and any _, due in @in_flight { due + @deadline <= now }
   }
@@ -122,12 +138,13 @@ pub fn Ledger.next(edit self, now: Elapsed) -> Step {
   claim @dropped == old @dropped or (old @in_flight).size == @max_in_flight
   claim @dropped == old @dropped or every _, due in @in_flight { now < due + @deadline }
 
-  claim @is_stopped() or @expired == old @expired + (old self).overdue_unsent(now)
-  claim @completed == old @completed and @canceled == old @canceled
+  claim (old self).is_stopped() or @expired == old @expired + (old self).overdue_unsent(now)
+  claim @completed == old @completed and (@canceled == old @canceled or @stopped_early)
   claim identical(@statuses, old @statuses) and identical(@latencies, old @latencies)
+  claim @has_same_slice_times(old self)
 
   // The worst lag is kept, and no request is sent later than it says.
-  claim @is_stopped() or @worst_lag == max(old @worst_lag, (old self).lag(now))
+  claim (old self).is_stopped() or @worst_lag == max(old @worst_lag, (old self).lag(now))
   claim if result is :send(request) { now - request.due <= @worst_lag }
 
   if @is_stopped() { return :finished }
@@ -159,6 +176,7 @@ pub fn Ledger.next(edit self, now: Elapsed) -> Step {
 // now.
 pub fn Ledger.stop(edit self, now: Elapsed) {
   require not @is_stopped()
+  claim not @stopped_early and @has_same_slice_times(old self)
   claim @stopped_at == now and @due == max(old @due, @timetable.due_by(now))
   claim @expired == old @expired + (old self).overdue_unsent(now)
   claim @completed == old @completed and @dropped == old @dropped
@@ -175,10 +193,28 @@ pub fn Ledger.stop(edit self, now: Elapsed) {
 
 // Stops the run if that was asked for and a slice has failed. Returns whether it did.
 fn Ledger.stop_if_failed(edit self, now: Elapsed) -> Bool {
+  claim @stops_just_if_failed(old self, now)
+  claim result or identical(self, old self)
+  claim @expired == old @expired + @expired_by_stop(old self, now)
+  claim @canceled == old @canceled + @canceled_by_stop(old self, now)
+  claim @has_same_slice_times(old self)
+
   if @is_stopped() or not (@stops_early() and @has_failed()) { return false }
   @stop(now)
   @stopped_early = true
   true
+}
+
+// A run that's going stops early just when that was asked for and a slice has failed.
+spec fn Ledger.stops_just_if_failed(self, before: Ledger, now: Duration) -> Bool {
+  if not before.is_stopped()
+      and @slices is some(sliced)
+      and sliced.slicing.stops_early
+      and sliced.has_failed {
+    @stopped_at == now and @stopped_early
+  } else {
+    @stopped_at == before.stopped_at and @stopped_early == before.stopped_early
+  }
 }
 
 fn Ledger.stops_early(self) -> Bool { @slices?.slicing.stops_early else false }
@@ -186,6 +222,7 @@ fn Ledger.stops_early(self) -> Bool { @slices?.slicing.stops_early else false }
 // Gives one outcome to all the requests below `end` that haven't been dealt with.
 fn Ledger.skip_to(edit self, end: Int, miss: Miss) {
   require @due <= end <= @timetable.size() and (miss != :canceled or @is_stopped())
+  claim @has_same_slice_times(old self)
 
   match miss {
     :dropped => @dropped += end - @due
@@ -195,6 +232,26 @@ fn Ledger.skip_to(edit self, end: Int, miss: Miss) {
 
   if edit @slices is some(sliced) { sliced.count_misses(miss, @due, end) }
   @due = end
+}
+
+spec fn Ledger.has_same_slice_times(self, before: Ledger) -> Bool {
+  if @slices is some(sliced) and before.slices is some(earlier) {
+    sliced.list.size == earlier.list.size and every i, slice in sliced.list {
+      slice.period == earlier.list[i].period and slice.exact == earlier.list[i].exact
+    }
+  }
+}
+
+spec fn Ledger.has_slice_time_added(self, before: Ledger, number: Int, took: Duration) -> Bool {
+  if @slices is some(sliced) and before.slices is some(earlier) {
+    sliced.list.size == earlier.list.size and every i, slice in sliced.list {
+      if slice.period.first <= number < slice.period.end {
+        slice.exact == earlier.list[i].exact + [took.micros()]
+      } else {
+        slice.exact == earlier.list[i].exact
+      }
+    }
+  }
 }
 
 spec fn Ledger.overdue_unsent(self, now: Duration) -> Int {
@@ -209,6 +266,7 @@ spec fn Ledger.lag(self, now: Duration) -> Duration {
 // Notes how far behind the driver is, and counts the requests whose deadlines passed before it got
 // to them, as they do if it's suspended.
 fn Ledger.catch_up(edit self, now: Elapsed) {
+  claim @has_same_slice_times(old self)
   claim @worst_lag == max(old @worst_lag, (old self).lag(now))
 
   // No request that's still to be dealt with has waited for longer.
@@ -258,12 +316,22 @@ pub fn Ledger.settle(edit self, number: Int, status: u16?, now: Elapsed) {
     and (status is not none or now - due >= @deadline or @is_stopped())
 
   spec took = now - (old @in_flight)[number]
+
+  // If this stops the run, the requests that are due but unsent get their outcomes too.
+  claim @stops_just_if_failed(old self, now)
+  claim if @stopped_at == old @stopped_at {
+    @due == old @due and @worst_lag == old @worst_lag
+  } else {
+    @due == max(old @due, @timetable.due_by(now))
+      and @worst_lag == max(old @worst_lag, (old self).lag(now))
+  }
+
   claim if status is not none and took <= @deadline {
     @completed == old @completed + 1 and @latencies.exact == old @latencies.exact + [took.micros()]
   } else if took >= @deadline {
-    @expired == old @expired + 1
+    @expired == old @expired + @expired_by_stop(old self, now) + 1
   } else {
-    @canceled == old @canceled + 1
+    @canceled == old @canceled + @canceled_by_stop(old self, now) + 1
   }
 
   // Only a completed request has a time or a status, and its status is the one that it was given.
@@ -273,10 +341,18 @@ pub fn Ledger.settle(edit self, number: Int, status: u16?, now: Elapsed) {
     @responses_with(code) == (old self).responses_with(code) + gained
   }
 
-  claim @completed >= old @completed and @expired >= old @expired and @canceled >= old @canceled
-  claim @stopped_at == old @stopped_at and @worst_lag == old @worst_lag
+  // Its slice gets the same time, unless it's an error, and no other slice gets one.
+  spec is_timed = status is some(code) and code < 400 and took <= old @deadline
+  claim if is_timed {
+    @has_slice_time_added(old self, number, took)
+  } else {
+    @has_same_slice_times(old self)
+  }
 
-  claim not @in_flight.has(number) and @due == old @due and @dropped == old @dropped
+  claim @completed >= old @completed and @expired >= old @expired + @expired_by_stop(old self, now)
+  claim @canceled >= old @canceled + @canceled_by_stop(old self, now)
+
+  claim not @in_flight.has(number) and @dropped == old @dropped
   claim every other, due in old @in_flight { other == number or @in_flight.get(other) == due }
 
   latency = now - (@in_flight.swap_remove(number) else panic("it's in flight"))
@@ -293,7 +369,21 @@ pub fn Ledger.settle(edit self, number: Int, status: u16?, now: Elapsed) {
     if edit @slices is some(sliced) { sliced.count_misses(:canceled, number, number + 1) }
   }
 
+  prove if is_timed {
+    @has_slice_time_added(old self, number, took)
+  } else {
+    @has_same_slice_times(old self)
+  }
+
   _ = @stop_if_failed(now)
+}
+
+spec fn Ledger.expired_by_stop(self, before: Ledger, now: Duration) -> Int {
+  if @stopped_at == before.stopped_at { 0 } else { before.overdue_unsent(now) }
+}
+
+spec fn Ledger.canceled_by_stop(self, before: Ledger, now: Duration) -> Int {
+  @due - before.due - @expired_by_stop(before, now)
 }
 
 spec fn Ledger.responses_with(self, status: u16) -> Int { @statuses.get(status) else 0 }

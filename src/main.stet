@@ -4,10 +4,13 @@
 import cli
 import client
 import io
+import net { Net }
 import settings
 import sockets
 import unix { Stderr }
+import web { Http }
 import ./driver
+import ./interrupt { FirstSignal, Gate, Interrupt }
 import ./ledger { Cap, Deadline, Ledger }
 import ./report
 import ./service { Service }
@@ -47,7 +50,6 @@ claim never uses Service.attempt except [driver.run]
 type Grace = Duration where it >= 0s, "can't be negative"
 type Within = Duration where it > 0s, "must be above 0s"
 type BadInput { message: LogLine }
-type Lost { message: LogLine }
 
 // It's read as a stage's length is, which allows more than an option's Duration does.
 type SliceLength { micros: Length }
@@ -95,8 +97,8 @@ fn new_pool(max_in_flight: Cap) -> client.Connections {
   client.new_pool(max_idle: max_in_flight, handshake_limit: false, quiet: true)
 }
 
-// With `as_csv`, it tries both streams before it fails for either.
-fn write_output(book: Ledger, as_csv: Bool) {
+// Returns whether all of it was written. With `as_csv`, it tries both streams even if one is lost.
+fn write_output(book: Ledger, as_csv: Bool) -> Bool {
   claim before report.text(reported) { identical(reported, book) }
   claim before slice_report.csv(sliced) { identical(sliced, book.slices) }
   claim before Stderr.write(written) { as_csv and is_report(written) }
@@ -109,20 +111,23 @@ fn write_output(book: Ledger, as_csv: Bool) {
   }
 
   claim io.write_stdout called and (Stderr.write called) == as_csv
-  claim if succeeds {
-    io.write_stdout returned _ and (not as_csv or Stderr.write returned :done)
-  }
+  claim result == (io.write_stdout returned _ and (not as_csv or Stderr.write returned :done))
 
   whole = report.text(book)
-  if not as_csv {
-    io.write_stdout(whole) catch e { fail Lost { message: "the report was lost: {e}" } }
-    return
-  }
+  if not as_csv { return print_or_complain("the report", whole) }
 
   to_stderr = Stderr.write(whole)
   csv = slice_report.csv(book.slices else panic("--csv turns slices on"))
-  io.write_stdout(csv) catch e { fail Lost { message: "the table was lost: {e}" } }
-  if to_stderr is :failed(reason) { fail Lost { message: "the report was lost: {reason}" } }
+  print_or_complain("the table", csv) and to_stderr is :done
+}
+
+fn print_or_complain(what: LogLine, text: Str) -> Bool {
+  io.write_stdout(text) catch e {
+    Log.line("loaddriver: {what} was lost: {e}")
+    return false
+  }
+
+  true
 }
 
 spec fn is_report(written: [u8]) -> Bool {
@@ -131,11 +136,12 @@ spec fn is_report(written: [u8]) -> Bool {
 
 fn run(options: Options) -> u8 {
   // The driver gets a fresh ledger, with the timetable and the options that were given.
-  claim before driver.run(_, blank, _, grace, _) {
+  claim before driver.run(_, blank, _, grace) {
     any read_timetable(_) returned given { identical(blank.timetable, given) }
       and blank.due == 0
       and blank.max_in_flight == options.max_in_flight
       and blank.deadline == options.deadline
+      and blank.slices?.slicing == options.slicing()
       and grace == options.grace
   }
 
@@ -144,7 +150,7 @@ fn run(options: Options) -> u8 {
     as_csv == options.csv and any driver.run returned ended { identical(ended.0, book) }
   }
 
-  claim before Signals.exit_with_signal(_) { write_output returned _ }
+  claim before Signals.exit_with_signal(_) { write_output returned true }
   claim not driver.run called or write_output called
 
   target = find_service(options.url)
@@ -157,9 +163,11 @@ fn run(options: Options) -> u8 {
   // hangup never reaches this queue.
   sockets.receive_signals([:int, :term, :hup], signals => {
     pool = new_pool(options.max_in_flight)
-    (book, signal) = driver.run(target, blank, signals, options.grace, pool)
+    (book, signal) = with Interrupt = FirstSignal.new(), Net = Gate { signals }, Http = take pool {
+      driver.run(target, blank, signals, options.grace)
+    }
 
-    write_output(book, options.csv) catch lost { return io.report(1, "loaddriver: {lost.message}") }
+    if not write_output(book, options.csv) { return 1 }
 
     // Shells expect a program to end by the signal that it received. After an early stop, that may
     // have come as the report was being written.

@@ -39,6 +39,11 @@ pub fn Stage.load(self, elapsed: Int) -> i128 {
 pub fn Stage.mean_rate(self, start: Int, end: Int) -> Rate {
   require 0 <= start < end <= @micros
 
+  // A mean is an area divided by its width. Both are scaled here as `scaled_area` is.
+  spec area = scaled_area(self, end) - scaled_area(self, start)
+  spec width = 2 * @micros * (end - start)
+  claim result.units * width <= area < (result.units + 1) * width
+
   // It's the rate halfway between them.
   halves = i128(start) + end
   weighted = (2 * @micros - halves) * @from.units + halves * @to.units

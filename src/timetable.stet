@@ -93,12 +93,21 @@ pub fn Timetable.due_at(self, number: Int) -> Duration {
 
 // Cuts each stage into periods of this length, from its own start, so its last may be shorter.
 pub fn Timetable.cut(self, length: Length) -> List<Period> {
+  claim if succeeds { result.size <= max_slices and @is_covered_by(result) }
+
   var periods = List<Period>()
-  for span in @spans {
+  for index, span in @spans {
+    invariant periods.size <= max_slices
+    invariant @is_covered_until(periods, if index == 0 { 0 } else { @spans[index - 1].end() })
+
     var start = span.start
     while start < span.end() {
+      invariant span.start <= start <= span.end() and periods.size <= max_slices
+      invariant @is_covered_until(periods, start)
+
       if periods.size == max_slices { fail TooManySlices {} }
       end = min(start + length, span.end())
+      proof due_never_falls(self, (start - 1) * 1us, (end - 1) * 1us)
       periods.push(Period {
         start: start * 1us,
         length: (end - start) * 1us,
@@ -112,6 +121,44 @@ pub fn Timetable.cut(self, length: Length) -> List<Period> {
   }
 
   periods
+}
+
+// Each request's number is in exactly one of the periods, and it's due in that one.
+pub spec fn Timetable.is_covered_by(self, periods: [Period]) -> Bool {
+  are_in_order(periods)
+    and count_in(periods) == @size()
+    and every it in periods { @agrees_with(it) }
+}
+
+spec fn Timetable.is_covered_until(self, periods: [Period], micros: Int) -> Bool {
+  are_in_order(periods)
+    and count_in(periods) == @due_before(micros)
+    and every it in periods { @agrees_with(it) }
+}
+
+pub spec fn are_in_order(periods: [Period]) -> Bool {
+  every i in 0..periods.size {
+    periods[i].first == (if i == 0 { 0 } else { periods[i - 1].end })
+      and periods[i].first <= periods[i].end
+      and every j in i + 1..periods.size { periods[i].end <= periods[j].first }
+  }
+}
+
+pub spec fn count_in(periods: [Period]) -> Int { periods.last()?.end else 0 }
+
+pub spec fn Timetable.agrees_with(self, period: Period) -> Bool {
+  period.first == @due_by(period.start - 1us)
+    and period.end == @due_by(period.start + period.length - 1us)
+}
+
+// A period has just the requests that are due in it, including one that's due as it begins.
+pub proof fn has_what_is_due_in_it(timetable: Timetable, period: Period, number: Int) {
+  require timetable.agrees_with(period) and 0 <= number < timetable.size()
+  claim (period.first <= number < period.end)
+    == (period.start <= timetable.due_at(number) < period.start + period.length)
+
+  due_from_its_time(timetable, number, period.start - 1us)
+  due_from_its_time(timetable, number, period.start + period.length - 1us)
 }
 
 fn Timetable.due_before(self, micros: Int) -> Int { requests_begun(@load(micros)) }
