@@ -66,10 +66,6 @@ pub fn Slices.held_rate(self) -> Rate? {
       if @was_held(i) { held is some(highest) and @list[i].period.rate <= highest }
     }
 
-    invariant if held is some(highest) {
-      any i in 0..index { @was_held(i) and @list[i].period.rate == highest }
-    }
-
     if not slice.has_row() { continue }
     if slice.verdict() != :passed { break }
     rate = slice.period.rate

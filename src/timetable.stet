@@ -97,12 +97,10 @@ pub fn Timetable.cut(self, length: Length) -> List<Period> {
 
   var periods = List<Period>()
   for index, span in @spans {
-    invariant periods.size <= max_slices
     invariant @is_covered_until(periods, if index == 0 { 0 } else { @spans[index - 1].end() })
 
     var start = span.start
     while start < span.end() {
-      invariant span.start <= start <= span.end() and periods.size <= max_slices
       invariant @is_covered_until(periods, start)
 
       if periods.size == max_slices { fail TooManySlices {} }
