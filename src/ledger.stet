@@ -369,6 +369,7 @@ pub fn Ledger.settle(edit self, number: Int, status: u16?, now: Elapsed) {
     if edit @slices is some(sliced) { sliced.count_misses(:canceled, number, number + 1) }
   }
 
+  // This holds before any stop, which leaves the times alone.
   prove if is_timed {
     @has_slice_time_added(old self, number, took)
   } else {
