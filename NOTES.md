@@ -16,6 +16,9 @@ None.
 7. Each request that came due is in exactly one slice, so the rows add up to the report's counts.
 8. No slice passes unless its share really was good, however the run ended.
 9. After an early stop, nothing more is sent.
+10. No request is sent again after a busy response, a 429 or a 503, more than `--retry-busy` times.
+    Failed connections don't count toward that.
+11. No retry goes out before its wait is over.
 
 ## Other rules
 - Requests are numbered from 0, and request n is due when the area under the rate passes n. So the first is due as soon as the rate is above 0, and `1s 2.5` has three.
@@ -30,7 +33,12 @@ None.
 - A TLS handshake that takes 25 s is a failed connection, even if the deadline is later. That's the HTTP library's limit.
 - New connections aren't rationed, however many handshakes time out.
 - A connection that has been idle for over 4 s isn't reused, so at low rates each time includes connecting.
-- Redirects aren't followed, and no status is retried.
+- Redirects aren't followed, and no status is retried, apart from a busy one with `--retry-busy`.
+- A busy response doesn't complete a request that has retries left, even if the deadline or a stop leaves no chance to use them. If its wait would outlast the deadline, however many digits it has, the request keeps its place in flight and expires then.
+- With `--retry-busy`, `Busy` has each busy response that the driver read and that completed no request, even one that it saw after the deadline or a stop. One that's too large to read is only listed as that.
+- Spaces and tabs around a `Retry-After` value aren't part of it. An empty value isn't digits, and a trailer isn't a header.
+- A body with no length ends when its connection closes. Over https it counts as broken off unless TLS was closed properly too, so its `Retry-After` is ignored.
+- After a busy response, the pauses between failed connections start again from 10 ms.
 - A request that's waiting to retry is canceled as soon as the interrupt comes. One that's still connecting isn't sent, and is canceled when its connection is made or the grace period ends. Connections that fail after the interrupt aren't listed.
 - A signal within 200 ms of the first doesn't count as a second one.
 - Percentiles are by nearest rank. A deadline is at most 365 days.
