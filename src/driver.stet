@@ -173,7 +173,7 @@ fn announce_any_stop() {
 
 spec fn is_last_answer(status: u16?) -> Bool {
   if status is some(code) {
-    last Service.attempt returned :answered(code)
+    last Service.attempt returned :answered(answer) and answer.status == code
   } else {
     every Service.attempt(_, _) returned attempt { attempt is not :answered(_) }
   }
@@ -219,7 +219,7 @@ fn send_until_answered(target: Service, request: Request, start: MonotonicTime) 
   var pause = 0s
   while Book.may_send(request, since(start)) {
     match target.attempt(request.number) {
-      :answered(status) => return status
+      :answered(answer) => return answer.status
       :too_large(status) => {
         Book.note_too_large(status)
         sit_out(request, start)

@@ -1,9 +1,13 @@
 // Makes one attempt at a request to the service under test.
 import system
 import web
+import ./busy
+
+// If the status is a busy one, `wait` is how long to leave the service before asking again.
+pub data Answer { status: u16, wait: Duration = busy.usual_wait }
 
 pub type Attempt =
-  | answered(status: u16)
+  | answered(Answer)
   | too_large(status: u16)  // A response began, but there's no telling when or whether it ended.
   | failed(reason: Text)
 
@@ -47,19 +51,22 @@ fn read_response(api: web.Client, request: web.Request) -> Attempt {
   claim if succeeds { last web.Call.next returned false }
   claim if succeeds {
     any web.Call.next(finished, _, _) returned false {
-      result == :answered(finished.response.status)
+      result is :answered(answer) and answer.status == finished.response.status
     }
   }
 
   var call = api.open("/", request), piece = List<u8>()
   while call.next(edit piece) { piece.clear() }
-  :answered(call.response.status)
+  :answered(Answer { status: call.response.status })
 }
 
 // Any status is an answer, even if the service broke its body off. But a body that we stopped
 // reading or waiting for hasn't arrived.
 fn judge(ending: web.SendResult) -> Attempt {
-  claim if result is :answered(status) | :too_large(status) { ending.status() == status }
+  claim if result is :answered(Answer { status, .. }) | :too_large(status) {
+    ending.status() == status
+  }
+
   claim (result is :too_large(_)) == (ending is :too_large(_, _) | :truncated(_, :bad_framing))
 
   // Only the service can end a response. If the client stopped reading first, for whatever reason,
@@ -68,8 +75,12 @@ fn judge(ending: web.SendResult) -> Attempt {
     == (ending is :response(_) | :truncated(_, :ended_early | :unmarked_end | :stream_reset(_)))
 
   match ending {
-    :response(response) => :answered(response.status)
-    :truncated(status, :ended_early | :unmarked_end | :stream_reset(_)) => :answered(status)
+    :response(response) if busy.is_busy(response.status) => {
+      :answered(Answer { status: response.status, wait: busy.wait_after(response.headers) })
+    }
+    :response(response) => :answered(Answer { status: response.status })
+    :truncated(status, :ended_early | :unmarked_end | :stream_reset(_)) =>
+      :answered(Answer { status })
     // The client calls it bad framing when trailers or chunk extensions are over its limits.
     :too_large(status, _) | :truncated(status, :bad_framing) => :too_large(status)
     :truncated(_, _) => :failed(ending.describe())

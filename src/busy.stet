@@ -1,0 +1,17 @@
+// Which responses say that the service is busy, and how long to wait before asking again.
+import web
+
+pub const usual_wait = 100ms
+
+pub fn is_busy(status: u16) -> Bool { status is 429 | 503 }
+
+// The library's own readers won't do here. They accept a date, cap the wait, or skip a header that
+// isn't UTF-8.
+pub fn wait_after(headers: web.Headers) -> Duration {
+  [(_, value)] = headers.raw().filter(((name, _)) => name.equals_no_case_ascii("retry-after"))
+    else return usual_wait
+
+  // A number that's too large to hold still outlasts every deadline.
+  seconds = value.parse_size_clamped() else return usual_wait
+  Duration.from_seconds(seconds)
+}
