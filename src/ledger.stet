@@ -1,5 +1,6 @@
 // Decides what happens to each request, and keeps the counts. It uses no ports: each method is told
 // the time, which counts from the start of the run.
+import ./busy { is_busy }
 import ./latencies { Latencies }
 import ./slice { Miss }
 import ./slices { Slices, Slicing, count_below }
@@ -9,7 +10,8 @@ pub type Cap = Int where it >= 1, "must be at least 1"
 pub type Deadline = Duration where 0s < it <= 24h * 365, "must be above 0s and at most 365 days"
 pub type Elapsed = Duration where it >= 0s
 
-pub data Request { number: Int, due: Duration, expires: Duration }
+// `retries` is how many times it may be sent again after a busy response.
+pub data Request { number: Int, due: Duration, expires: Duration, retries: Size = 0 }
 
 // What the driver should do next.
 pub type Step =
@@ -22,6 +24,7 @@ pub type Ledger {
   pub readonly timetable: Timetable,
   pub readonly max_in_flight: Cap,
   pub readonly deadline: Deadline,
+  pub readonly retries: Size,  // for each request, after busy responses
 
   // The requests that are numbered below this have been dealt with, or are in flight.
   pub readonly due: Size = 0,
@@ -35,6 +38,7 @@ pub type Ledger {
 
   pub readonly latencies: Latencies = Latencies.new(),
   pub readonly statuses: Map<u16, Int> = Map(),
+  pub readonly busy: Map<u16, Int> = Map(),       // busy responses that completed nothing
   pub readonly too_large: Map<u16, Int> = Map(),  // responses that weren't read, by their status
   pub readonly failures: Map<Text, Int> = Map(),  // failed attempts, by their reason
   pub readonly worst_lag: Elapsed = 0s,           // the latest that the driver got to a request
@@ -68,6 +72,7 @@ pub type Ledger {
     identical(@timetable, old @timetable)
       and @max_in_flight == old @max_in_flight
       and @deadline == old @deadline
+      and @retries == old @retries
       and @slices?.slicing == (old @slices)?.slicing
       and (@has_failed() or not (old self).has_failed())
   }
@@ -81,12 +86,14 @@ pub fn Ledger.new(
   max_in_flight: Cap,
   deadline: Deadline,
   slicing: Slicing? = none,
+  retries: Size = 0,
 ) -> Ledger {
   claim succeeds or slicing is not none
   claim if succeeds {
     identical(result.timetable, timetable)
       and result.max_in_flight == max_in_flight
       and result.deadline == deadline
+      and result.retries == retries
       and result.slices?.slicing == slicing
       and not result.has_failed()
       and result.due == 0
@@ -95,7 +102,7 @@ pub fn Ledger.new(
   }
 
   sliced = slicing.map(asked => Slices.new(timetable, asked))
-  Ledger { timetable, max_in_flight, deadline, slices: sliced }
+  Ledger { timetable, max_in_flight, deadline, retries, slices: sliced }
 }
 
 pub fn Ledger.is_stopped(self) -> Bool { @stopped_at is not none }
@@ -128,6 +135,7 @@ pub fn Ledger.next(edit self, now: Elapsed) -> Step {
       and request.due == @timetable.due_at(request.number)
       and request.due <= now < request.expires
       and request.expires == request.due + @deadline
+      and request.retries == @retries
   }
 
   // The request that's handed out is the only change to those in flight.
@@ -157,7 +165,7 @@ pub fn Ledger.next(edit self, now: Elapsed) -> Step {
     due = @timetable.due_at(@due)
     proof due_from_its_time(@timetable, @due, now)
     proof due_from_its_time(@timetable, @due, now - @deadline)
-    request = Request { number: @due, due, expires: due + @deadline }
+    request = Request { number: @due, due, expires: due + @deadline, retries: @retries }
     @in_flight[request.number] = due
     @due += 1
     return :send(request)
@@ -297,6 +305,16 @@ pub fn Ledger.note_failure(edit self, reason: Str) {
   @failures.increment(reason)
 }
 
+// This isn't an outcome. The request stays in flight, to be sent again.
+pub fn Ledger.note_busy(edit self, status: u16) {
+  claim identical(self, Ledger { ..old self, busy: @busy })
+  claim every code: u16 {
+    @busy_with(code) == (old self).busy_with(code) + if code == status { 1 } else { 0 }
+  }
+
+  @busy.get_or_insert(status, 0) += 1
+}
+
 // This isn't an outcome. The request stays in flight, as one that's had no response.
 pub fn Ledger.note_too_large(edit self, status: u16) {
   claim identical(self, Ledger { ..old self, too_large: @too_large })
@@ -341,6 +359,13 @@ pub fn Ledger.settle(edit self, number: Int, status: u16?, now: Elapsed) {
     @responses_with(code) == (old self).responses_with(code) + gained
   }
 
+  // With retries on, a busy response that's too late to complete it is counted with the others.
+  claim every code: u16 {
+    is_other =
+      status == code and code is 429 | 503 and @retries > 0 and @completed == old @completed
+    @busy_with(code) == (old self).busy_with(code) + if is_other { 1 } else { 0 }
+  }
+
   // Its slice gets the same time, unless it's an error, and no other slice gets one.
   spec is_timed = status is some(code) and code < 400 and took <= old @deadline
   claim if is_timed {
@@ -363,6 +388,7 @@ pub fn Ledger.settle(edit self, number: Int, status: u16?, now: Elapsed) {
     if edit @slices is some(sliced) { sliced.count_response(number, code, latency) }
   } else if latency >= @deadline {
     @expired += 1
+    if status is some(code) and is_busy(code) and @retries > 0 { @busy.get_or_insert(code, 0) += 1 }
     if edit @slices is some(sliced) { sliced.count_misses(:expired, number, number + 1) }
   } else {
     @canceled += 1
@@ -388,6 +414,7 @@ spec fn Ledger.canceled_by_stop(self, before: Ledger, now: Duration) -> Int {
 }
 
 spec fn Ledger.responses_with(self, status: u16) -> Int { @statuses.get(status) else 0 }
+spec fn Ledger.busy_with(self, status: u16) -> Int { @busy.get(status) else 0 }
 
 // A port owns its value, so this is how the driver gets the ledger back.
 pub fn Ledger.snapshot(self) -> Ledger {

@@ -86,6 +86,23 @@ test "an attempt may begin until the deadline or a stop" {
   expect not ledger.may_send(request, 500ms)
 }
 
+test "a busy response that's noted leaves its request in flight" {
+  var ledger = Ledger.new(timetable_file.parse("1s 1"), 1, 1s, retries: 2)
+  expect ledger.next(0s) is :send(Request { retries: 2, .. })
+  ledger.note_busy(503)
+  expect ledger.busy.get(503) == 1 and ledger.statuses.is_empty() and not ledger.has_room()
+}
+
+test "with retries on, a last busy response is counted as busy only if it's too late" {
+  (retries, status, now, busy) =
+    each((1, 503, 1s + 1us, 1), (1, 429, 2s, 1), (1, 503, 1s, 0), (1, 500, 2s, 0), (0, 503, 2s, 0))
+
+  var ledger = Ledger.new(timetable_file.parse("1s 1"), 1, 1s, retries: retries)
+  _ = ledger.next(0s)
+  ledger.settle(0, u16(status), now)
+  expect (ledger.busy.get(u16(status)) else 0) == busy
+}
+
 fn sliced_ledger(text: Str, length: Duration, cap: Cap = 100, deadline: Deadline = 1s) -> Ledger {
   Ledger.new(timetable_file.parse(text), cap, deadline, Slicing { length: length.micros() })
 }

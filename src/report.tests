@@ -76,6 +76,22 @@ test "responses that were too large come between the statuses and the failed con
     """)
 }
 
+test "busy responses come just after the statuses, or where those would be" {
+  answered = each(0, 90)
+  var book = finished_run(answered)
+  expect not text(book).contains("Busy")
+  book.note_too_large(200)
+  for status in [u16(503), 429, 503] { book.note_busy(status) }
+  [.., before, busy, too_large, _] = text(book).split_text("\n\n").list() else panic("too short")
+  expect before.starts_with(if answered > 0 { "Status" } else { "Response time" })
+  expect too_large.starts_with("Too large to read")
+  expect busy == """
+    Busy  responses
+    429           1
+    503           2
+    """
+}
+
 test "a run that's interrupted before anything is due still has a report" {
   var book = Ledger.new(timetable_file.parse("5s 0\n1s 7"), 1, 1s)
   book.stop(2s)
