@@ -4,9 +4,10 @@ import sockets { SignalQueue }
 import tasks
 import unix { SignalKind }
 import web { Http }
+import ./busy { is_busy }
 import ./interrupt { Interrupt }
 import ./ledger { Ledger, Request }
-import ./service { Service }
+import ./service { Answer, Service }
 
 const shortest_pause = 10ms
 const longest_pause = 500ms
@@ -20,6 +21,7 @@ const settled = tasks.Notify.new()
 shared port Book = Ledger {
   next,
   may_send,
+  note_busy,
   note_failure,
   note_too_large,
   settle,
@@ -38,7 +40,8 @@ pub fn run(
 ) -> (Ledger, SignalKind?) {
   // There's no way around the claims of these functions.
   claim never uses Service.attempt except [send_until_answered]
-  claim never uses send_until_answered except [carry_out]
+  claim never uses send_until_answered except [send_while_busy]
+  claim never uses send_while_busy except [carry_out]
   claim never uses Book.settle except [carry_out]
   claim never uses Book.note_too_large except [send_until_answered]
   claim never uses Book.next except [next_request]
@@ -143,18 +146,18 @@ fn carry_out(target: Service, request: Request, start: MonotonicTime) {
   claim Book.settle.calls.size == 1
   claim after Book.settle(_, _, _) returned _ { announce_any_stop called }
   claim before Book.settle(number, _, _) { number == request.number }
-  claim before send_until_answered(_, sent, from) { sent == request and from == start }
+  claim before send_while_busy(_, sent, from) { sent == request and from == start }
 
   // The time is read once the last attempt has ended, and the status is that attempt's.
   claim before Book.settle(_, _, now) {
     is_current(now, start) and after Service.attempt(_, _) returned _ { since called }
   }
 
-  claim before Book.settle(_, status, _) { is_last_answer(status) }
+  claim before Book.settle(_, status, _) { is_final_status(status, request.retries) }
   claim before Service.attempt(_, number) { number == request.number and Book.settle never called }
 
   time_left = request.expires - since(start)
-  status = tasks.limit_waits(time_left, () => send_until_answered(target, request, start))
+  status = tasks.limit_waits(time_left, () => send_while_busy(target, request, start))
   Book.settle(request.number, status, since(start))
   settled.wake_all()
   announce_any_stop()
@@ -171,15 +174,49 @@ fn announce_any_stop() {
   }
 }
 
-spec fn is_last_answer(status: u16?) -> Bool {
+// With no status, any answers were busy ones that left a retry to be made.
+spec fn is_final_status(status: u16?, retries: Int) -> Bool {
   if status is some(code) {
     last Service.attempt returned :answered(answer) and answer.status == code
+  } else {
+    every Service.attempt(_, _) returned attempt {
+      if attempt is :answered(answer) { retries > 0 and answer.status is 429 | 503 }
+    }
+  }
+}
+
+// Returns the status of the first response that isn't busy, or that comes with no retries left.
+fn send_while_busy(target: Service, request: Request, start: MonotonicTime) -> u16? {
+  var retries_left = request.retries
+  loop {
+    answer = try send_until_answered(target, request, start)
+    if retries_left == 0 or not is_busy(answer.status) { return answer.status }
+    Book.note_busy(answer.status)
+    if not wait_to_retry(request, answer.wait, start) { return none }
+    retries_left -= 1
+  }
+}
+
+// Returns true once the wait is over by the clock, or false if the deadline or a stop comes first.
+fn wait_to_retry(request: Request, wait: Duration, start: MonotonicTime) -> Bool {
+  began = since(start)
+  loop {
+    now = since(start)
+    if not Book.may_send(request, now) { return false }
+    if now - began >= wait { return true }
+    wait_unless_stopped(min(began + wait, request.expires) - now)
+  }
+}
+
+spec fn is_last_answer(given: Answer?) -> Bool {
+  if given is some(answer) {
+    last Service.attempt returned :answered(answer)
   } else {
     every Service.attempt(_, _) returned attempt { attempt is not :answered(_) }
   }
 }
 
-fn send_until_answered(target: Service, request: Request, start: MonotonicTime) -> u16? {
+fn send_until_answered(target: Service, request: Request, start: MonotonicTime) -> Answer? {
   // Each attempt has the ledger's permission, and none follows a response, however large.
   claim before Service.attempt(_, _) {
     last Book.may_send returned true
@@ -219,7 +256,7 @@ fn send_until_answered(target: Service, request: Request, start: MonotonicTime) 
   var pause = 0s
   while Book.may_send(request, since(start)) {
     match target.attempt(request.number) {
-      :answered(answer) => return answer.status
+      :answered(answer) => return answer
       :too_large(status) => {
         Book.note_too_large(status)
         sit_out(request, start)

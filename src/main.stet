@@ -29,6 +29,7 @@ data Options {
   max_in_flight: Cap = 1000,  // drop a request that comes due while this many are in flight
   deadline: Deadline = 10s,   // give up on a request this long after it was due
   grace: Grace = 2s,          // after an interrupt, wait this long for the requests in flight
+  retry_busy: Retries?,       // send a request again after a 429 or a 503, up to N times
   every: SliceLength?,        // cut each stage into slices of this length, and report on each
   within: Within?,            // a request is good if it's completed this soon, and isn't an error
   share: Share?,              // how many of a slice's requests must be good (99 by default)
@@ -48,6 +49,7 @@ claim never uses network except [Service.attempt]
 claim never uses Service.attempt except [driver.run]
 
 type Grace = Duration where it >= 0s, "can't be negative"
+type Retries = Int where 1 <= it <= 10, "must be from 1 to 10"
 type Within = Duration where it > 0s, "must be above 0s"
 type BadInput { message: LogLine }
 
@@ -141,6 +143,7 @@ fn run(options: Options) -> u8 {
       and blank.due == 0
       and blank.max_in_flight == options.max_in_flight
       and blank.deadline == options.deadline
+      and blank.retries == (options.retry_busy else 0)
       and blank.slices?.slicing == options.slicing()
       and grace == options.grace
   }
@@ -155,7 +158,13 @@ fn run(options: Options) -> u8 {
 
   target = find_service(options.url)
   plan = read_timetable(options.timetable)
-  blank = Ledger.new(plan, options.max_in_flight, options.deadline, options.slicing()) catch _ {
+  blank = Ledger.new(
+    plan,
+    options.max_in_flight,
+    options.deadline,
+    options.slicing(),
+    retries: options.retry_busy else 0,
+  ) catch _ {
     fail BadInput { message: "the timetable would have more than {timetable.max_slices} slices" }
   }
 

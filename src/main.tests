@@ -13,6 +13,8 @@ shared type FakeService {
   arrivals: List<Arrival> = [],
   status: Int = 200,
   exceptions: Map<Int, FakeResponse> = Map(),  // by the request's number
+  // given in turn, before a request's usual response
+  at_first: Map<Int, List<FakeResponse>> = Map(),
 }
 
 FakeService is Peers {
@@ -20,6 +22,7 @@ FakeService is Peers {
     expect request.route == ["GET", "work"] and request.query.get("size") == "2"
     number = request.header("x-request-number")?.to_int() else panic("every request is numbered")
     @arrivals.push(Arrival { number, at: request.at })
+    if edit @at_first.get(number) is some(turns) and not turns.is_empty() { return turns.remove(0) }
     @exceptions.get(number) else FakeResponse { status: @status }
   }
 }
@@ -894,5 +897,100 @@ test "an early stop can race due times, responses, deadlines and a signal" with 
     expect count(printed, "all due") == stopped_at / 10ms + 1
     expect Peers.arrivals.size <= count(printed, "all due") - counts(printed).dropped
     expect not column(printed, "verdict").has("pass")
+  })
+}
+
+fn asking_to_wait(retry_after: Str, status: Int = 503) -> FakeResponse {
+  FakeResponse { status, headers: [("Retry-After", retry_after)] }
+}
+
+// Returns the times between one request's arrivals.
+fn gaps(number: Int) -> List<Duration> {
+  times = Peers.arrivals.filter(it => it.number == number).map(it => it.at)
+  List.filled_by(times.size - 1, i => times[i + 1] - times[i])
+}
+
+// A gap has the service's response in it as well as the driver's wait, and each may be rounded.
+fn came_again_after(number: Int, waits: [Duration]) -> Bool {
+  measured = gaps(number)
+  measured.size == waits.size
+    and every i in 0..waits.size { waits[i] <= measured[i] <= waits[i] + rounding * 2 }
+}
+
+test "a busy response is retried after its wait, until no retries are left" with scenarios {
+  with_service(() => {
+    Peers.at_first[0] = [asking_to_wait("1")]
+    Peers.exceptions[1] = FakeResponse { status: 429 }
+    Peers.exceptions[2] = asking_to_wait("1", status: 500)
+    printed = drive("1s 4", "--retry-busy 2")
+    expect came_again_after(0, [1s]) and came_again_after(1, [100ms, 100ms])
+    expect came_again_after(2, []) and came_again_after(3, [])
+    expect counts(printed) == Counts { completed: 4 } and is_about(time_of(printed, "max"), 1s)
+    expect rows(printed, "Status") == ["200 2", "429 1", "500 1"]
+    expect rows(printed, "Busy") == ["429 2", "503 1"]
+    expect not printed.contains("Failed connection") and not printed.contains("verdict")
+  })
+}
+
+test "failed connections use up no retries, and only digits set the wait" with scenarios {
+  with_service(() => {
+    hang_up = FakeResponse { status: 0 }
+    Peers.at_first[0] = [hang_up, hang_up, asking_to_wait("0")]
+    Peers.at_first[1] = [asking_to_wait("1.5")]
+    Peers.at_first[2] = [asking_to_wait("Fri, 31 Dec 2027 23:59:59 GMT")]
+    printed = drive("1s 4", "--retry-busy 1")
+    expect came_again_after(0, [10ms, 20ms, 0ms])
+    expect came_again_after(1, [100ms]) and came_again_after(2, [100ms])
+    expect counts(printed) == Counts { completed: 4 } and rows(printed, "Status") == ["200 4"]
+    expect rows(printed, "Busy") == ["503 3"]
+    expect rows(printed, "Failed connection") is [only] and only.ends_with(" 2")
+  })
+}
+
+test "only the busy response that completes a request is an error in its slice" with scenarios {
+  with_service(() => {
+    Peers.at_first[0] = [FakeResponse { status: 503 }]
+    Peers.exceptions[2] = FakeResponse { status: 503 }
+    printed = drive("1s 4", "--retry-busy 1 --every 500ms")
+    expect column(printed, "due") == ["2", "2"] and column(printed, "completed") == ["2", "2"]
+    expect column(printed, "errors") == ["0", "1"]
+    expect rows(printed, "Status") == ["200 3", "503 1"] and rows(printed, "Busy") == ["503 2"]
+  })
+}
+
+test "without --retry-busy, a busy response is the answer" with scenarios {
+  with_service(() => {
+    Peers.at_first[0] = [asking_to_wait("0", status: each(429, 503))]
+    printed = drive("1s 1")
+    expect counts(printed) == Counts { completed: 1 } and Peers.arrivals.size == 1
+    expect not printed.contains("Busy")
+  })
+}
+
+test "--retry-busy takes a whole number from 1 to 10" with scenarios {
+  with_service(() => {
+    value = each("0", "11", "1.5", "-1", "x", "99999999999999999999")
+    ended = run_command("http://127.0.0.1:1/ - --retry-busy {value}", input: "1s 1\n")
+    expect ended.exit_code == 2 and ended.stdout == "" and ended.stderr.contains("retry-busy")
+  })
+}
+
+test "with --retry-busy, a service that's down is still tried until the deadline" with scenarios {
+  with_service(() => {
+    options = "--retry-busy 10 --deadline 200ms --every 500ms --csv"
+    ended = run_command("http://127.0.0.1:1/ - {options}", input: "1s 4\n")
+    expect ended.exit_code == 0 and ended.stderr.contains("Failed connection")
+    expect ended.stdout
+      == csv_headings + "0.000,4.000,2,0,0,2,0,0,,,,\n0.500,4.000,2,0,0,2,0,0,,,,\n"
+  })
+}
+
+test "with --retry-busy, a service that's down holds no rate" with scenarios {
+  with_service(() => {
+    write_file("plan.txt", "500ms 4\n")
+    options = "--retry-busy 1 --deadline 300ms --within 100ms --csv"
+    ended = run_command("http://127.0.0.1:1/ plan.txt {options}")
+    expect ended.exit_code == 3 and ended.stderr.contains("Held no rate.")
+    expect ended.stdout == csv_headings + "0.000,4.000,2,0,0,2,0,0,,,0,fail\n"
   })
 }
