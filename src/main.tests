@@ -7,7 +7,8 @@ import server/scenarios {
   set_peer_behavior, start_command, wait, HostProcess, main_host, write_file,
 }
 
-data Arrival { number: Int, at: Moment }
+// A scene's wall clock strays by up to a millisecond, so this uses the same clock as the driver.
+data Arrival { number: Int, at: MonotonicTime }
 
 shared type FakeService {
   arrivals: List<Arrival> = [],
@@ -21,7 +22,7 @@ FakeService is Peers {
   fn respond(edit self, request: PeerRequest) -> FakeResponse {
     expect request.route == ["GET", "work"] and request.query.get("size") == "2"
     number = request.header("x-request-number")?.to_int() else panic("every request is numbered")
-    @arrivals.push(Arrival { number, at: request.at })
+    @arrivals.push(Arrival { number, at: Clock.monotonic() })
     if edit @at_first.get(number) is some(turns) and not turns.is_empty() { return turns.remove(0) }
     @exceptions.get(number) else FakeResponse { status: @status }
   }
@@ -910,11 +911,9 @@ fn gaps(number: Int) -> List<Duration> {
   List.filled_by(times.size - 1, i => times[i + 1] - times[i])
 }
 
-// A gap has the service's response in it as well as the driver's wait, and each may be rounded.
 fn came_again_after(number: Int, waits: [Duration]) -> Bool {
   measured = gaps(number)
-  measured.size == waits.size
-    and every i in 0..waits.size { waits[i] <= measured[i] <= waits[i] + rounding * 2 }
+  measured.size == waits.size and every i in 0..waits.size { is_about(measured[i], waits[i]) }
 }
 
 test "a busy response is retried after its wait, until no retries are left" with scenarios {
@@ -992,5 +991,179 @@ test "with --retry-busy, a service that's down holds no rate" with scenarios {
     ended = run_command("http://127.0.0.1:1/ plan.txt {options}")
     expect ended.exit_code == 3 and ended.stderr.contains("Held no rate.")
     expect ended.stdout == csv_headings + "0.000,4.000,2,0,0,2,0,0,,,0,fail\n"
+  })
+}
+
+test "a wait counts from the last byte of the busy response" with scenarios {
+  with_service(() => {
+    set_peer_behavior("service", Behavior {
+      headers: [("retry-after", "1")],
+      body: "x".repeat(100),
+      send_duration: 2s,
+    })
+
+    Peers.status = 503
+    printed = drive("1s 1", "--retry-busy 1")
+    expect came_again_after(0, [3s]) and rows(printed, "Busy") == ["503 1"]
+  })
+}
+
+test "a wait that outlasts the deadline keeps its place until then" with scenarios {
+  with_service(() => {
+    Peers.exceptions[0] = asking_to_wait(each("1", "86401", "9".repeat(30)))
+    process = begin("1s 2", "--retry-busy 3 --max-in-flight 1 --deadline 1s")
+    expect process.wait_for_exit(990ms) is none
+    printed = report_of(process, within: 20ms)
+    expect counts(printed) == Counts { expired: 1, dropped: 1 } and Peers.arrivals.size == 1
+    expect rows(printed, "Busy") == ["503 1"]
+  })
+}
+
+test "a wait can be long" with scenarios {
+  with_service(() => {
+    Peers.at_first[0] = [asking_to_wait("90000")]
+    process = begin("1s 1", "--retry-busy 1 --deadline 365d")
+    expect rows(report_of(process, within: 26h), "Status") == ["200 1"]
+    expect came_again_after(0, [25h])
+  })
+}
+
+test "after a busy response, the pauses between failed connections start again" with scenarios {
+  with_service(() => {
+    hang_up = FakeResponse { status: 0 }
+    Peers.at_first[0] = [hang_up, hang_up, asking_to_wait("1"), hang_up, asking_to_wait("2")]
+    expect rows(drive("1s 1", "--retry-busy 2"), "Status") == ["200 1"]
+    expect came_again_after(0, [10ms, 20ms, 1s, 10ms, 2s])
+  })
+}
+
+test "a busy response that's too large is neither retried nor listed as busy" with scenarios {
+  with_service(() => {
+    Peers.at_first[0] = [asking_to_wait("0"), FakeResponse { status: 429, headers: padding(1100) }]
+    printed = drive("1s 1", "--retry-busy 5")
+    expect counts(printed) == Counts { expired: 1 } and Peers.arrivals.size == 2
+    expect too_large(printed) == ["429 1"] and rows(printed, "Busy") == ["503 1"]
+  })
+}
+
+test "a busy response that the driver gets to after its deadline is never read" with scenarios {
+  with_service(() => {
+    Peers.at_first[0] = [asking_to_wait("0")]
+    Peers.exceptions[0] = FakeResponse { ..asking_to_wait("0"), delay_ms: 100 }
+    process = begin("1s 1", "--deadline 500ms --retry-busy {each(1, 2)}")
+    wait(50ms)
+    main_host().pause(1s)
+    printed = report_of(process)
+    expect counts(printed) == Counts { expired: 1 } and Peers.arrivals.size == 2
+    expect rows(printed, "Busy") == ["503 1"]
+  })
+}
+
+test "an interrupt cancels a request at once if it's waiting out a busy response" with scenarios {
+  with_service(() => {
+    Peers.at_first[0] = [asking_to_wait("1")]
+    process = begin("1s 1", "--retry-busy 1")
+    wait(900ms)
+    (signal, exit_code) = each_interrupt()
+    process.signal(signal)
+    printed = report_of(process, exit_code, within: 10ms)
+    expect counts(printed) == Counts { canceled: 1 } and Peers.arrivals.size == 1
+    expect rows(printed, "Busy") == ["503 1"]
+  })
+}
+
+test "in the grace period, a busy response only completes a request with no retries left"
+    with scenarios {
+  with_service(() => {
+    Peers.at_first[0] = [asking_to_wait("0")]
+    for number in [0, 1] {
+      Peers.exceptions[number] = FakeResponse { ..asking_to_wait("0", status: 429), delay_ms: 1000 }
+    }
+
+    process = begin("1s 2", "--retry-busy 1")
+    wait(700ms)
+    process.signal(:int)
+    printed = report_of(process, 130, within: 810ms)
+    expect counts(printed) == Counts { completed: 1, canceled: 1 } and Peers.arrivals.size == 3
+    expect rows(printed, "Status") == ["429 1"] and rows(printed, "Busy") == ["429 1", "503 1"]
+  })
+}
+
+test "only a request's last busy response stops a run early, which ends the waits" with scenarios {
+  with_service(() => {
+    Peers.at_first[0] = [asking_to_wait("2")]
+    Peers.exceptions[1] = FakeResponse { status: 429 }
+    process = begin("1m 1", "--retry-busy 2 --within 5s --stop-early")
+    printed = report_of(process, 3, within: 1220ms)
+    expect counts(printed) == Counts { completed: 1, canceled: 1 }
+    expect Peers.arrivals.map(it => it.number) == [0, 1, 1, 1]
+  })
+}
+
+// What the service does with one attempt, and the least wait before the next.
+table Turn | status: Int | retry_after: Str | wait: Duration {
+  hang_up  | 0           | "1"              | 10ms
+  error    | 500         | "1"              | 0s
+  at_once  | 429         | "0"              | 0s
+  unclear  | 503         | "1.5"            | 100ms
+  later    | 503         | "2"              | 2s
+}
+
+type Turns = List<Turn> where it.size <= 14
+
+// The model follows each request by itself, and the driver has all three in flight at once.
+test "requests are retried as a model says, whatever they get" (
+  scripts: [Turns; 3],
+  retries: Retries,
+) with scenarios {
+  with_service(() => {
+    for number, turns in scripts {
+      Peers.at_first[number] = turns.map(it => asking_to_wait(it.retry_after, it.status))
+    }
+
+    printed = drive("3ms 1000", "--retry-busy {retries} --deadline 1m")
+    var statuses = List<Int>(), busy = List<Int>()
+    for number, turns in scripts {
+      var status = 200, left: Int = retries, waits = List<Duration>()
+      for turn in turns {
+        if turn == :error or (turn != :hang_up and left == 0) {
+          status = turn.status
+          break
+        }
+
+        waits.push(turn.wait)
+        if turn == :hang_up { continue }
+        busy.push(turn.status)
+        left -= 1
+      }
+
+      statuses.push(status)
+      measured = gaps(number)
+      expect measured.size == waits.size and every i in 0..waits.size { measured[i] >= waits[i] }
+    }
+
+    expect rows(printed, "Status") == tally(statuses) and rows(printed, "Busy") == tally(busy)
+  })
+}
+
+fn tally(statuses: [Int]) -> List<Text> {
+  Set.of(statuses).keys().sorted().map(status => "{status} {statuses.count(it => it == status)}")
+}
+
+test "retries can race each other, their deadlines and an interrupt" with scenarios {
+  with_service(() => {
+    for number in 0..3 { Peers.exceptions[number] = FakeResponse { status: 503 } }
+    printed = simulate(only: [], () => {
+      process = begin("3ms 1000\n1m 1", "--retry-busy 1 --deadline 103ms --grace 20ms")
+      wait(98ms + Sim.below(10) * 1ms)
+      process.signal(:int)
+      report_of(process, 130, within: 25ms)
+    })
+
+    seen = counts(printed)
+    expect seen.completed + seen.expired + seen.canceled == 4
+    for number in 0..3 {
+      expect gaps(number).size <= 1 and gaps(number).all(gap => gap >= 100ms)
+    }
   })
 }
