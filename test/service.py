@@ -84,6 +84,9 @@ class Service:
                 return False
             case ["script"]:
                 writer.write(self.script[number])
+            case ["script-and-hang-up"]:
+                writer.write(self.script[number])
+                return False
             case ["in-batches", size]:
                 while len(self.arrivals) < (number // int(size) + 1) * int(size):
                     await asyncio.sleep(0.005)
