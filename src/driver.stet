@@ -43,6 +43,7 @@ pub fn run(
   claim never uses send_until_answered except [send_while_busy]
   claim never uses send_while_busy except [carry_out]
   claim never uses Book.settle except [carry_out]
+  claim never uses Book.note_busy except [send_while_busy]
   claim never uses Book.note_too_large except [send_until_answered]
   claim never uses Book.next except [next_request]
   claim never uses Book.stop except [watch, Ledger.stop_if_failed]
@@ -147,6 +148,7 @@ fn carry_out(target: Service, request: Request, start: MonotonicTime) {
   claim after Book.settle(_, _, _) returned _ { announce_any_stop called }
   claim before Book.settle(number, _, _) { number == request.number }
   claim before send_while_busy(_, sent, from) { sent == request and from == start }
+  claim send_while_busy.calls.size == 1
 
   // The time is read once the last attempt has ended, and the status is that attempt's.
   claim before Book.settle(_, _, now) {
@@ -154,6 +156,7 @@ fn carry_out(target: Service, request: Request, start: MonotonicTime) {
   }
 
   claim before Book.settle(_, status, _) { is_final_status(status, request.retries) }
+  claim before Book.settle(_, status, _) { last send_while_busy returned status }
   claim before Service.attempt(_, number) { number == request.number and Book.settle never called }
 
   time_left = request.expires - since(start)
@@ -187,8 +190,42 @@ spec fn is_final_status(status: u16?, retries: Int) -> Bool {
 
 // Returns the status of the first response that isn't busy, or that comes with no retries left.
 fn send_while_busy(target: Service, request: Request, start: MonotonicTime) -> u16? {
+  claim before send_until_answered(_, sent, from) { sent == request and from == start }
+
+  // It's sent again only after a busy response, and no more often than it may be.
+  claim send_until_answered.calls.size <= request.retries + 1
+  claim before send_until_answered(_, _, _) {
+    every send_until_answered returned earlier { earlier is some(Answer { status: 429 | 503, .. }) }
+  }
+
+  // No retry goes out before its wait is over.
+  claim before send_until_answered(_, _, _) {
+    after send_until_answered returned some(answer) {
+      wait_to_retry(request, answer.wait, start) returned true
+    }
+  }
+
+  // It only gives up when the ledger says so, and only takes a busy status with no retries left.
+  claim is_final_status(result, request.retries)
+  claim result is not none or last Book.may_send returned false
+  claim if result is some(429 | 503) { send_until_answered.calls.size == request.retries + 1 }
+
+  // Every other response is noted once, under its own status.
+  claim before Book.note_busy(status) {
+    last send_until_answered returned some(answer)
+      and answer.status == status
+      and status is 429 | 503
+      and Book.note_busy.calls.size + 1 == send_until_answered.calls.size
+  }
+
+  claim Book.note_busy.calls.size + (if result is none { 0 } else { 1 })
+    == send_until_answered.calls.size - if last send_until_answered returned none { 1 } else { 0 }
+
   var retries_left = request.retries
   loop {
+    invariant 0 <= retries_left == request.retries - send_until_answered.calls.size
+    invariant is_final_status(none, request.retries)
+
     answer = try send_until_answered(target, request, start)
     if retries_left == 0 or not is_busy(answer.status) { return answer.status }
     Book.note_busy(answer.status)
@@ -199,6 +236,16 @@ fn send_while_busy(target: Service, request: Request, start: MonotonicTime) -> u
 
 // Returns true once the wait is over by the clock, or false if the deadline or a stop comes first.
 fn wait_to_retry(request: Request, wait: Duration, start: MonotonicTime) -> Bool {
+  claim if result {
+    any since(from) returned earlier {
+      from == start and last since(start) returned later and later - earlier >= wait
+    }
+  } else {
+    last Book.may_send returned false
+  }
+
+  claim before Book.may_send(asked, now) { asked == request and is_current(now, start) }
+
   began = since(start)
   loop {
     now = since(start)
@@ -245,6 +292,10 @@ fn send_until_answered(target: Service, request: Request, start: MonotonicTime) 
 
   // It only gives up when the ledger says so.
   claim is_last_answer(result)
+  claim every Service.attempt(_, _) returned attempt {
+    if attempt is :answered(answer) { result == answer }
+  }
+
   claim result is not none or last Book.may_send returned false
 
   // A response that's too large is noted once, under its own status, and isn't a failed connection.

@@ -69,6 +69,11 @@ fn judge(ending: web.SendResult) -> Attempt {
 
   claim (result is :too_large(_)) == (ending is :too_large(_, _) | :truncated(_, :bad_framing))
 
+  // A busy response has the wait that its headers give, unless its body was broken off.
+  claim if result is :answered(answer) and answer.status is 429 | 503 {
+    answer.wait == if ending is :response(whole) { busy.wait_after(whole.headers) } else { 100ms }
+  }
+
   // Only the service can end a response. If the client stopped reading first, for whatever reason,
   // the rest may have stalled.
   claim (result is :answered(_))
