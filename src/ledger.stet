@@ -97,6 +97,7 @@ pub fn Ledger.new(
       and result.slices?.slicing == slicing
       and not result.has_failed()
       and result.due == 0
+      and result.busy.is_empty()
       and result.stopped_at is none
       and result.worst_lag == 0s
   }
@@ -149,6 +150,7 @@ pub fn Ledger.next(edit self, now: Elapsed) -> Step {
   claim (old self).is_stopped() or @expired == old @expired + (old self).overdue_unsent(now)
   claim @completed == old @completed and (@canceled == old @canceled or @stopped_early)
   claim identical(@statuses, old @statuses) and identical(@latencies, old @latencies)
+  claim identical(@busy, old @busy)
   claim @has_same_slice_times(old self)
 
   // The worst lag is kept, and no request is sent later than it says.
@@ -190,6 +192,7 @@ pub fn Ledger.stop(edit self, now: Elapsed) {
   claim @completed == old @completed and @dropped == old @dropped
   claim identical(@in_flight, old @in_flight)
   claim identical(@statuses, old @statuses) and identical(@latencies, old @latencies)
+  claim identical(@busy, old @busy)
   claim @worst_lag == max(old @worst_lag, (old self).lag(now))
 
   proof due_never_falls(@timetable, now - @deadline, now)
