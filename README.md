@@ -23,6 +23,7 @@ A rate is from 0 to 1000000, with up to three decimal places. A length is writte
 | `--max-in-flight N` | 1000 | The cap on requests in flight, including those waiting to retry and those whose response was too large |
 | `--deadline TIME` | 10s | How long a request has, from when it was due |
 | `--grace TIME` | 2s | How long to wait for the requests in flight after an interrupt or an early stop |
+| `--retry-busy N` | no retries | How many times to send a request again after a 429 or a 503, from 1 to 10 |
 | `--every TIME` | a whole stage | The length of a slice |
 | `--within TIME` | no target | How soon a request has to be completed to be good |
 | `--share PERCENT` | 99 | How many of a slice's requests have to be good |
@@ -33,18 +34,32 @@ A rate is from 0 to 1000000, with up to three decimal places. A length is writte
 
 Each request that comes due has one outcome:
 
-- **completed**: a response came by the deadline, with any status. It's timed to its last byte, or to when the service broke its body off.
+- **completed**: a response came by the deadline, with any status, unless it was a busy one that's to be retried. It's timed to its last byte, or to when the service broke its body off.
 - **dropped**: the cap left no room, so it wasn't sent.
 - **expired**: its deadline passed first. Failed connections are retried until then.
 - **canceled**: the run was interrupted or stopped early first.
 
-Percentiles are given twice. "Of completed" leaves out the requests that got no response. "Of all due" ranks those last, and shows `-` where a percentile falls among them. The report also counts statuses, responses that were too large to read, and failed connections.
+Percentiles are given twice. "Of completed" leaves out the requests that got no response. "Of all due" ranks those last, and shows `-` where a percentile falls among them. The report also counts statuses, busy responses that completed nothing, responses that were too large to read, and failed connections.
 
 Its last line says how far the driver fell behind the timetable. That delay is part of the response times, and can cause drops, so if it's large you're measuring the driver's machine. It leaves out any delay in reading responses, which also adds to their times. The driver uses one core, which reached about 40,000 requests a second over loopback.
 
+## Asking again when the service is busy
+
+A busy response has the status 429 or 503. With `--retry-busy N`, a request is sent again after one, up to N times, with the same `x-request-number`. Failed connections don't use up any of those.
+
+The wait before a retry counts from the end of the busy response. If that has exactly one `Retry-After` header, and its value is nothing but digits, the wait is that many seconds, even 0. Otherwise it's 100 ms, as it also is if the body was broken off.
+
+A request is completed by its first response that isn't busy, or by a busy one that comes when it has no retries left. That response gives it its status, and its time still runs from when it was due. While it waits it keeps its place in flight, so long waits can cause drops. It expires if its deadline comes first, and an interrupt or an early stop cancels it at once.
+
+The other busy responses are counted just after the statuses, and aren't among those, the failed connections or a slice's errors:
+
+    Busy  responses
+    429           2
+    503           1
+
 ## Finding where a service gives way
 
-Any of the last five options turns slices on. Each stage is cut into slices from its own start, so its last may be shorter. `--every` is written like a stage's length, and there can be at most 10,000 slices, empty ones included. A request belongs to the slice in which it came due, whenever it ends.
+Any of `--every`, `--within`, `--share`, `--stop-early` and `--csv` turns slices on. Each stage is cut into slices from its own start, so its last may be shorter. `--every` is written like a stage's length, and there can be at most 10,000 slices, empty ones included. A request belongs to the slice in which it came due, whenever it ends.
 
 Before its last line, the report then has a row for each slice in which a request came due. With `--within 200ms --share 90`, it might be:
 
@@ -76,7 +91,7 @@ The driver reads at most:
 - 256 KiB of headers
 - 1,024 headers
 
-A response that's over a limit, or announces that it will be, never counts as having arrived, even if the service sent all of it. It has no response time, and is listed under "Too large to read" and not among the statuses or the failed connections. Its request isn't retried. It keeps its place in flight and expires at its deadline, unless an interrupt comes first, which cancels it at once.
+A response that's over a limit, or announces that it will be, never counts as having arrived, even if the service sent all of it. It has no response time, and is listed under "Too large to read" and not among the statuses, the busy responses or the failed connections. Its request isn't retried, whatever the status. It keeps its place in flight and expires at its deadline, unless an interrupt comes first, which cancels it at once.
 
 The same goes for a chunked body with over 8 KiB of trailers or about 16 KiB of chunk extensions, and for one whose chunks are garbled, since the HTTP library doesn't tell those apart.
 
@@ -106,7 +121,7 @@ Reading the stages from text is only tested.
 
 - The four outcomes and the requests in flight always add up to the requests that were taken up. None is taken up twice or before it's due.
 - The cap is never exceeded, and a request is dropped only when the cap is reached by requests whose deadlines haven't come.
-- A request in flight is completed exactly when its response came by the deadline, and its time runs from when it was due. Nothing is canceled unless the run was stopped.
+- A request in flight is completed exactly when it's settled with a response by the deadline, and its time runs from when it was due. Nothing is canceled unless the run was stopped.
 - Each completed request is counted under its own status, and no other request is in the table of statuses.
 - The lag that's kept is the worst one so far.
 
@@ -123,14 +138,24 @@ Where the slices are cut, which times each one's rate is taken between, and that
 **Sending**
 
 - The bookkeeping starts empty, with the timetable and the options that were given. Each time that it's given is the latest reading of the clock.
-- Each attempt needs the bookkeeping's permission, with no pause in between. That's refused just when the deadline has come or the run was stopped. No attempt follows a response, and a request isn't given up while it has permission.
-- A request that's handed to a task is settled once, with its last attempt's status, at a time that's read after that attempt ended.
+- Each attempt needs the bookkeeping's permission, with no pause in between. That's refused just when the deadline has come or the run was stopped. No attempt follows a response other than a busy one, and a request isn't given up while it has permission.
+- A request that's handed to a task is settled once, with its last attempt's status unless that was a busy one with retries left, at a time that's read after that attempt ended.
 - An attempt is one call of the HTTP library, with resending and redirects turned off. Nothing else uses the network.
 - An attempt has an answer only if the HTTP library read the response to its end, or says that the service broke it off.
 - A response that the library gives up on for its size or its chunks isn't an answer or a failed connection, and isn't retried. It's noted once as too large, under its own status.
 - Each write to the network first asks whether a signal has come or the run has stopped early, and isn't made if the answer is yes.
 
 The waits are only tested: waking when a request is due or there's room for it, the pauses between retries, cutting an attempt off at its deadline, and the grace period. So is that each of the three signals is noticed, that the HTTP library's writes go through that check, that the check learns of an early stop before any other task runs, and that a signal is timed from the same start as the requests. How the library reads a response and where its limits are, HTTPS, and that the connection pool holds nothing back are only tested too.
+
+**Busy responses**
+
+- No request is sent again after a busy response more often than `--retry-busy` allows, and without it none is. Every attempt is made with the request's own number.
+- No retry begins until the clock shows that its wait is over, counting from a reading that's taken after the busy response ended.
+- That wait follows the rule above, for the headers that the HTTP library gives.
+- A busy response only completes a request that has used all of its retries, and failed connections use none.
+- With `--retry-busy`, each other busy response that was read is counted once as busy, under its own status, even if it was too late to complete its request. Nothing else is counted as busy.
+
+That a retry goes out promptly once its wait is over is only tested. So are how the library splits up headers, putting the number in its header, the option's range, and writing the `Busy` table.
 
 **The report**
 
