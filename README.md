@@ -107,62 +107,67 @@ After the report, the program ends by the first signal. With no signal it exits 
 
 ## What's proved, and what isn't
 
-Each part below is proved for every input. Where a proof stops is said after it.
+Three things are only tested, wherever they come up below:
+
+- *Input and output:* reading the timetable and the options, their defaults and ranges, the text of the report and the CSV, and the exit codes.
+- *Waking on time:* sending a request promptly when it's due, has room or may be retried, cutting it off at its deadline, and the grace period.
+- *The HTTP library:* how it reads a response and splits its headers, its size limits, HTTPS, and that its connection pool holds nothing back.
+
+Under each heading that follows, the bullets are proved for every input.
 
 **The timetable**
 
 - At any time, the count of requests that are due is the area under the rate so far, rounded up. So is the total.
-- Each request's due time is when that count first includes it, and the count never falls.
-- No part of a stage has a whole request more than its highest rate allows, so nothing comes due in a pause.
+- Each request is due when that count first includes it, and the count never falls.
+- There are no bursts. In any part of a stage, no more come due than its highest rate allows, rounded up. So nothing comes due in a pause.
 
-Reading the stages from text is only tested.
+**The counts**
 
-**The bookkeeping,** for whatever times it's given
-
-- The four outcomes and the requests in flight always add up to the requests that were taken up. None is taken up twice or before it's due.
-- The cap is never exceeded, and a request is dropped only when the cap is reached by requests whose deadlines haven't come.
-- A request in flight is completed exactly when it's settled with a response by the deadline, and its time runs from when it was due. Nothing is canceled unless the run was stopped.
-- Each completed request is counted under its own status, and no other request is in the table of statuses.
-- The lag that's kept is the worst one so far.
+- The four outcomes and the requests in flight always add up to the requests that the driver has got to. It gets to none twice, or before it's due.
+- The cap is never exceeded, and a request is dropped only when the cap is filled by requests whose deadlines haven't come.
+- A request is completed just when the response that the driver takes as final came by its deadline. It's counted under that status, and no other request is among the statuses.
+- Its time runs from when it was due to a reading of the clock after its last attempt ended.
+- Nothing is canceled unless the run was stopped.
+- The figure for how far the driver fell behind is the worst so far.
 
 **Slices**
 
-- Each request is in exactly one slice, the one whose time it's due in. Each slice's outcomes and requests in flight add up to those of its requests that were taken up, and the slices' counts add up to the run's.
-- A slice has the times of just its own completed requests that weren't errors. Its good requests are those whose exact times were within the target, and its percentiles are as true as the report's.
-- A slice passes just when its share really was good, and fails just when that's out of reach. The rate that was held follows the rule above.
-- If an early stop was asked for, the bookkeeping stops in the same step as the outcome that fails a slice, unless it's already stopped. It never stops itself otherwise.
+- Each request is in exactly one slice, the one in which it came due. Each slice accounts for just its own requests, and the slices' counts add up to the run's.
+- A slice's good requests are those that were completed within the target, before any rounding, and weren't errors. Its percentiles are as true as the report's, with errors ranked last.
+- A slice passes just when its share really was good, and fails just when that's out of reach. "Held" follows the rule above, given which slice gave way.
+- With an early stop asked for, the outcome that fails a slice stops the run, unless it's already stopped. A run never stops early otherwise.
 - The mean rate between two times in a stage is the area under the rate divided by the time, rounded down.
 
-Where the slices are cut, which times each one's rate is taken between, and that just 10,000 are allowed are only tested. So are reading the options, picking the earliest failed slice, and writing the table, its CSV and the two lines after it.
+Only tested: that the slices get the length, target, share and early stop that the options ask for. So are where they're cut, which times each one's rate is taken between, the limit of 10,000, and picking the one that gave way.
 
 **Sending**
 
-- The bookkeeping starts empty, with the timetable and the options that were given. Each time that it's given is the latest reading of the clock.
-- Each attempt needs the bookkeeping's permission, with no pause in between. That's refused just when the deadline has come or the run was stopped. No attempt follows a response other than a busy one, and a request isn't given up while it has permission.
-- A request that's handed to a task is settled once, with its last attempt's status unless that was a busy one with retries left, at a time that's read after that attempt ended.
+- No attempt begins once the request's deadline has come or the run has stopped, and no request is given up before then.
+- No attempt follows a response, other than a busy one.
+- Each request in flight gets one outcome. If its last attempt had a response, that's taken as final. The exception is a busy one with `--retry-busy`, which is covered below.
 - An attempt is one call of the HTTP library, with resending and redirects turned off. Nothing else uses the network.
-- An attempt has an answer only if the HTTP library read the response to its end, or says that the service broke it off.
-- A response that the library gives up on for its size or its chunks isn't an answer or a failed connection, and isn't retried. It's noted once as too large, under its own status.
-- Each write to the network first asks whether a signal has come or the run has stopped early, and isn't made if the answer is yes.
+- The rule that sorts the library's results counts a response as having come only if it was read to its end, or the service broke it off.
+- A response that the rule finds too large to read completes nothing, isn't a failed connection and isn't retried. It's counted once as too large, under its own status.
+- Each write to the network first checks whether the run is stopping, and isn't made if the check says so.
 
-The waits are only tested: waking when a request is due or there's room for it, the pauses between retries, cutting an attempt off at its deadline, and the grace period. So is that each of the three signals is noticed, that the HTTP library's writes go through that check, that the check learns of an early stop before any other task runs, and that a signal is timed from the same start as the requests. How the library reads a response and where its limits are, HTTPS, and that the connection pool holds nothing back are only tested too.
+Only tested: that the library's result reaches that rule unchanged, and the pauses between failed connections. So is most of what holds back a request that's still connecting at a stop: that each signal is noticed, that the check says so as soon as there's been a signal or an early stop, and that the library's writes go through it. That a signal is timed from the same start as the requests is only tested too.
 
 **Busy responses**
 
 - No request is sent again after a busy response more often than `--retry-busy` allows, and without it none is. Every attempt is made with the request's own number.
-- No retry begins until the clock shows that its wait is over, counting from a reading that's taken after the busy response ended.
-- That wait follows the rule above, for the headers that the HTTP library gives.
-- A busy response only completes a request that has used all of its retries, and failed connections use none.
-- With `--retry-busy`, each other busy response that was read is counted once as busy, under its own status, even if it was too late to complete its request. Nothing else is counted as busy.
+- No retry begins until its wait is over, counting from the end of the busy response.
+- That wait follows the rule above for `Retry-After`.
+- A busy response never completes a request that has retries left, and failed connections use none of them.
+- With `--retry-busy`, each busy response that was read and completed nothing is counted once as busy, under its own status, even if it came too late. Nothing else is counted as busy.
 
-That a retry goes out promptly once its wait is over is only tested. So are how the library splits up headers, putting the number in its header, the option's range, and writing the `Busy` table.
+Only tested: that a busy response does complete its request once the retries are used up, and putting the request's number in its header.
 
 **The report**
 
 - Each percentile is a time that its share of the requests really was within, and is at most 0.1% above the least such time. The first column is of the completed requests, and the second of all that came due. There's a `-` just when there's no such time.
-- After a run, the program tries to write the report of what the driver returned, and doesn't end itself by a signal until that's written. With `--csv`, it tries both streams, and both have to be written.
+- After a run, the program tries to write the report, and doesn't end itself by a signal until that's written. With `--csv`, the same goes for both the report and the table.
 
-Which share goes with which label, writing a time in milliseconds, lining up the columns, and the report's other lines are only tested. So are the defaults, the exit codes, and that the driver returns its final counts.
+Only tested: which share goes with which label, such as `p99`, and that the report is made from the run's final counts.
 
 **Checked at run time:** that no request in flight gets a second outcome or is given up early, that no slice gets more outcomes than it has requests, and that none is left in flight at the report.
 
