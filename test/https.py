@@ -94,9 +94,23 @@ def a_request_that_is_still_connecting_at_an_early_stop_is_not_sent():
     assert not report.table("Failed connection")
 
 
+def a_body_with_no_length_is_whole_whether_or_not_tls_was_closed():
+    ok = b"HTTP/1.1 200 OK\r\n\r\nok"
+    for ending in ["closing-tls", "without-closing-tls"]:
+        service = service_with_certificate("unsized")
+        trust_only("unsized")
+        service.script = [[b"HTTP/1.1 503 X\r\nRetry-After: 2\r\n\r\nbusy", ok], [ok]]
+        report = Report(start(f"{service.url}/turns/{ending}", "1s 2",
+                              "--retry-busy", "1", "--within", "3s"))
+        first, second = [at for number, at in service.arrivals if number == 0]
+        assert second - first >= 2, (ending, second - first)
+        assert report.slices()[0]["good"] == "2" and "Broken off" not in report.text
+
+
 a_trusted_service_gets_each_request_once()
 a_service_with_a_bad_certificate_gets_no_request()
 handshakes_that_time_out_do_not_lighten_the_load()
 a_slow_handshake_is_waited_for_while_the_request_has_time()
 a_request_that_is_still_connecting_at_an_interrupt_is_not_sent()
 a_request_that_is_still_connecting_at_an_early_stop_is_not_sent()
+a_body_with_no_length_is_whole_whether_or_not_tls_was_closed()

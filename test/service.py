@@ -5,6 +5,7 @@ import contextlib
 import os
 import select
 import signal
+import socket
 import subprocess
 import threading
 import time
@@ -86,6 +87,13 @@ class Service:
                 writer.write(self.script[number])
             case ["script-and-hang-up"]:
                 writer.write(self.script[number])
+                return False
+            case ["turns", ending]:  # The script has a list for each request, by its attempts.
+                attempts = sum(seen == number for seen, _ in self.arrivals)
+                writer.write(self.script[number][attempts - 1])
+                if ending == "without-closing-tls":
+                    writer.get_extra_info("socket").shutdown(socket.SHUT_WR)
+                    await reader.read()
                 return False
             case ["in-batches", size]:
                 while len(self.arrivals) < (number // int(size) + 1) * int(size):
