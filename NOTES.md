@@ -37,7 +37,7 @@ None.
 - A busy response doesn't complete a request that has retries left, even if the deadline or a stop leaves no chance to use them. If its wait would outlast the deadline, however many digits it has, the request keeps its place in flight and expires then.
 - With `--retry-busy`, `Busy` has each busy response that the driver read and that completed no request, even one that it saw after the deadline or a stop. One that's too large to read is only listed as that.
 - Spaces and tabs around a `Retry-After` value aren't part of it. An empty value isn't digits, and a trailer isn't a header.
-- A body with no length ends when its connection closes. Over https it counts as broken off unless TLS was closed properly too, so its `Retry-After` is ignored.
+- A body with no length or chunks is broken off if its connection is reset, and not closed.
 - After a busy response, the pauses between failed connections start again from 10 ms.
 - A request that's waiting to retry is canceled as soon as the interrupt comes. One that's still connecting isn't sent, and is canceled when its connection is made or the grace period ends. Connections that fail after the interrupt aren't listed.
 - A signal within 200 ms of the first doesn't count as a second one.

@@ -39,6 +39,8 @@ Each request that comes due has one outcome:
 - **expired**: its deadline passed first. Failed connections are retried until then.
 - **canceled**: the run was interrupted or stopped early first.
 
+A body with no length or chunks is whole when its connection closes, over https too, whether or not TLS was closed properly. So such a body can be cut short unnoticed.
+
 Percentiles are given twice. "Of completed" leaves out the requests that got no response. "Of all due" ranks those last, and shows `-` where a percentile falls among them. The report also counts statuses, busy responses that completed nothing, responses that were too large to read, and failed connections.
 
 Its last line says how far the driver fell behind the timetable. That delay is part of the response times, and can cause drops, so if it's large you're measuring the driver's machine. It leaves out any delay in reading responses, which also adds to their times. The driver uses one core, which reached about 40,000 requests a second over loopback.

@@ -40,6 +40,7 @@ pub fn Service.attempt(self, number: Int) -> Attempt {
     effect: :once,  // The client mustn't resend it unseen, since the driver counts each retry.
     timeout: forever,
     max_body: system.no_limit,
+    allow_close_delimited: true,  // A body with no length is whole even if TLS wasn't closed.
   }
 
   read_response(@api, request) catch ending { judge(ending) }
