@@ -1167,3 +1167,38 @@ test "retries can race each other, their deadlines and an interrupt" with scenar
     }
   })
 }
+
+// The connection closes after three bytes of its body.
+fn broken_off(response: FakeResponse) -> FakeResponse {
+  promise: List<(Text, Text)> = [("content-length", "1000"), ("connection", "close")]
+  FakeResponse { ..response, headers: response.headers + promise, body: "cut" }
+}
+
+test "a response that's broken off completes its request, but is one error" with scenarios {
+  with_service(() => {
+    Peers.exceptions[4] = broken_off(FakeResponse { status: 200 })
+    Peers.exceptions[5] = broken_off(FakeResponse { status: 500 })
+    Peers.at_first[6] = [broken_off(FakeResponse { status: 503 })]
+    Peers.exceptions[7] = broken_off(FakeResponse { status: 503 })
+    printed = drive("1s 4\n1s 8", "--within 500ms --retry-busy 1", exit_code: 3)
+    expect counts(printed) == Counts { completed: 12 }
+    expect rows(printed, "Status") == ["200 10", "500 1", "503 1"]
+    expect rows(printed, "Busy") == ["503 2"]
+    expect column(printed, "errors") == ["0", "3"] and column(printed, "good") == ["4", "5"]
+    expect column(printed, "p99")[1] == "-" and column(printed, "verdict") == ["pass", "fail"]
+    expect rows(printed, "Broken off") == ["200 1", "500 1", "503 1"]
+    expect conclusion(printed).starts_with("Held 4.000 a second.\n")
+  })
+}
+
+test "a service whose bodies never come holds no rate, and that shows without slices too"
+    with scenarios {
+  with_service(() => {
+    for number in 0..10 {
+      Peers.exceptions[number] = broken_off(FakeResponse { status: 200 })
+    }
+
+    expect conclusion(drive("1s 10", "--within 100ms", exit_code: 3)).starts_with("Held no rate.")
+    expect rows(drive("1s 10"), "Broken off") == ["200 10"]
+  })
+}
