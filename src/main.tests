@@ -1100,34 +1100,50 @@ test "only a request's last busy response stops a run early, which ends the wait
   })
 }
 
+// The connection closes after three bytes of its body.
+fn broken_off(response: FakeResponse) -> FakeResponse {
+  promise: List<(Text, Text)> = [("content-length", "1000"), ("connection", "close")]
+  FakeResponse { ..response, headers: response.headers + promise, body: "cut" }
+}
+
 // What the service does with one attempt, and the least wait before the next.
-table Turn | status: Int | retry_after: Str | wait: Duration {
-  hang_up  | 0           | "1"              | 10ms
-  error    | 500         | "1"              | 0s
-  at_once  | 429         | "0"              | 0s
-  unclear  | 503         | "1.5"            | 100ms
-  later    | 503         | "2"              | 2s
+table Turn     | status: Int | retry_after: Str | is_cut: Bool | wait: Duration {
+  hang_up      | 0           | "1"              | false        | 10ms
+  error        | 500         | "1"              | false        | 0s
+  at_once      | 429         | "0"              | false        | 0s
+  unclear      | 503         | "1.5"            | false        | 100ms
+  later        | 503         | "2"              | false        | 2s
+  cut_ok       | 200         | "1"              | true         | 0s
+  cut_redirect | 302         | "1"              | true         | 0s
+  cut_error    | 500         | "1"              | true         | 0s
+  cut_busy     | 429         | "0"              | true         | 100ms
+}
+
+fn Turn.response(self) -> FakeResponse {
+  whole = asking_to_wait(@retry_after, @status)
+  if @is_cut { broken_off(whole) } else { whole }
 }
 
 type Turns = List<Turn> where it.size <= 14
 
-// The model follows each request by itself, and the driver has all three in flight at once.
-test "requests are retried as a model says, whatever they get" (
+// The model follows each request by itself, and the driver has all three in flight at once. Each is
+// in a slice of its own, and gets a whole 200 once its turns run out.
+test "requests are retried and judged as a model says, whatever they get" (
   scripts: [Turns; 3],
   retries: Retries,
 ) with scenarios {
   with_service(() => {
+    for number, turns in scripts { Peers.at_first[number] = turns.map(it => it.response()) }
+    options = "--retry-busy {retries} --deadline 1m --within 1m --every 1ms"
+    ended = run_command(arguments(options), input: "3ms 1000")
+    printed = ended.stdout
+    var statuses = List<Int>(), busy = List<Int>(), cut = List<Int>(), has_failed = false
     for number, turns in scripts {
-      Peers.at_first[number] = turns.map(it => asking_to_wait(it.retry_after, it.status))
-    }
-
-    printed = drive("3ms 1000", "--retry-busy {retries} --deadline 1m")
-    var statuses = List<Int>(), busy = List<Int>()
-    for number, turns in scripts {
-      var status = 200, left: Int = retries, waits = List<Duration>()
+      var status = 200, is_cut = false, left: Int = retries, waits = List<Duration>()
       for turn in turns {
-        if turn == :error or (turn != :hang_up and left == 0) {
+        if turn != :hang_up and (turn.status is not 429 | 503 or left == 0) {
           status = turn.status
+          is_cut = turn.is_cut
           break
         }
 
@@ -1138,11 +1154,20 @@ test "requests are retried as a model says, whatever they get" (
       }
 
       statuses.push(status)
+      if is_cut { cut.push(status) }
       measured = gaps(number)
       expect measured.size == waits.size and every i in 0..waits.size { measured[i] >= waits[i] }
+
+      is_good = status < 400 and not is_cut
+      if not is_good { has_failed = true }
+      expect column(printed, "good")[number] == if is_good { "1" } else { "0" }
+      expect column(printed, "errors")[number] == if is_good { "0" } else { "1" }
+      expect (column(printed, "p50")[number] != "-") == is_good
     }
 
     expect rows(printed, "Status") == tally(statuses) and rows(printed, "Busy") == tally(busy)
+    expect rows(printed, "Broken off") == tally(cut)
+    expect ended.stderr == "" and ended.exit_code == if has_failed { 3 } else { 0 }
   })
 }
 
@@ -1166,12 +1191,6 @@ test "retries can race each other, their deadlines and an interrupt" with scenar
       expect gaps(number).size <= 1 and gaps(number).all(gap => gap >= 100ms)
     }
   })
-}
-
-// The connection closes after three bytes of its body.
-fn broken_off(response: FakeResponse) -> FakeResponse {
-  promise: List<(Text, Text)> = [("content-length", "1000"), ("connection", "close")]
-  FakeResponse { ..response, headers: response.headers + promise, body: "cut" }
 }
 
 test "a response that's broken off completes its request, but is one error" with scenarios {

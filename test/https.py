@@ -1,5 +1,6 @@
 #!/usr/bin/env python3
 """Runs the built program against services that use TLS, with certificates that openssl makes."""
+import collections
 import os
 import signal
 import ssl
@@ -107,6 +108,33 @@ def a_body_with_no_length_is_whole_whether_or_not_tls_was_closed():
         assert report.slices()[0]["good"] == "2" and "Broken off" not in report.text
 
 
+def only_a_whole_response_is_good_wherever_and_however_its_connection_ends():
+    def framings(ending):
+        """Yields what follows the status line, and whether that's a whole response."""
+        for header, body in [(b"content-length: 4", b"body"),
+                             (b"transfer-encoding: chunked", b"4\r\nbody\r\n0\r\n\r\n")]:
+            for size in range(len(body) + 1):
+                yield header + b"\r\n\r\n" + body[:size], size == len(body)
+        for body in [b"", b"body"]:
+            yield b"\r\n" + body, ending != "resetting"
+
+    for service in [Service(), service_with_certificate("cutting")]:
+        trust_only("cutting")
+        for ending in ["closing-tls", "without-closing-tls", "resetting"]:
+            cases = [(status, *framing) for status in [200, 302, 500] for framing in framings(ending)]
+            service.script = [[b"HTTP/1.1 %d X\r\nconnection: close\r\n%s" % (status, rest)]
+                              for status, rest, _ in cases]
+            service.arrivals.clear()
+            driver = start(f"{service.url}/turns/{ending}", f"{len(cases) * 10}ms 100",
+                           "--every", "10ms", "--within", "10s")
+            report = Report(driver, exit_code=3)
+            for (status, rest, is_whole), row in zip(cases, report.slices(), strict=True):
+                expected = ("1", "0") if is_whole and status < 400 else ("0", "1")
+                assert (row["good"], row["errors"]) == expected, (service.url, ending, status, rest)
+            assert report.table("Broken off") == collections.Counter(
+                str(status) for status, _, is_whole in cases if not is_whole)
+
+
 a_trusted_service_gets_each_request_once()
 a_service_with_a_bad_certificate_gets_no_request()
 handshakes_that_time_out_do_not_lighten_the_load()
@@ -114,3 +142,4 @@ a_slow_handshake_is_waited_for_while_the_request_has_time()
 a_request_that_is_still_connecting_at_an_interrupt_is_not_sent()
 a_request_that_is_still_connecting_at_an_early_stop_is_not_sent()
 a_body_with_no_length_is_whole_whether_or_not_tls_was_closed()
+only_a_whole_response_is_good_wherever_and_however_its_connection_ends()

@@ -6,6 +6,7 @@ import os
 import select
 import signal
 import socket
+import struct
 import subprocess
 import threading
 import time
@@ -91,9 +92,13 @@ class Service:
             case ["turns", ending]:  # The script has a list for each request, by its attempts.
                 attempts = sum(seen == number for seen, _ in self.arrivals)
                 writer.write(self.script[number][attempts - 1])
+                connection = writer.get_extra_info("socket")
                 if ending == "without-closing-tls":
-                    writer.get_extra_info("socket").shutdown(socket.SHUT_WR)
+                    connection.shutdown(socket.SHUT_WR)
                     await reader.read()
+                elif ending == "resetting":
+                    connection.setsockopt(socket.SOL_SOCKET, socket.SO_LINGER, struct.pack("ii", 1, 0))
+                    writer.transport.abort()
                 return False
             case ["in-batches", size]:
                 while len(self.arrivals) < (number // int(size) + 1) * int(size):
