@@ -19,6 +19,7 @@ None.
 10. No request is sent again after a busy response, a 429 or a 503, more than `--retry-busy` times.
     Failed connections don't count toward that.
 11. No retry goes out before its wait is over.
+12. A response that was broken off is never good.
 
 ## Other rules
 - Requests are numbered from 0, and request n is due when the area under the rate passes n. So the first is due as soon as the rate is above 0, and `1s 2.5` has three.

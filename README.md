@@ -39,9 +39,11 @@ Each request that comes due has one outcome:
 - **expired**: its deadline passed first. Failed connections are retried until then.
 - **canceled**: the run was interrupted or stopped early first.
 
+A response whose body the service broke off still completes its request, with its status and its time. But in its slice it's an error, whatever its status. Those requests are also counted by status under `Broken off`, with or without slices. A response that completes nothing isn't counted there.
+
 A body with no length or chunks is whole when its connection closes, over https too, whether or not TLS was closed properly. So such a body can be cut short unnoticed.
 
-Percentiles are given twice. "Of completed" leaves out the requests that got no response. "Of all due" ranks those last, and shows `-` where a percentile falls among them. The report also counts statuses, busy responses that completed nothing, responses that were too large to read, and failed connections.
+Percentiles are given twice. "Of completed" leaves out the requests that got no response. "Of all due" ranks those last, and shows `-` where a percentile falls among them. The report also counts statuses, busy responses that completed nothing, responses that were broken off, responses that were too large to read, and failed connections.
 
 Its last line says how far the driver fell behind the timetable. That delay is part of the response times, and can cause drops, so if it's large you're measuring the driver's machine. It leaves out any delay in reading responses, which also adds to their times. The driver uses one core, which reached about 40,000 requests a second over loopback.
 
@@ -74,7 +76,7 @@ Before its last line, the report then has a row for each slice in which a reques
     Gave way at 30.000 a second, in the slice from 2.000 s.
 
 - `start` is in seconds, and `rate` is the timetable's mean over the whole slice. Both are rounded down.
-- `errors` counts the completed requests with a status of 400 or more.
+- `errors` counts the completed requests whose response had a status of 400 or more, or was broken off. One with both counts once.
 - `p50` and `p99` are in milliseconds. They're like "of all due", but errors rank last too.
 - `good` counts the requests that were completed within the `--within` time, before any rounding, and aren't errors. That time is above zero and at most the deadline.
 - `verdict` is `pass` if the good requests make the share of all that the timetable gives the slice. It's `fail` if that's out of reach even if those canceled, in flight or not yet due were all good, and otherwise `-`. The share is above 0 and at most 100, with up to three decimal places.

@@ -4,10 +4,11 @@ import sockets { SignalQueue }
 import tasks
 import unix { SignalKind }
 import web { Http }
+import ./answer { Answer }
 import ./busy { is_busy }
 import ./interrupt { Interrupt }
 import ./ledger { Ledger, Request }
-import ./service { Answer, Service }
+import ./service { Service }
 
 const shortest_pause = 10ms
 const longest_pause = 500ms
@@ -150,18 +151,18 @@ fn carry_out(target: Service, request: Request, start: MonotonicTime) {
   claim before send_while_busy(_, sent, from) { sent == request and from == start }
   claim send_while_busy.calls.size == 1
 
-  // The time is read once the last attempt has ended, and the status is that attempt's.
+  // The time is read once the last attempt has ended, and the answer is that attempt's.
   claim before Book.settle(_, _, now) {
     is_current(now, start) and after Service.attempt(_, _) returned _ { since called }
   }
 
-  claim before Book.settle(_, status, _) { is_final_status(status, request.retries) }
-  claim before Book.settle(_, status, _) { last send_while_busy returned status }
+  claim before Book.settle(_, given, _) { is_final_answer(given, request.retries) }
+  claim before Book.settle(_, given, _) { last send_while_busy returned given }
   claim before Service.attempt(_, number) { number == request.number and Book.settle never called }
 
   time_left = request.expires - since(start)
-  status = tasks.limit_waits(time_left, () => send_while_busy(target, request, start))
-  Book.settle(request.number, status, since(start))
+  final = tasks.limit_waits(time_left, () => send_while_busy(target, request, start))
+  Book.settle(request.number, final, since(start))
   settled.wake_all()
   announce_any_stop()
 }
@@ -177,10 +178,10 @@ fn announce_any_stop() {
   }
 }
 
-// With no status, any answers were busy ones that left a retry to be made.
-spec fn is_final_status(status: u16?, retries: Int) -> Bool {
-  if status is some(code) {
-    last Service.attempt returned :answered(answer) and answer.status == code
+// With no final answer, any that came were busy ones that left a retry to be made.
+spec fn is_final_answer(final: Answer?, retries: Int) -> Bool {
+  if final is some(answer) {
+    last Service.attempt returned :answered(answer)
   } else {
     every Service.attempt(_, _) returned attempt {
       if attempt is :answered(answer) { retries > 0 and answer.status is 429 | 503 }
@@ -188,8 +189,8 @@ spec fn is_final_status(status: u16?, retries: Int) -> Bool {
   }
 }
 
-// Returns the status of the first response that isn't busy, or that comes with no retries left.
-fn send_while_busy(target: Service, request: Request, start: MonotonicTime) -> u16? {
+// Returns the first response that isn't busy, or that comes with no retries left.
+fn send_while_busy(target: Service, request: Request, start: MonotonicTime) -> Answer? {
   claim before send_until_answered(_, sent, from) { sent == request and from == start }
 
   // It's sent again only after a busy response, and no more often than it may be.
@@ -206,9 +207,11 @@ fn send_while_busy(target: Service, request: Request, start: MonotonicTime) -> u
   }
 
   // It only gives up when the ledger says so, and only takes a busy status with no retries left.
-  claim is_final_status(result, request.retries)
+  claim is_final_answer(result, request.retries)
   claim result is not none or last Book.may_send returned false
-  claim if result is some(429 | 503) { send_until_answered.calls.size == request.retries + 1 }
+  claim if result is some(Answer { status: 429 | 503, .. }) {
+    send_until_answered.calls.size == request.retries + 1
+  }
 
   // Every other response is noted once, under its own status.
   claim before Book.note_busy(status) {
@@ -224,10 +227,10 @@ fn send_while_busy(target: Service, request: Request, start: MonotonicTime) -> u
   var retries_left = request.retries
   loop {
     invariant 0 <= retries_left == request.retries - send_until_answered.calls.size
-    invariant is_final_status(none, request.retries)
+    invariant is_final_answer(none, request.retries)
 
     answer = try send_until_answered(target, request, start)
-    if retries_left == 0 or not is_busy(answer.status) { return answer.status }
+    if retries_left == 0 or not is_busy(answer.status) { return answer }
     Book.note_busy(answer.status)
     if not wait_to_retry(request, answer.wait, start) { return none }
     retries_left -= 1

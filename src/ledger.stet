@@ -1,5 +1,6 @@
 // Decides what happens to each request, and keeps the counts. It uses no ports: each method is told
 // the time, which counts from the start of the run.
+import ./answer { Answer }
 import ./busy { is_busy }
 import ./latencies { Latencies }
 import ./slice { Miss }
@@ -38,11 +39,12 @@ pub type Ledger {
 
   pub readonly latencies: Latencies = Latencies.new(),
   pub readonly statuses: Map<u16, Int> = Map(),
-  pub readonly busy: Map<u16, Int> = Map(),       // busy responses that completed nothing
-  pub readonly too_large: Map<u16, Int> = Map(),  // responses that weren't read, by their status
-  pub readonly failures: Map<Text, Int> = Map(),  // failed attempts, by their reason
-  pub readonly worst_lag: Elapsed = 0s,           // the latest that the driver got to a request
-  pub readonly slices: Slices?,                   // the same outcomes, by when they were due
+  pub readonly busy: Map<u16, Int> = Map(),        // busy responses that completed nothing
+  pub readonly broken_off: Map<u16, Int> = Map(),  // those among `statuses` that weren't whole
+  pub readonly too_large: Map<u16, Int> = Map(),   // responses that weren't read, by their status
+  pub readonly failures: Map<Text, Int> = Map(),   // failed attempts, by their reason
+  pub readonly worst_lag: Elapsed = 0s,            // the latest that the driver got to a request
+  pub readonly slices: Slices?,                    // the same outcomes, by when they were due
 }
   claim @due == @completed + @dropped + @expired + @canceled + @in_flight.size
   claim @canceled == 0 or @is_stopped()
@@ -98,6 +100,7 @@ pub fn Ledger.new(
       and not result.has_failed()
       and result.due == 0
       and result.busy.is_empty()
+      and result.broken_off.is_empty()
       and result.stopped_at is none
       and result.worst_lag == 0s
   }
@@ -150,7 +153,7 @@ pub fn Ledger.next(edit self, now: Elapsed) -> Step {
   claim (old self).is_stopped() or @expired == old @expired + (old self).overdue_unsent(now)
   claim @completed == old @completed and (@canceled == old @canceled or @stopped_early)
   claim identical(@statuses, old @statuses) and identical(@latencies, old @latencies)
-  claim identical(@busy, old @busy)
+  claim identical(@busy, old @busy) and identical(@broken_off, old @broken_off)
   claim @has_same_slice_times(old self)
 
   // The worst lag is kept, and no request is sent later than it says.
@@ -192,7 +195,7 @@ pub fn Ledger.stop(edit self, now: Elapsed) {
   claim @completed == old @completed and @dropped == old @dropped
   claim identical(@in_flight, old @in_flight)
   claim identical(@statuses, old @statuses) and identical(@latencies, old @latencies)
-  claim identical(@busy, old @busy)
+  claim identical(@busy, old @busy) and identical(@broken_off, old @broken_off)
   claim @worst_lag == max(old @worst_lag, (old self).lag(now))
 
   proof due_never_falls(@timetable, now - @deadline, now)
@@ -329,14 +332,16 @@ pub fn Ledger.note_too_large(edit self, status: u16) {
   @too_large.get_or_insert(status, 0) += 1
 }
 
-// Gives a request in flight its one outcome. `status` is that of its response, if one came. The
+// Gives a request in flight its one outcome. `response` is its last, if one came. The
 // time alone decides a race with the deadline, and a response that ties with it wins.
-pub fn Ledger.settle(edit self, number: Int, status: u16?, now: Elapsed) {
+pub fn Ledger.settle(edit self, number: Int, response: Answer?, now: Elapsed) {
   require @in_flight.get(number) is some(due)
     and due <= now
-    and (status is not none or now - due >= @deadline or @is_stopped())
+    and (response is not none or now - due >= @deadline or @is_stopped())
 
   spec took = now - (old @in_flight)[number]
+  spec status = response?.status
+  spec is_broken_off = response is some(answer) and answer.is_broken_off
 
   // If this stops the run, the requests that are due but unsent get their outcomes too.
   claim @stops_just_if_failed(old self, now)
@@ -362,6 +367,12 @@ pub fn Ledger.settle(edit self, number: Int, status: u16?, now: Elapsed) {
     @responses_with(code) == (old self).responses_with(code) + gained
   }
 
+  // It's counted as broken off just if it was, and completed the request.
+  claim every code: u16 {
+    gained = if status == code and is_broken_off { @completed - old @completed } else { 0 }
+    @broken_off_with(code) == (old self).broken_off_with(code) + gained
+  }
+
   // With retries on, a busy response that's too late to complete it is counted with the others.
   claim every code: u16 {
     is_other =
@@ -370,7 +381,8 @@ pub fn Ledger.settle(edit self, number: Int, status: u16?, now: Elapsed) {
   }
 
   // Its slice gets the same time, unless it's an error, and no other slice gets one.
-  spec is_timed = status is some(code) and code < 400 and took <= old @deadline
+  spec is_timed =
+    status is some(code) and code < 400 and not is_broken_off and took <= old @deadline
   claim if is_timed {
     @has_slice_time_added(old self, number, took)
   } else {
@@ -384,14 +396,18 @@ pub fn Ledger.settle(edit self, number: Int, status: u16?, now: Elapsed) {
   claim every other, due in old @in_flight { other == number or @in_flight.get(other) == due }
 
   latency = now - (@in_flight.swap_remove(number) else panic("it's in flight"))
-  if status is some(code) and latency <= @deadline {
+  if response is some(answer) and latency <= @deadline {
     @completed += 1
     @latencies.add(latency)
-    @statuses.get_or_insert(code, 0) += 1
-    if edit @slices is some(sliced) { sliced.count_response(number, code, latency) }
+    @statuses.get_or_insert(answer.status, 0) += 1
+    if answer.is_broken_off { @broken_off.get_or_insert(answer.status, 0) += 1 }
+    if edit @slices is some(sliced) { sliced.count_response(number, answer, latency) }
   } else if latency >= @deadline {
     @expired += 1
-    if status is some(code) and is_busy(code) and @retries > 0 { @busy.get_or_insert(code, 0) += 1 }
+    if response?.status is some(code) and is_busy(code) and @retries > 0 {
+      @busy.get_or_insert(code, 0) += 1
+    }
+
     if edit @slices is some(sliced) { sliced.count_misses(:expired, number, number + 1) }
   } else {
     @canceled += 1
@@ -418,6 +434,7 @@ spec fn Ledger.canceled_by_stop(self, before: Ledger, now: Duration) -> Int {
 
 spec fn Ledger.responses_with(self, status: u16) -> Int { @statuses.get(status) else 0 }
 spec fn Ledger.busy_with(self, status: u16) -> Int { @busy.get(status) else 0 }
+spec fn Ledger.broken_off_with(self, status: u16) -> Int { @broken_off.get(status) else 0 }
 
 // A port owns its value, so this is how the driver gets the ledger back.
 pub fn Ledger.snapshot(self) -> Ledger {

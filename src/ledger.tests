@@ -16,7 +16,7 @@ test "a request is sent when it's due, whether or not the last one was answered"
 test "a request that's sent late is still timed from when it was due" {
   var ledger = ledger_for("1s 1")
   expect ledger.next(300ms) == :send(Request { number: 0, due: 0s, expires: 1s })
-  ledger.settle(0, 503, 310ms)
+  ledger.settle(0, Answer { status: 503 }, 310ms)
   expect ledger.completed == 1 and ledger.statuses.get(503) == 1
   expect ledger.latencies.slowest == 310ms and ledger.worst_lag == 300ms
 }
@@ -32,7 +32,7 @@ test "requests are dropped while the cap is reached, and sent again once there's
   var ledger = ledger_for("1s 10", cap: 1)
   expect ledger.next(0s) is :send(_)
   expect ledger.next(250ms) == :wait_until(300ms) and ledger.dropped == 2
-  ledger.settle(0, 200, 260ms)
+  ledger.settle(0, Answer { status: 200 }, 260ms)
   expect ledger.next(300ms) is :send(Request { number: 3, .. })
 }
 
@@ -48,7 +48,7 @@ test "a response at its deadline is completed, and one just after it is expired"
   var ledger = ledger_for("1s 1")
   _ = ledger.next(0s)
   is_late = each(false, true)
-  ledger.settle(0, 200, if is_late { 1s + 1us } else { 1s })
+  ledger.settle(0, Answer { status: 200 }, if is_late { 1s + 1us } else { 1s })
   expect (ledger.completed, ledger.expired) == if is_late { (0, 1) } else { (1, 0) }
   expect ledger.latencies.size == ledger.completed
   expect ledger.statuses.get(200) == if is_late { none } else { 1 }
@@ -72,7 +72,7 @@ test "after a stop, a request in flight can still be completed or expire" {
   var ledger = ledger_for("300ms 10")
   while ledger.next(200ms) is :send(_) {}
   ledger.stop(250ms)
-  ledger.settle(2, 200, 300ms)
+  ledger.settle(2, Answer { status: 200 }, 300ms)
   ledger.settle(1, none, 1s)
   ledger.settle(0, none, 1s)
   expect (ledger.completed, ledger.expired, ledger.canceled) == (1, 1, 1)
@@ -99,7 +99,7 @@ test "with retries on, a last busy response is counted as busy only if it's too 
 
   var ledger = Ledger.new(timetable_file.parse("1s 1"), 1, 1s, retries: retries)
   _ = ledger.next(0s)
-  ledger.settle(0, u16(status), now)
+  ledger.settle(0, Answer { status: u16(status) }, now)
   expect (ledger.busy.get(u16(status)) else 0) == busy
 }
 
@@ -118,7 +118,7 @@ test "a request is counted in the slice in which it came due, whenever it ends" 
   var ledger = sliced_ledger("1s 2", 500ms, deadline: 5s)
   while ledger.next(500ms) is :send(_) {}
   ledger.settle(1, none, 5500ms)
-  ledger.settle(0, 200, 3s)
+  ledger.settle(0, Answer { status: 200 }, 3s)
   expect ledger.outcomes_by_slice() == [[1, 0, 0, 0], [0, 0, 1, 0]]
 }
 
@@ -138,10 +138,19 @@ test "an error is a status of 400 or more, and isn't among a slice's times" {
   var ledger = sliced_ledger("1s 1", 1s)
   _ = ledger.next(0s)
   (status, errors) = each((u16(200), 0), (399, 0), (400, 1), (599, 1))
-  ledger.settle(0, status, 1ms)
+  ledger.settle(0, Answer { status }, 1ms)
   only = ledger.sliced().list[0]
   expect (only.completed, only.errors) == (1, errors)
   expect only.percentiles().p50 == if errors == 0 { 1ms } else { none }
+}
+
+test "a response that's broken off is only counted as that if it completes its request" {
+  var ledger = sliced_ledger("1s 1", 1s)
+  _ = ledger.next(0s)
+  (now, count) = each((1s, 1), (1s + 1us, 0))
+  ledger.settle(0, Answer { status: 200, is_broken_off: true }, now)
+  expect (ledger.broken_off.get(200) else 0) == count and ledger.sliced().list[0].errors == count
+  expect ledger.completed == count and ledger.latencies.size == count
 }
 
 // Each stage is a slice, in which half of the requests have to take at most 50 ms.
@@ -154,9 +163,9 @@ fn stopping_ledger(text: Str, cap: Cap = 100) -> Ledger {
 test "the response that fails a slice stops the run, and cancels what's due but unsent" {
   var ledger = stopping_ledger("200ms 10\n1s 10")
   while ledger.next(100ms) is :send(_) {}
-  ledger.settle(0, 200, 100ms)
+  ledger.settle(0, Answer { status: 200 }, 100ms)
   expect not ledger.is_stopped()
-  ledger.settle(1, 500, 300ms)
+  ledger.settle(1, Answer { status: 500 }, 300ms)
   expect ledger.stopped_at == 300ms and ledger.stopped_early and ledger.next(1s) == :finished
   expect ledger.outcomes_by_slice() == [[2, 0, 0, 0], [0, 0, 0, 2]]
 }
@@ -227,7 +236,7 @@ test "the counts match a model that follows each request" (events: List<Event>) 
       }
       :respond(pick) => if flying.get(Int(pick) % 3) is some(n) {
         status: u16 = if pick % 2 == 0 { 200 } else { 503 }
-        ledger.settle(n, status, now)
+        ledger.settle(n, Answer { status }, now)
         fates[n] = if now <= n * 25ms + 100ms { :completed } else { :expired }
         if fates[n] == :completed { statuses.increment(status) }
       }
@@ -270,7 +279,7 @@ test "a run stops early just when a slice is out of reach" (events: List<Event>,
         is_interrupted = true
       }
       :respond(pick) => if flying.get(Int(pick) % 3) is some(n) {
-        ledger.settle(n, if pick % 5 == 0 { 503 } else { 200 }, now)
+        ledger.settle(n, Answer { status: if pick % 5 == 0 { 503 } else { 200 } }, now)
         if pick % 5 != 0 and now <= n * 25ms + 60ms {
           good[n * 25ms / 110ms] += 1
         } else if now <= n * 25ms + 100ms {

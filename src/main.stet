@@ -142,6 +142,7 @@ fn run(options: Options) -> u8 {
     any read_timetable(_) returned given { identical(blank.timetable, given) }
       and blank.due == 0
       and blank.busy.is_empty()
+      and blank.broken_off.is_empty()
       and blank.max_in_flight == options.max_in_flight
       and blank.deadline == options.deadline
       and blank.retries == (options.retry_busy else 0)

@@ -28,6 +28,7 @@ pub fn text(book: Ledger) -> Text {
   if book.due > 0 { sections.push(response_times(book)) }
   if book.completed > 0 { sections.push(by_status("Status", book.statuses)) }
   if not book.busy.is_empty() { sections.push(by_status("Busy", book.busy)) }
+  if not book.broken_off.is_empty() { sections.push(by_status("Broken off", book.broken_off)) }
   if not book.too_large.is_empty() {
     sections.push(by_status("Too large to read", book.too_large))
   }

@@ -1,4 +1,5 @@
 import time
+import ./answer { Answer }
 import ./latencies { nearest_rank }
 import ./ledger { Deadline }
 import ./timetable_file
@@ -9,7 +10,11 @@ fn finished_run(answered: Int) -> Ledger {
   for number in 0..100 {
     _ = book.next(number * 1s + 25us)
     if number < answered {
-      book.settle(number, if number < 3 { 503 } else { 200 }, number * 1s + (number + 1) * 1ms)
+      book.settle(
+        number,
+        Answer { status: if number < 3 { 503 } else { 200 } },
+        number * 1s + (number + 1) * 1ms,
+      )
     } else {
       book.settle(number, none, number * 1s + 500ms)
     }
@@ -92,6 +97,22 @@ test "busy responses come just after the statuses, or where those would be" {
     """
 }
 
+test "responses that were broken off come just after the busy ones, or where those would be" {
+  var book = Ledger.new(timetable_file.parse("1s 1"), 1, 1s)
+  _ = book.next(0s)
+  book.settle(0, Answer { status: 200, is_broken_off: true }, 1ms)
+  book.note_too_large(200)
+  was_busy = each(false, true)
+  if was_busy { book.note_busy(503) }
+  [.., before, broken, too_large, _] = text(book).split_text("\n\n").list() else panic("too short")
+  expect before.starts_with(if was_busy { "Busy" } else { "Status" })
+  expect too_large.starts_with("Too large to read")
+  expect broken == """
+    Broken off  responses
+    200                 1
+    """
+}
+
 test "a run that's interrupted before anything is due still has a report" {
   var book = Ledger.new(timetable_file.parse("5s 0\n1s 7"), 1, 1s)
   book.stop(2s)
@@ -115,7 +136,7 @@ test "each percentile has its own rank, and all that weren't completed rank last
   var book = Ledger.new(timetable_file.parse("20000s 0.1"), 1, 1h)
   for number in 0..1990 {
     _ = book.next(number * 10s)
-    book.settle(number, 200, number * 10s + (1990 - number) * 1ms)
+    book.settle(number, Answer { status: 200 }, number * 10s + (1990 - number) * 1ms)
   }
 
   _ = book.next(19_900s)

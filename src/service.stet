@@ -1,10 +1,8 @@
 // Makes one attempt at a request to the service under test.
 import system
 import web
+import ./answer { Answer }
 import ./busy
-
-// If the status is a busy one, `wait` is how long to leave the service before asking again.
-pub data Answer { status: u16, wait: Duration = busy.usual_wait }
 
 pub type Attempt =
   | answered(Answer)
@@ -52,7 +50,9 @@ fn read_response(api: web.Client, request: web.Request) -> Attempt {
   claim if succeeds { last web.Call.next returned false }
   claim if succeeds {
     any web.Call.next(finished, _, _) returned false {
-      result is :answered(answer) and answer.status == finished.response.status
+      result is :answered(answer)
+        and answer.status == finished.response.status
+        and not answer.is_broken_off
     }
   }
 
@@ -70,6 +70,8 @@ fn judge(ending: web.SendResult) -> Attempt {
 
   claim (result is :too_large(_)) == (ending is :too_large(_, _) | :truncated(_, :bad_framing))
 
+  claim if result is :answered(answer) { answer.is_broken_off == (ending is not :response(_)) }
+
   // A busy response has the wait that its headers give, unless its body was broken off.
   claim if result is :answered(answer) and answer.status is 429 | 503 {
     answer.wait == if ending is :response(whole) { busy.wait_after(whole.headers) } else { 100ms }
@@ -86,7 +88,7 @@ fn judge(ending: web.SendResult) -> Attempt {
     }
     :response(response) => :answered(Answer { status: response.status })
     :truncated(status, :ended_early | :unmarked_end | :stream_reset(_)) =>
-      :answered(Answer { status })
+      :answered(Answer { status, is_broken_off: true })
     // The client calls it bad framing when trailers or chunk extensions are over its limits.
     :too_large(status, _) | :truncated(status, :bad_framing) => :too_large(status)
     :truncated(_, _) => :failed(ending.describe())

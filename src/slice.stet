@@ -1,4 +1,5 @@
 // What became of the requests that came due in one period of the timetable.
+import ./answer { Answer }
 import ./latencies { Latencies, Latency, is_percentile, truly_within }
 import ./timetable { Period }
 
@@ -93,12 +94,15 @@ pub fn Slice.percentiles(self) -> Percentiles {
   }
 }
 
-pub fn Slice.count_response(edit self, status: u16, latency: Latency) {
+pub fn Slice.count_response(edit self, answer: Answer, latency: Latency) {
   require @settled() < @planned()
-  claim @has_response_added(old self, status, latency)
+  claim @has_response_added(old self, answer, latency)
+
+  // A service can't pass by breaking its responses off, whatever their status or their speed.
+  claim if answer.is_broken_off { @good == old @good and @errors == old @errors + 1 }
 
   @completed += 1
-  if status >= 400 {
+  if answer.status >= 400 or answer.is_broken_off {
     @errors += 1
   } else {
     @latencies.add(latency)
@@ -128,9 +132,15 @@ fn Slice.free_times_if_done(edit self) {
   @latencies = Latencies.new()
 }
 
-pub spec fn Slice.has_response_added(self, before: Slice, status: u16, latency: Duration) -> Bool {
+pub spec fn Slice.has_response_added(
+  self,
+  before: Slice,
+  answer: Answer,
+  latency: Duration,
+) -> Bool {
+  is_timed = answer.status < 400 and not answer.is_broken_off
   @completed == before.completed + 1
-    and @exact == (if status < 400 { before.exact + [latency.micros()] } else { before.exact })
+    and @exact == (if is_timed { before.exact + [latency.micros()] } else { before.exact })
     and @dropped == before.dropped
     and @expired == before.expired
     and @canceled == before.canceled

@@ -6,7 +6,7 @@ fn slice_of(planned: Size, share: Share) -> Slice {
 test "a response is good up to the target's time, before any rounding, unless it's an error" {
   var slice = slice_of(1, share: 100)
   (status, took, good) = each((399, 12_345us, 1), (200, 12_346us, 0), (400, 0s, 0))
-  slice.count_response(u16(status), took)
+  slice.count_response(Answer { status: u16(status) }, took)
   expect slice.good == good and slice.verdict() == if good == 1 { :passed } else { :failed }
 }
 
@@ -16,7 +16,7 @@ test "a slice passes once its share of all that it's given is good" {
   var slice = slice_of(planned, share)
   for _ in 0..needed {
     expect slice.verdict() == :open
-    slice.count_response(200, 1ms)
+    slice.count_response(Answer { status: 200 }, 1ms)
   }
 
   slice.count_misses(each(Miss.all), planned - needed)
@@ -40,9 +40,14 @@ test "canceled requests neither pass a slice nor fail it" {
 
 test "a slice keeps only its percentiles once every request has its outcome" {
   var slice = slice_of(200, share: 99)
-  for number in 1..200 { slice.count_response(200, number * 1ms) }
+  for number in 1..200 { slice.count_response(Answer { status: 200 }, number * 1ms) }
   expect slice.percentiles() == Percentiles { p50: 100ms, p99: 198ms }
-  if each(false, true) { slice.count_response(500, 0s) } else { slice.count_misses(:expired, 1) }
+  if each(false, true) {
+    slice.count_response(Answer { status: 500 }, 0s)
+  } else {
+    slice.count_misses(:expired, 1)
+  }
+
   expect slice.percentiles() == Percentiles { p50: 100ms, p99: 198ms }
   expect slice.latencies.size == 0
 }

@@ -1,3 +1,4 @@
+import ./answer { Answer }
 import ./ledger { Ledger }
 import ./slice { Target }
 import ./slices { Slicing }
@@ -13,7 +14,7 @@ fn run_of(plan: Str, statuses: [u16], slicing: Slicing) -> Slices {
     if status == 0 {
       book.settle(number, none, due + 50ms)
     } else {
-      book.settle(number, status, due + number * 1ms)
+      book.settle(number, Answer { status }, due + number * 1ms)
     }
   }
 
@@ -62,7 +63,7 @@ test "only rates below the one that gave way were held" {
 test "a row with no verdict ends what was held" {
   slicing = Slicing { length: 1_000_000, target: Target { within: 1s, share: 100 } }
   var sliced = Slices.new(timetable_file.parse("1s 1\n1s 2\n1s 3"), slicing)
-  for number in [0, 1, 3, 4, 5] { sliced.count_response(number, 200, 1ms) }
+  for number in [0, 1, 3, 4, 5] { sliced.count_response(number, Answer { status: 200 }, 1ms) }
   sliced.count_misses(:canceled, 2, 3)
   expect conclusion(sliced) == "Held 1.000 a second.\n"
 }

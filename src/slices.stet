@@ -1,4 +1,5 @@
 // Counts each request in the slice in which it came due, which it finds by the request's number.
+import ./answer { Answer }
 import ./latencies { Latency }
 import ./slice { Miss, Slice, Target }
 import ./stage { Length, Rate }
@@ -82,11 +83,11 @@ spec fn Slices.was_held(self, index: Int) -> Bool {
     and if @first_failed() is some(failed) { @list[index].period.rate < failed.period.rate }
 }
 
-pub fn Slices.count_response(edit self, number: Int, status: u16, latency: Latency) {
+pub fn Slices.count_response(edit self, number: Int, answer: Answer, latency: Latency) {
   proved require 0 <= number < count_in(@periods)
   claim every i, period in @periods {
     if period.first <= number < period.end {
-      @list[i].has_response_added((old @list)[i], status, latency)
+      @list[i].has_response_added((old @list)[i], answer, latency)
     } else {
       identical(@list[i], (old @list)[i])
     }
@@ -96,7 +97,7 @@ pub fn Slices.count_response(edit self, number: Int, status: u16, latency: Laten
   claim every miss: Miss { @missed(miss) == (old self).missed(miss) }
 
   index = @index_of(number)
-  @list[index].count_response(status, latency)
+  @list[index].count_response(answer, latency)
   if @list[index].verdict() == :failed { @has_failed = true }
 }
 
