@@ -1,28 +1,9 @@
 #!/usr/bin/env python3
 """Runs the built program against services that use TLS, with certificates that openssl makes."""
 import collections
-import os
 import signal
-import ssl
-import subprocess
 import time
-from service import Report, Service, start
-
-
-def service_with_certificate(name, address="127.0.0.1"):
-    subprocess.run(
-        ["openssl", "req", "-x509", "-newkey", "ec", "-pkeyopt", "ec_paramgen_curve:P-256",
-         "-nodes", "-keyout", f"{name}.key", "-out", f"{name}.pem", "-subj", f"/CN={name}",
-         "-days", "2", "-addext", f"subjectAltName=IP:{address}",
-         "-addext", "basicConstraints=critical,CA:FALSE"],
-        check=True, capture_output=True)
-    tls = ssl.SSLContext(ssl.PROTOCOL_TLS_SERVER)
-    tls.load_cert_chain(f"{name}.pem", f"{name}.key")
-    return Service(tls)
-
-
-def trust_only(name):
-    os.environ["SSL_CERT_FILE"] = os.path.abspath(f"{name}.pem")
+from service import Report, Service, service_with_certificate, start, trust_only
 
 
 def a_trusted_service_gets_each_request_once():

@@ -6,6 +6,7 @@ import os
 import select
 import signal
 import socket
+import ssl
 import struct
 import subprocess
 import threading
@@ -119,6 +120,22 @@ class Service:
                     writer.write(bytes(1 << 20))
                     await writer.drain()
         return True
+
+
+def service_with_certificate(name, address="127.0.0.1"):
+    subprocess.run(
+        ["openssl", "req", "-x509", "-newkey", "ec", "-pkeyopt", "ec_paramgen_curve:P-256",
+         "-nodes", "-keyout", f"{name}.key", "-out", f"{name}.pem", "-subj", f"/CN={name}",
+         "-days", "2", "-addext", f"subjectAltName=IP:{address}",
+         "-addext", "basicConstraints=critical,CA:FALSE"],
+        check=True, capture_output=True)
+    tls = ssl.SSLContext(ssl.PROTOCOL_TLS_SERVER)
+    tls.load_cert_chain(f"{name}.pem", f"{name}.key")
+    return Service(tls)
+
+
+def trust_only(name):
+    os.environ["SSL_CERT_FILE"] = os.path.abspath(f"{name}.pem")
 
 
 def start(url, timetable, *options, max_files=None, under=(), stdout=subprocess.PIPE, **popen):

@@ -1,0 +1,22 @@
+#!/usr/bin/env python3
+"""Tight limits on time, which only hold on an idle machine. Run it as `slow/idle.py tmp/main`."""
+import os
+import sys
+import tempfile
+
+sys.path.insert(0, os.path.join(os.path.dirname(os.path.abspath(__file__)), "..", "test"))
+from service import Report, service_with_certificate, start, trust_only
+
+
+def a_quick_https_service_holds_its_rate():
+    service = service_with_certificate("quick")
+    trust_only("quick")
+    report = Report(start(service.url + "/ok", "1s 10\n1s 100\n1s 300", "--within", "10ms"))
+    assert [row["verdict"] for row in report.slices()] == ["pass"] * 3
+    assert "Held 300.000 a second." in report.text and len(service.arrivals) == 410
+
+
+os.environ["PROGRAM"] = os.path.abspath(sys.argv[1])
+with tempfile.TemporaryDirectory() as folder:
+    os.chdir(folder)
+    a_quick_https_service_holds_its_rate()
