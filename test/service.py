@@ -126,7 +126,7 @@ def service_with_certificate(name, address="127.0.0.1"):
     subprocess.run(
         ["openssl", "req", "-x509", "-newkey", "ec", "-pkeyopt", "ec_paramgen_curve:P-256",
          "-nodes", "-keyout", f"{name}.key", "-out", f"{name}.pem", "-subj", f"/CN={name}",
-         "-days", "2", "-addext", f"subjectAltName=IP:{address}",
+         "-days", "2", "-addext", f"subjectAltName=IP:{address},DNS:localhost",
          "-addext", "basicConstraints=critical,CA:FALSE"],
         check=True, capture_output=True)
     tls = ssl.SSLContext(ssl.PROTOCOL_TLS_SERVER)
