@@ -20,6 +20,7 @@ None.
     Failed connections don't count toward that.
 11. No retry goes out before its wait is over.
 12. A response that was broken off is never good.
+13. The driver's own start-up is in no response time.
 
 ## Other rules
 - Requests are numbered from 0, and request n is due when the area under the rate passes n. So the first is due as soon as the rate is above 0, and `1s 2.5` has three.

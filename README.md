@@ -14,7 +14,7 @@ Build it with `stet release --scripts -o out/loaddriver`. Keep the files in out/
 
     echo '2s 50' | out/loaddriver http://localhost:8080/ - --deadline 500ms
 
-An https service needs a certificate that the system trusts. To trust a private one, name its PEM file in `SSL_CERT_FILE`.
+An https service needs a certificate that the system trusts. To trust a private one, name its PEM file in `SSL_CERT_FILE`. The driver loads the certificates before the timetable starts, without calling the service. Connecting and the handshake count in a request's time.
 
 A rate is from 0 to 1000000, with up to three decimal places. A length is written as `500ms`, `30s` or `1h30m`, and a timetable can last a year.
 

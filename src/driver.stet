@@ -48,12 +48,22 @@ pub fn run(
   claim never uses Book.note_too_large except [send_until_answered]
   claim never uses Book.next except [next_request]
   claim never uses Book.stop except [watch, Ledger.stop_if_failed]
+  claim before send_all(_, from) { start_clock returned from }
 
-  start = Clock.monotonic()
+  start = start_clock(target)
   with Book = take blank {
     (_, signal) = tasks.race(() => send_all(target, start), () => watch(signals, grace, start))
     (Book.snapshot(), signal)
   }
+}
+
+// The timetable starts once the driver is ready, so its own start-up is in no response time.
+fn start_clock(target: Service) -> MonotonicTime {
+  claim before Clock.monotonic() { Service.warm_up returned _ }
+  claim last Clock.monotonic returned result
+
+  target.warm_up()
+  Clock.monotonic()
 }
 
 // Stops the run at the first signal, unless it has stopped early. It returns after the grace period

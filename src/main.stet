@@ -44,8 +44,8 @@ Options is cli.Cli {
   url as "URL", timetable as "TIMETABLE", every as "--every TIME", share as "--share PERCENT"
 }
 
-// Nothing is sent but the driver's attempts.
-claim never uses network except [Service.attempt]
+// Nothing is sent but the driver's attempts. The warm-up stays within this process and its helper.
+claim never uses network except [Service.attempt, Service.warm_up]
 claim never uses Service.attempt except [driver.run]
 
 type Grace = Duration where it >= 0s, "can't be negative"

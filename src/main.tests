@@ -300,6 +300,16 @@ test "responses that are too large can race each other and their deadlines" with
   })
 }
 
+test "over https, a service that's down is tried until each deadline" with scenarios {
+  with_service(() => {
+    options = "--deadline 200ms --within 100ms --every 500ms --csv"
+    ended = run_command("https://127.0.0.1:1/ - {options}", input: "500ms 0\n1s 4\n")
+    expect ended.exit_code == 3 and ended.stderr.contains("Failed connection")
+    expect ended.stdout
+      == csv_headings + "0.500,4.000,2,0,0,2,0,0,,,0,fail\n1.000,4.000,2,0,0,2,0,0,,,0,fail\n"
+  })
+}
+
 test "a failed connection is retried, and timed from when the request was due" with scenarios {
   with_service(() => {
     set_peer("service", each(:down, :drop))

@@ -1,5 +1,9 @@
 // Makes one attempt at a request to the service under test.
+import net { Net }
+import sockets { Sockets }
 import system
+import tasks
+import tls { Tls }
 import web
 import ./answer { Answer }
 import ./busy
@@ -16,6 +20,26 @@ pub fn at(url: Url) -> Service {
   // This gives a TLS handshake 25 s, which is the most that the client allows, in place of 10 s.
   network = web.Network { connect_timeout: forever }
   Service { api: web.Client { site: web.site(url), network } }
+}
+
+// The first TLS handshake starts a helper program and loads the trusted certificates, which takes
+// many times as long as a handshake does. So this begins one on a pair of local sockets, and drops
+// it once its first byte is out. If it fails, the attempts will too, and they'll say why.
+pub fn Service.warm_up(self) {
+  // It reaches nobody, not even the service.
+  claim never uses network except [Sockets.pair, Tls.connect, Net.read, Net.close]
+  claim before Tls.connect(near) {
+    last Sockets.pair returned :ok(made, _) and identical(made, near)
+  }
+
+  destination = @api.site.destination() else return
+  if not destination.tls { return }
+  :ok(near, far) = Sockets.pair() else return
+  var hello = List<u8>()
+  _ = tasks.race(
+    () => Net.read(far, edit hello, 1),
+    () => Tls.connect(near, destination.host, [], none, none),
+  )
 }
 
 // Sends a GET, and returns once the whole response has come or is known to be too large. The
