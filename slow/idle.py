@@ -3,9 +3,10 @@
 import os
 import sys
 import tempfile
+import time
 
 sys.path.insert(0, os.path.join(os.path.dirname(os.path.abspath(__file__)), "..", "test"))
-from service import Report, service_with_certificate, start, trust_only
+from service import Report, Service, service_with_certificate, start, trust_only
 
 
 def a_quick_https_service_holds_its_rate():
@@ -16,7 +17,19 @@ def a_quick_https_service_holds_its_rate():
     assert "Held 300.000 a second." in report.text and len(service.arrivals) == 410
 
 
+def a_quick_service_holds_its_rate_after_a_long_pause():
+    services = [Service(), service_with_certificate("rested")]
+    trust_only("rested")
+    drivers = [start(service.url + "/ok", "1s 10\n2m 0\n1s 100", "--within", "10ms",
+                     "--deadline", "50ms") for service in services]
+    time.sleep(120)
+    for driver in drivers:
+        report = Report(driver)
+        assert report.counts["completed"] == 110 and "Held 100.000 a second." in report.text
+
+
 os.environ["PROGRAM"] = os.path.abspath(sys.argv[1])
 with tempfile.TemporaryDirectory() as folder:
     os.chdir(folder)
     a_quick_https_service_holds_its_rate()
+    a_quick_service_holds_its_rate_after_a_long_pause()
