@@ -124,8 +124,19 @@ fn since(start: MonotonicTime) -> Duration {
 // Whether `now` is this task's latest reading of the run's clock.
 spec fn is_current(now: Duration, start: MonotonicTime) -> Bool { last since(start) returned now }
 
+// The system may end a wait late by a share of its length, which on Linux is up to 0.5%. So one
+// that's over a second has to leave room for that before the time that it's waiting for.
+spec fn ends_on_time(wait: Duration, time_left: Duration) -> Bool {
+  wait <= time_left and (wait <= 1s or wait + wait / 20 <= time_left)
+}
+
 fn next_request(start: MonotonicTime) -> tasks.Next<Request> {
   claim before Book.next(now) { is_current(now, start) }
+  claim before Timer.sleep(wait) {
+    last Book.next returned :wait_until(due)
+      and last since(start) returned now
+      and ends_on_time(wait, due - now)
+  }
 
   // Each request that the ledger hands out is passed on, and only the ledger ends the run.
   claim before Book.next(_) {
@@ -258,6 +269,11 @@ fn wait_to_retry(request: Request, wait: Duration, start: MonotonicTime) -> Bool
   }
 
   claim before Book.may_send(asked, now) { asked == request and is_current(now, start) }
+  claim before wait_unless_stopped(pause) {
+    since.calls[0].result is some(first)
+      and last since(start) returned now
+      and ends_on_time(pause, first + wait - now)
+  }
 
   began = since(start)
   loop {
