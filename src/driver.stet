@@ -130,6 +130,13 @@ spec fn ends_on_time(wait: Duration, time_left: Duration) -> Bool {
   wait <= time_left and (wait <= 1s or wait + wait / 20 <= time_left)
 }
 
+// A long wait is made in ever shorter steps, so even a year's takes fewer than ten.
+fn next_wait(time_left: Duration) -> Duration {
+  if time_left <= 1s { time_left } else { time_left - time_left / 10 }
+}
+
+expect next_wait(1s) == 1s and next_wait(2m) == 108s
+
 fn next_request(start: MonotonicTime) -> tasks.Next<Request> {
   claim before Book.next(now) { is_current(now, start) }
   claim before Timer.sleep(wait) {
@@ -153,7 +160,7 @@ fn next_request(start: MonotonicTime) -> tasks.Next<Request> {
     match Book.next(since(start)) {
       :send(request) => return :ok(request)
       :wait_until(due) => {
-        _ = tasks.cancel_on_wake(stopping, () => Timer.sleep(due - since(start)))
+        _ = tasks.cancel_on_wake(stopping, () => Timer.sleep(next_wait(due - since(start))))
       }
       :wait_for_room => _ = settled.wait_until(forever, () => Book.has_room())
       :finished => {
@@ -280,7 +287,7 @@ fn wait_to_retry(request: Request, wait: Duration, start: MonotonicTime) -> Bool
     now = since(start)
     if not Book.may_send(request, now) { return false }
     if now - began >= wait { return true }
-    wait_unless_stopped(min(began + wait, request.expires) - now)
+    wait_unless_stopped(next_wait(min(began + wait, request.expires) - now))
   }
 }
 
