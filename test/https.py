@@ -131,6 +131,7 @@ def the_first_request_takes_as_long_as_any_other_on_a_new_connection():
     environment = {**os.environ, "SSL_CERT_DIR": os.path.abspath("roots")}
 
     def extra_milliseconds(service, host, pause):
+        os.utime("prompt.pem")  # TLS loads all of them again a second later, if one is this new.
         connections, arrivals = service.connections, len(service.arrivals)
         driver = start(service.url.replace("127.0.0.1", host) + "/unsized", pause + "200ms 20",
                        "--every", "50ms", env=environment, stderr=subprocess.PIPE)
@@ -139,10 +140,10 @@ def the_first_request_takes_as_long_as_any_other_on_a_new_connection():
         assert driver.stderr.read() == ""
         return first - statistics.median(later)
 
-    for case in itertools.product(services, ["127.0.0.1", "localhost"], ["", "200ms 0\n"]):
+    pauses = ["", "200ms 0\n", "1s 0\n", "2500ms 0\n"]
+    for case in itertools.product(services, ["127.0.0.1", "localhost"], pauses):
         # A busy machine can delay any one run, but start-up would be in all of them.
-        extra = min(extra_milliseconds(*case) for _ in range(5))
-        assert extra < 10, (case[0].url, *case[1:], extra)
+        assert any(extra_milliseconds(*case) < 10 for _ in range(5)), (case[0].url, *case[1:])
 
 
 a_trusted_service_gets_each_request_once()
