@@ -16,6 +16,9 @@ const longest_pause = 500ms
 // Programs such as `timeout` deliver one interrupt twice, which mustn't count as a second one.
 const echo_time = 200ms
 
+// A warm-up only lasts a second, after which TLS checks its trusted certificates again.
+const warm_up_lead = 100ms
+
 const stopping = tasks.Notify.new()
 const settled = tasks.Notify.new()
 
@@ -50,20 +53,33 @@ pub fn run(
   claim never uses Book.stop except [watch, Ledger.stop_if_failed]
   claim before send_all(_, from) { start_clock returned from }
 
-  start = start_clock(target)
+  start = start_clock(target, blank.timetable.due_at(0), signals)
   with Book = take blank {
     (_, signal) = tasks.race(() => send_all(target, start), () => watch(signals, grace, start))
     (Book.snapshot(), signal)
   }
 }
 
-// The timetable starts once the driver is ready, so its own start-up is in no response time.
-fn start_clock(target: Service) -> MonotonicTime {
-  claim before Clock.monotonic() { Service.warm_up returned _ }
-  claim last Clock.monotonic returned result
+// Warms up shortly before the first request, and returns the start of the run's clock. That stands
+// still meanwhile, so the driver's own start-up is in no response time.
+fn start_clock(target: Service, first_due: Duration, signals: SignalQueue) -> MonotonicTime {
+  claim Service.warm_up returned _
+  claim after Service.warm_up returned _ { Clock.monotonic called and since never called }
+  claim last since returned elapsed
+    and last Clock.monotonic returned now
+    and result == now - elapsed
 
-  target.warm_up()
-  Clock.monotonic()
+  began = Clock.monotonic()
+  loop {
+    elapsed = since(began)
+    time_left = first_due - warm_up_lead - elapsed
+    if time_left <= 0s or interrupt.has_come() {
+      target.warm_up()
+      return Clock.monotonic() - elapsed
+    }
+
+    _ = tasks.limit_waits(next_wait(time_left), () => interrupt.wait_for_first(signals))
+  }
 }
 
 // Stops the run at the first signal, unless it has stopped early. It returns after the grace period

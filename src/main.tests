@@ -390,6 +390,18 @@ test "an interrupt stops new sends, and reports once those in flight are answere
   })
 }
 
+test "an opening pause is part of the run, which a signal ends at once" with scenarios {
+  with_service(() => {
+    process = begin("1h 0\n1s 1")
+    waited = each(10ms, 30m, 1h - 50ms)
+    wait(waited)
+    process.signal(:int)
+    printed = report_of(process, 130, within: 10ms)
+    expect counts(printed) == Counts {} and Peers.arrivals.is_empty()
+    expect is_about(time_of(printed, "Interrupted at"), waited)
+  })
+}
+
 test "the grace period ends what's left, unless a deadline comes first" with scenarios {
   with_service(() => {
     set_peer("service", :stall)
