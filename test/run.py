@@ -2,6 +2,7 @@
 """Runs the built program against a real service. The limits on time allow for a busy machine."""
 import fcntl
 import os
+import select
 import signal
 import subprocess
 import termios
@@ -225,6 +226,41 @@ def a_signal_while_an_early_stop_is_being_reported_ends_the_program():
     assert driver.wait(timeout=20) == -signal.SIGTERM, driver.returncode
 
 
+def start_with_a_long_report(*options, **streams):
+    """Returns once the driver has begun to write a table that doesn't fit in a pipe."""
+    driver = start("http://127.0.0.1:1/", "400ms 10000", "--every", "100us", "--deadline", "10ms",
+                   *options, **streams)
+    assert select.select([driver.stderr or driver.stdout], [], [], 20)[0]
+    return driver
+
+
+def a_signal_during_the_report_ends_the_program_once_all_is_written():
+    for interrupt in [signal.SIGTERM, signal.SIGINT, signal.SIGHUP]:
+        for options in [[], ["--within", "10ms"]]:  # Otherwise these would exit with 0 and 3.
+            driver = start_with_a_long_report(*options)
+            driver.send_signal(interrupt)
+            time.sleep(0.1)
+            assert len(Report(driver, exit_code=-interrupt).slices()) == 4000
+
+        for stream in ["stderr", "stdout"]:
+            driver = start_with_a_long_report("--csv", stderr=subprocess.PIPE)
+            if stream == "stderr":
+                driver.send_signal(interrupt)
+            assert any(line.startswith("The driver was at most") for line in driver.stderr)
+            if stream == "stdout":
+                driver.send_signal(interrupt)
+            assert len(driver.stdout.readlines()) == 4001
+            assert driver.wait(timeout=20) == -interrupt, (stream, driver.returncode)
+
+
+def a_report_that_is_lost_after_a_signal_still_exits_with_1():
+    driver = start_with_a_long_report()
+    driver.send_signal(signal.SIGTERM)
+    time.sleep(0.1)
+    driver.stdout.close()
+    assert driver.wait(timeout=20) == 1, driver.returncode
+
+
 each_request_of_a_ramp_arrives_once_and_never_early()
 an_odd_response_still_completes_its_request()
 a_stalled_response_expires_whatever_its_size_or_status()
@@ -244,3 +280,5 @@ a_hangup_is_ignored_under_nohup()
 closing_the_terminal_only_loses_a_report_that_was_going_to_it()
 with_csv_each_stream_is_written_even_if_the_other_is_lost()
 a_signal_while_an_early_stop_is_being_reported_ends_the_program()
+a_signal_during_the_report_ends_the_program_once_all_is_written()
+a_report_that_is_lost_after_a_signal_still_exits_with_1()
