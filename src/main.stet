@@ -6,8 +6,8 @@ import client
 import io
 import net { Net }
 import settings
-import sockets
-import unix { Stderr }
+import sockets { SignalQueue }
+import unix { SignalKind, Stderr }
 import web { Http }
 import ./driver
 import ./interrupt { FirstSignal, Gate, Interrupt }
@@ -136,6 +136,30 @@ spec fn is_report(written: [u8]) -> Bool {
   any report.text returned made { made.bytes == written }
 }
 
+// Writes the output and returns the exit code. `signal` is the first that came during the run.
+fn finish(book: Ledger, signal: SignalKind?, as_csv: Bool, signals: SignalQueue) -> u8 {
+  // Once all is written, it ends by the run's signal, or else by one that has come since.
+  claim after write_output returned true {
+    Signals.exit_with_signal called or (signal is none and last SignalQueue.next returned none)
+  }
+
+  claim before Signals.exit_with_signal(received) {
+    if signal is some(first) {
+      received == first
+    } else {
+      last SignalQueue.next returned some(received)
+    }
+  }
+
+  if not write_output(book, as_csv) { return 1 }
+
+  // Shells expect a program to end by the signal that it received. After an early stop, that may
+  // have come as the report was being written.
+  late_signal = if book.stopped_early { signals.next(wait: 0s) } else { none }
+  if (signal else late_signal) is some(received) { Signals.exit_with_signal(received) }
+  if book.has_failed() { 3 } else { 0 }
+}
+
 fn run(options: Options) -> u8 {
   // The driver gets a fresh ledger, with the timetable and the options that were given.
   claim before driver.run(_, blank, _, grace) {
@@ -157,6 +181,9 @@ fn run(options: Options) -> u8 {
 
   claim before Signals.exit_with_signal(_) { write_output returned true }
   claim not driver.run called or write_output called
+  claim before finish(_, signal, _, _) {
+    any driver.run returned ended { ended.1 == signal }
+  }
 
   target = find_service(options.url)
   plan = read_timetable(options.timetable)
@@ -178,13 +205,7 @@ fn run(options: Options) -> u8 {
       driver.run(target, blank, signals, options.grace)
     }
 
-    if not write_output(book, options.csv) { return 1 }
-
-    // Shells expect a program to end by the signal that it received. After an early stop, that may
-    // have come as the report was being written.
-    late_signal = if book.stopped_early { signals.next(wait: 0s) } else { none }
-    if (signal else late_signal) is some(received) { Signals.exit_with_signal(received) }
-    if book.has_failed() { 3 } else { 0 }
+    finish(book, signal, options.csv, signals)
   })
 }
 
