@@ -107,7 +107,7 @@ Ctrl-C, SIGTERM or a hangup (SIGHUP) stops new sends, waits for the grace period
 
 A retry is a new send, and so is a request that's still connecting. But a write that was already being made when the signal came may still arrive.
 
-After the report, the program ends by the first signal. With no signal it exits with 3 if a slice failed, with 2 for bad input, and otherwise with 0 whatever the outcomes. Either way it exits with 1 if the report couldn't be written, as when the terminal has gone. With `--csv` it tries to write both the report and the table, and exits with 1 if either is lost.
+After the report, the program ends by the first signal, even one that came while the report or the table was being written. With no signal it exits with 3 if a slice failed, with 2 for bad input, and otherwise with 0 whatever the outcomes. Either way it exits with 1 if the report couldn't be written, as when the terminal has gone. With `--csv` it tries to write both the report and the table, and exits with 1 if either is lost.
 
 ## What's proved, and what isn't
 

@@ -104,16 +104,17 @@ fn write_output(book: Ledger, as_csv: Bool) -> Bool {
   claim before report.text(reported) { identical(reported, book) }
   claim before slice_report.csv(sliced) { identical(sliced, book.slices) }
   claim before Stderr.write(written) { as_csv and is_report(written) }
-  claim before io.write_stdout(written) {
+  claim before print_or_complain(_, written) {
     if as_csv {
-      any slice_report.csv returned made { made.bytes == written }
+      any slice_report.csv returned made { made == written }
     } else {
       is_report(written)
     }
   }
 
-  claim io.write_stdout called and (Stderr.write called) == as_csv
-  claim result == (io.write_stdout returned _ and (not as_csv or Stderr.write returned :done))
+  claim never uses io.write_stdout except [print_or_complain]
+  claim print_or_complain.calls.size == 1 and (Stderr.write called) == as_csv
+  claim result == (print_or_complain returned true and (not as_csv or Stderr.write returned :done))
 
   whole = report.text(book)
   if not as_csv { return print_or_complain("the report", whole) }
@@ -123,10 +124,24 @@ fn write_output(book: Ledger, as_csv: Bool) -> Bool {
   print_or_complain("the table", csv) and to_stderr is :done
 }
 
+// The runtime enlarges a pipe to fit a longer write. The program would then end with a long report
+// unread, and so miss a signal that came meanwhile, or the loss of its reader.
+const piece_size = 4096
+
 fn print_or_complain(what: LogLine, text: Str) -> Bool {
-  io.write_stdout(text) catch e {
-    Log.line("loaddriver: {what} was lost: {e}")
-    return false
+  // It writes all of the text, in order, unless a write fails.
+  claim before io.write_stdout(piece) {
+    piece == text.bytes[io.write_stdout.calls.size * piece_size..].first_items(piece_size)
+  }
+
+  claim result == not io.write_stdout failed _
+  claim if result { io.write_stdout.calls.size * piece_size >= text.size }
+
+  for piece in text.bytes.chunks(piece_size) {
+    io.write_stdout(piece) catch e {
+      Log.line("loaddriver: {what} was lost: {e}")
+      return false
+    }
   }
 
   true
@@ -138,6 +153,10 @@ spec fn is_report(written: [u8]) -> Bool {
 
 // Writes the output and returns the exit code. `signal` is the first that came during the run.
 fn finish(book: Ledger, signal: SignalKind?, as_csv: Bool, signals: SignalQueue) -> u8 {
+  claim write_output called
+  claim before write_output(written, csv) { identical(written, book) and csv == as_csv }
+  claim before Signals.exit_with_signal(_) { write_output returned true }
+
   // Once all is written, it ends by the run's signal, or else by one that has come since.
   claim after write_output returned true {
     Signals.exit_with_signal called or (signal is none and last SignalQueue.next returned none)
@@ -153,10 +172,9 @@ fn finish(book: Ledger, signal: SignalKind?, as_csv: Bool, signals: SignalQueue)
 
   if not write_output(book, as_csv) { return 1 }
 
-  // Shells expect a program to end by the signal that it received. After an early stop, that may
-  // have come as the report was being written.
-  late_signal = if book.stopped_early { signals.next(wait: 0s) } else { none }
-  if (signal else late_signal) is some(received) { Signals.exit_with_signal(received) }
+  // Shells expect a program to end by the signal that it received. That may have come as the report
+  // was being written.
+  if (signal else signals.next(wait: 0s)) is some(received) { Signals.exit_with_signal(received) }
   if book.has_failed() { 3 } else { 0 }
 }
 
@@ -175,15 +193,14 @@ fn run(options: Options) -> u8 {
   }
 
   // What's written is the report of that run, and an interrupt can't end the program before it.
-  claim before write_output(book, as_csv) {
-    as_csv == options.csv and any driver.run returned ended { identical(ended.0, book) }
+  claim before finish(book, signal, as_csv, _) {
+    as_csv == options.csv
+      and any driver.run returned ended { identical(ended.0, book) and ended.1 == signal }
   }
 
-  claim before Signals.exit_with_signal(_) { write_output returned true }
-  claim not driver.run called or write_output called
-  claim before finish(_, signal, _, _) {
-    any driver.run returned ended { ended.1 == signal }
-  }
+  claim never uses write_output except [finish]
+  claim never uses Signals.exit_with_signal except [finish]
+  claim not driver.run called or finish called
 
   target = find_service(options.url)
   plan = read_timetable(options.timetable)
