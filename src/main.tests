@@ -586,6 +586,27 @@ test "a refusal says what's wrong" with scenarios {
   })
 }
 
+test "a URL that's refused for one of its parts says which" with scenarios {
+  with_service(() => {
+    (url, part) = each(
+      ("http://127.0.0.1:1/a#top", "fragment"),
+      ("http://ann:pw@127.0.0.1:1/", "user name or password"),
+      ("https://ann@127.0.0.1:1/", "user name or password"),
+    )
+
+    expect run_command("{url} -", input: "1s 1\n") == refusal("a URL can't have a {part}")
+  })
+}
+
+test "an @ after the host, or an escaped #, is just part of a URL" with scenarios {
+  with_service(() => {
+    url = "http://127.0.0.1:1/@ann/a%23b?to=ann@b"
+    ended = run_command("{url} - --deadline 100ms --csv", input: "1s 2\n")
+    expect ended.exit_code == 0 and ended.stderr.contains("Failed connection")
+    expect ended.stdout == csv_headings + "0.000,2.000,2,0,0,2,0,0,,,,\n"
+  })
+}
+
 test "the table of slices comes before the report's last line, and only if it's asked for"
     with scenarios {
   with_service(() => {
