@@ -598,6 +598,51 @@ test "a URL that's refused for one of its parts says which" with scenarios {
   })
 }
 
+type Scheme = http | https | ftp
+
+table Login    | written: Str {
+  nobody       | ""
+  empty        | "@"
+  user         | "ann@"
+  password     | "ann:secret@"
+  odd_password | ":secret@ \\é@"
+}
+
+table Tail | written: Str {
+  bare     | ""
+  path     | "/@ann/a%23b"
+  query    | "?to=ann:x@b"
+}
+
+table Fragment | written: Str {
+  absent       | ""
+  empty        | "#"
+  named        | "#top"
+  like_a_login | "#ann:x@b"
+}
+
+test "a URL is only refused for a fault that it has, and its password is never printed" (
+  scheme: Scheme,
+  is_in_capitals: Bool,
+  login: Login,
+  tail: Tail,
+  fragment: Fragment,
+) with scenarios {
+  with_service(() => {
+    start: Text = if is_in_capitals { scheme.name.upper_ascii() } else { scheme.name }
+    url = "{start}://{login.written}127.0.0.1:1{tail.written}{fragment.written}"
+    ended = run_command("'{url}' - --deadline 1ms", input: "1s 1")
+    if scheme == :ftp {
+      expect ended == refusal("expected an http or https URL, such as http://localhost:8080/")
+    } else if login == :nobody and fragment == :absent {
+      expect ended.exit_code == 0
+    } else {
+      expect (login != :nobody and ended == refusal("a URL can't have a user name or password"))
+        or (fragment != :absent and ended == refusal("a URL can't have a fragment"))
+    }
+  })
+}
+
 test "an @ after the host, or an escaped #, is just part of a URL" with scenarios {
   with_service(() => {
     url = "http://127.0.0.1:1/@ann/a%23b?to=ann@b"
