@@ -79,8 +79,20 @@ fn Options.slicing(self) -> Slicing? {
 
 fn find_service(address: cli.Setting) -> Service {
   url = settings.parse_url(address.setting())
-    else fail BadInput { message: "expected an http or https URL, such as http://localhost:8080/" }
+    else fail BadInput { message: why_refused(address.text()) }
   service.at(url) catch e { fail BadInput { message: "can't use that URL: {e}" } }
+}
+
+// It quotes none of the address, which may have a password. `Url.raw_parts` won't do here, since it
+// gives up if a password has a space or a backslash.
+fn why_refused(address: Str) -> LogLine {
+  if address.lower_ascii().cut_text("://") is ("http" | "https", some(rest)) {
+    authority = rest[..rest.find_in(ascii_set("/?#")) else rest.size]
+    if authority.has('@') { return "a URL can't have a user name or password" }
+    if rest.has('#') { return "a URL can't have a fragment" }
+  }
+
+  "expected an http or https URL, such as http://localhost:8080/"
 }
 
 fn read_timetable(file: cli.FileOrDash) -> Timetable {
