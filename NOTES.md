@@ -28,6 +28,7 @@ None.
 - Each attempt has its request's number in an `x-request-number` header, so a service can spot a retry.
 - A timetable with no requests is refused. A run ends with its last request, and doesn't sit out a closing pause.
 - A response exactly at its deadline is completed. With no response, a deadline that ties with a cancel is expired.
+- However long the wait, a request or a retry goes out as promptly as after a wait of 1 s, and waiting takes next to no CPU.
 - Times are when the driver sees things. If it's held up, it expires what's past its deadline without sending it, sends the rest at once as far as the cap allows, and drops what's left.
 - A connection has failed if it can't be made, as with a bad certificate or no file descriptor left, or if it ends without a valid status and headers. It's retried after 10 ms, and the pause doubles up to 500 ms, but shrinks again near the deadline.
 - A response that's too large to read is listed whenever the driver sees that it is, even after its deadline or an interrupt. After an interrupt, its request is canceled then.
@@ -39,10 +40,12 @@ None.
 - A busy response doesn't complete a request that has retries left, even if the deadline or a stop leaves no chance to use them. If its wait would outlast the deadline, however many digits it has, the request keeps its place in flight and expires then.
 - With `--retry-busy`, `Busy` has each busy response that the driver read and that completed no request, even one that it saw after the deadline or a stop. One that's too large to read is only listed as that.
 - Spaces and tabs around a `Retry-After` value aren't part of it. An empty value isn't digits, and a trailer isn't a header.
-- A body with no length or chunks is broken off if its connection is reset, and not closed.
+- A body with no length or chunks is still broken off if its connection is reset, or closes partway through a TLS record.
 - After a busy response, the pauses between failed connections start again from 10 ms.
 - A request that's waiting to retry is canceled as soon as the interrupt comes. One that's still connecting isn't sent, and is canceled when its connection is made or the grace period ends. Connections that fail after the interrupt aren't listed.
 - A signal within 200 ms of the first doesn't count as a second one.
+- The program doesn't end until all of its output has been read or fits in the reader's pipe, which it doesn't enlarge.
+- A URL with an `@` before its host is refused for its user name, even an empty one, and one with a `#` for its fragment. The message quotes none of it.
 - Percentiles are by nearest rank. A deadline is at most 365 days.
 - The limit of 10,000 slices also holds without `--every`, where it's a limit on stages. With slices off there's none.
 - "Held" compares rates as the table shows them, rounded down, so it never names the same rate as "Gave way".

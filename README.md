@@ -116,8 +116,8 @@ After the report, the program ends by the first signal, even one that came while
 Three things are only tested, wherever they come up below:
 
 - *Input and output:* reading the timetable and the options, their defaults and ranges, the text of the report and the CSV, and the exit codes.
-- *Waking on time:* sending a request promptly when it's due, has room or may be retried, cutting it off at its deadline, and the grace period.
-- *The HTTP library:* how it reads a response and splits its headers, its size limits, HTTPS, and that its connection pool holds nothing back.
+- *Waking on time:* sending a request promptly when it's due, has room or may be retried, cutting it off at its deadline, the grace period, and that waiting takes next to no CPU.
+- *The HTTP library:* how it reads a response, splits its headers and tells whether its body is whole, its size limits, HTTPS, and that its connection pool holds nothing back.
 
 Under each heading that follows, the bullets are proved for every input.
 
@@ -132,14 +132,16 @@ Under each heading that follows, the bullets are proved for every input.
 - The four outcomes and the requests in flight always add up to the requests that the driver has got to. It gets to none twice, or before it's due.
 - The cap is never exceeded, and a request is dropped only when the cap is filled by requests whose deadlines haven't come.
 - A request is completed just when the response that the driver takes as final came by its deadline. It's counted under that status, and no other request is among the statuses.
+- It's counted under `Broken off` too just if that response was broken off.
 - Its time runs from when it was due to a reading of the clock after its last attempt ended.
+- The run's clock stands still while the driver warms up, which it does before any request. That the warm-up covers all of its start-up is only tested.
 - Nothing is canceled unless the run was stopped.
 - The figure for how far the driver fell behind is the worst so far.
 
 **Slices**
 
 - Each request is in exactly one slice, the one in which it came due. Each slice accounts for just its own requests, and the slices' counts add up to the run's.
-- A slice's good requests are those that were completed within the target, before any rounding, and weren't errors. Its percentiles are as true as the report's, with errors ranked last.
+- A slice's good requests are those that were completed within the target, before any rounding, and weren't errors. A response that was broken off is an error, and is never good. A slice's percentiles are as true as the report's, with errors ranked last.
 - A slice passes just when its share really was good, and fails just when that's out of reach. "Held" follows the rule above, given which slice gave way.
 - With an early stop asked for, the outcome that fails a slice stops the run, unless it's already stopped. A run never stops early otherwise.
 - The mean rate between two times in a stage is the area under the rate divided by the time, rounded down.
@@ -150,9 +152,10 @@ Only tested: that the slices get the length, target, share and early stop that t
 
 - No attempt begins once the request's deadline has come or the run has stopped, and no request is given up before then.
 - No attempt follows a response, other than a busy one.
+- While waiting for a request to come due after the first, or for a busy response's wait to end, the driver never asks to sleep past that time. A sleep of over a second leaves 5% to spare, in case the system ends it late.
 - Each request in flight gets one outcome. If its last attempt had a response, that's taken as final. The exception is a busy one with `--retry-busy`, which is covered below.
-- An attempt is one call of the HTTP library, with resending and redirects turned off. Nothing else uses the network.
-- The rule that sorts the library's results counts a response as having come only if it was read to its end, or the service broke it off.
+- An attempt is one call of the HTTP library, with resending and redirects turned off. Nothing else uses the network, apart from the warm-up, which only has a pair of local sockets.
+- The rule that sorts the library's results counts a response as having come only if it was read to its end, or the service broke it off, and says which.
 - A response that the rule finds too large to read completes nothing, isn't a failed connection and isn't retried. It's counted once as too large, under its own status.
 - Each write to the network first checks whether the run is stopping, and isn't made if the check says so.
 
@@ -172,9 +175,10 @@ Only tested: that a busy response does complete its request once the retries are
 
 - Each percentile is a time that its share of the requests really was within, and is at most 0.1% above the least such time. The first column is of the completed requests, and the second of all that came due. There's a `-` just when there's no such time.
 - After a run, the program tries to write the report, and doesn't end itself by a signal until that's written. With `--csv`, the same goes for both the report and the table.
+- Once all is written, it ends by the signal that the run noticed. If there was none, it looks again, and ends by any that it finds.
 
 Only tested: which share goes with which label, such as `p99`, and that the report is made from the run's final counts.
 
 **Checked at run time:** that no request in flight gets a second outcome or is given up early, that no slice gets more outcomes than it has requests, and that none is left in flight at the report.
 
-The tests use fake services on a simulated network and on loopback. Run them with `stet test --scripts`, which needs Python and `openssl`.
+The tests use fake services on a simulated network and on loopback. Run them with `stet test --scripts`, which needs Python and `openssl`. The tightest limits on time need an idle machine and two minutes, so run those by hand, with `stet build` and then `slow/idle.py tmp/main`.
