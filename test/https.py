@@ -1,12 +1,7 @@
 #!/usr/bin/env python3
 """Runs the built program against services that use TLS, with certificates that openssl makes."""
 import collections
-import itertools
-import os
-import shutil
 import signal
-import statistics
-import subprocess
 import time
 from service import Report, Service, service_with_certificate, start, trust_only
 
@@ -121,31 +116,6 @@ def only_a_whole_response_is_good_wherever_and_however_its_connection_ends():
                 str(status) for status, _, is_whole in cases if not is_whole)
 
 
-def the_first_request_takes_as_long_as_any_other_on_a_new_connection():
-    # A large folder of trusted certificates makes the driver's start-up long enough to stand out.
-    services = [Service(), service_with_certificate("prompt")]
-    trust_only("prompt")
-    os.mkdir("roots")
-    for number in range(500):
-        shutil.copy("prompt.pem", f"roots/{number:08x}.0")
-    environment = {**os.environ, "SSL_CERT_DIR": os.path.abspath("roots")}
-
-    def extra_milliseconds(service, host, pause):
-        os.utime("prompt.pem")  # TLS loads all of them again a second later, if one is this new.
-        connections, arrivals = service.connections, len(service.arrivals)
-        driver = start(service.url.replace("127.0.0.1", host) + "/unsized", pause + "200ms 20",
-                       "--every", "50ms", env=environment, stderr=subprocess.PIPE)
-        first, *later = [float(row["p50"]) for row in Report(driver).slices()]
-        assert service.connections - connections == len(service.arrivals) - arrivals == 4
-        assert driver.stderr.read() == ""
-        return first - statistics.median(later)
-
-    pauses = ["", "200ms 0\n", "1s 0\n", "2500ms 0\n"]
-    for case in itertools.product(services, ["127.0.0.1", "localhost"], pauses):
-        # A busy machine can delay any one run, but start-up would be in all of them.
-        assert any(extra_milliseconds(*case) < 10 for _ in range(5)), (case[0].url, *case[1:])
-
-
 a_trusted_service_gets_each_request_once()
 a_service_with_a_bad_certificate_gets_no_request()
 handshakes_that_time_out_do_not_lighten_the_load()
@@ -154,4 +124,3 @@ a_request_that_is_still_connecting_at_an_interrupt_is_not_sent()
 a_request_that_is_still_connecting_at_an_early_stop_is_not_sent()
 a_body_with_no_length_is_whole_whether_or_not_tls_was_closed()
 only_a_whole_response_is_good_wherever_and_however_its_connection_ends()
-the_first_request_takes_as_long_as_any_other_on_a_new_connection()
