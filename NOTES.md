@@ -1,7 +1,7 @@
 # Notes
 
 ## Open questions
-None.
+- Does the TLS library's later check of its trusted certificates count as the driver's start-up? It's taken not to, so it's in the time of up to one handshake a second, including the first after a pause. README.md gives its cost. The library's documents give no way to turn it off.
 
 ## Rules that must always hold
 1. Every request that comes due is counted exactly once: completed, dropped, expired or canceled.

@@ -16,7 +16,7 @@ Build it with `stet release --scripts -o out/loaddriver`. Keep the files in out/
 
 The URL can't have a fragment, or a user name or password.
 
-An https service needs a certificate that the system trusts. To trust a private one, name its PEM file in `SSL_CERT_FILE`. The driver loads the certificates just before the first request, without calling the service, and the timetable waits for that. Connecting and the handshake count in a request's time. So does the TLS library's check of whether the certificates have changed, which it makes in at most one handshake a second. That took about 3 ms with 300 files in `SSL_CERT_DIR`, and 17 ms if one had only just been written.
+An https service needs a certificate that the system trusts. To trust a private one, name its PEM file in `SSL_CERT_FILE`. The driver loads the certificates just before the first request, without calling the service, and the timetable waits for that. Connecting and the handshake count in a request's time. So does the TLS library's check of whether the certificates have changed, which it makes in at most one handshake a second. That took about 3 ms with 300 files in `SSL_CERT_DIR`, and about 20 ms, once or twice, if one was written in the seconds before the run.
 
 A rate is from 0 to 1000000, with up to three decimal places. A length is written as `500ms`, `30s` or `1h30m`, and a timetable can last a year.
 

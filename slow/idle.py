@@ -18,14 +18,21 @@ def a_quick_https_service_holds_its_rate():
 
 
 def a_quick_service_holds_its_rate_after_a_long_pause():
-    services = [Service(), service_with_certificate("rested")]
+    def begin(service, within):
+        return start(service.url + "/ok", "1s 10\n2m 0\n1s 100", "--within", within,
+                     "--deadline", "50ms")
+
+    secure = service_with_certificate("rested")
     trust_only("rested")
-    drivers = [start(service.url + "/ok", "1s 10\n2m 0\n1s 100", "--within", "10ms",
-                     "--deadline", "50ms") for service in services]
+    # TLS loads a certificate that's this new a second time, in the first handshake after the pause.
+    drivers = [begin(secure, "50ms")]
+    time.sleep(5)
+    drivers += [begin(secure, "10ms"), begin(Service(), "10ms")]
     time.sleep(120)
     for driver in drivers:
         report = Report(driver)
         assert report.counts["completed"] == 110 and "Held 100.000 a second." in report.text
+        assert float(report.cell("The driver was at most")) < 5
 
 
 os.environ["PROGRAM"] = os.path.abspath(sys.argv[1])
