@@ -1,6 +1,6 @@
 # loaddriver
 
-A load testing command. It sends HTTP GET requests on a timetable of rates, however slowly the earlier ones are answered, and times each from when it was due.
+A load testing command. It sends HTTP GET requests on a timetable of rates, however slowly the earlier ones are answered, and times each from when it was due. Each attempt has its request's number in an `x-request-number` header, so a service can spot a retry. Redirects aren't followed.
 
 Build it with `stet release --scripts -o out/loaddriver`. Keep the files in out/ together.
 
@@ -16,7 +16,7 @@ Build it with `stet release --scripts -o out/loaddriver`. Keep the files in out/
 
 The URL can't have a fragment, or a user name or password.
 
-An https service needs a certificate that the system trusts. To trust a private one, name its PEM file in `SSL_CERT_FILE`. The driver loads the certificates just before the first request, without calling the service, and the timetable waits for that. Connecting and the handshake count in a request's time. So does the TLS library's check of whether the certificates have changed, which it makes in at most one handshake a second. That took about 3 ms with 300 files in `SSL_CERT_DIR`, and about 20 ms, once or twice, if one was written in the seconds before the run.
+An https service needs a certificate that the system trusts. To trust a private one, name its PEM file in `SSL_CERT_FILE`. The driver loads the certificates just before the first request, without calling the service, and the timetable waits for that. Connecting and the handshake count in a request's time. So does the TLS library's later check of whether the certificates have changed, which isn't start-up. It makes that in at most one handshake a second, including the first after a pause. That took about 3 ms with 300 files in `SSL_CERT_DIR`, and about 20 ms, once or twice, if one was written in the seconds before the run.
 
 A rate is from 0 to 1000000, with up to three decimal places. A length is written as `500ms`, `30s` or `1h30m`, and a timetable can last a year.
 
@@ -57,7 +57,7 @@ The wait before a retry counts from the end of the busy response. If that has ex
 
 A request is completed by its first response that isn't busy, or by a busy one that comes when it has no retries left. That response gives it its status, and its time still runs from when it was due. While it waits it keeps its place in flight, so long waits can cause drops. It expires if its deadline comes first, and an interrupt or an early stop cancels it at once.
 
-The other busy responses are counted just after the statuses, and aren't among those, the failed connections or a slice's errors:
+The other busy responses, including any that the driver read after the deadline or a stop, are counted just after the statuses. They aren't among those, the failed connections or a slice's errors:
 
     Busy  responses
     429           2
