@@ -22,7 +22,7 @@ const warm_up_lead = 100ms
 const stopping = tasks.Notify.new()
 const settled = tasks.Notify.new()
 
-shared port Book = Ledger {
+shared port SharedLedger = Ledger {
   next,
   may_send,
   note_busy,
@@ -37,8 +37,8 @@ shared port Book = Ledger {
 
 // Returns the ledger once every request has its outcome, and the first signal, if one came.
 pub fn run(
-  target: Service,
-  take blank: Ledger,
+  service: Service,
+  take ledger: Ledger,
   signals: SignalQueue,
   grace: Duration,
 ) -> (Ledger, SignalKind?) {
@@ -46,23 +46,23 @@ pub fn run(
   claim never uses Service.attempt except [send_until_answered]
   claim never uses send_until_answered except [send_while_busy]
   claim never uses send_while_busy except [carry_out]
-  claim never uses Book.settle except [carry_out]
-  claim never uses Book.note_busy except [send_while_busy]
-  claim never uses Book.note_too_large except [send_until_answered]
-  claim never uses Book.next except [next_request]
-  claim never uses Book.stop except [watch, Ledger.stop_if_failed]
+  claim never uses SharedLedger.settle except [carry_out]
+  claim never uses SharedLedger.note_busy except [send_while_busy]
+  claim never uses SharedLedger.note_too_large except [send_until_answered]
+  claim never uses SharedLedger.next except [next_request]
+  claim never uses SharedLedger.stop except [watch, Ledger.stop_if_failed]
   claim before send_all(_, from) { start_clock returned from }
 
-  start = start_clock(target, blank.timetable.due_at(0), signals)
-  with Book = take blank {
-    (_, signal) = tasks.race(() => send_all(target, start), () => watch(signals, grace, start))
-    (Book.snapshot(), signal)
+  start = start_clock(service, ledger.timetable.due_at(0), signals)
+  with SharedLedger = take ledger {
+    (_, signal) = tasks.race(() => send_all(service, start), () => watch(signals, grace, start))
+    (SharedLedger.snapshot(), signal)
   }
 }
 
 // Warms up shortly before the first request, and returns the start of the run's clock. That stands
 // still meanwhile, so the driver's own start-up is in no response time.
-fn start_clock(target: Service, first_due: Duration, signals: SignalQueue) -> MonotonicTime {
+fn start_clock(service: Service, first_due: Duration, signals: SignalQueue) -> MonotonicTime {
   claim Service.warm_up returned _
   claim after Service.warm_up returned _ { Clock.monotonic called and since never called }
   claim last since returned elapsed
@@ -74,7 +74,7 @@ fn start_clock(target: Service, first_due: Duration, signals: SignalQueue) -> Mo
     elapsed = since(began)
     time_left = first_due - warm_up_lead - elapsed
     if time_left <= 0s or interrupt.has_come() {
-      target.warm_up()
+      service.warm_up()
       return Clock.monotonic() - elapsed
     }
 
@@ -86,25 +86,25 @@ fn start_clock(target: Service, first_due: Duration, signals: SignalQueue) -> Mo
 // or a further signal, which cancels the requests that are still in flight.
 fn watch(signals: SignalQueue, grace: Duration, start: MonotonicTime) -> SignalKind? {
   // The time is read once the signal has come.
-  claim before Book.stop(now) {
+  claim before SharedLedger.stop(now) {
     is_current(now, start) and after interrupt.wait_for_first(_) returned _ { since called }
   }
 
   claim if wait_after_early_stop called {
-    wait_after_early_stop returned result and Book.stop never called
+    wait_after_early_stop returned result and SharedLedger.stop never called
   } else {
-    (result is not none) == Book.stop called
+    (result is not none) == SharedLedger.stop called
   }
 
-  while not (interrupt.has_come() or Book.is_stopped() or tasks.is_canceled()) {
+  while not (interrupt.has_come() or SharedLedger.is_stopped() or tasks.is_canceled()) {
     _ = tasks.cancel_on_wake(stopping, () => interrupt.wait_for_first(signals))
   }
 
-  if Book.is_stopped() { return wait_after_early_stop(signals, grace) }
+  if SharedLedger.is_stopped() { return wait_after_early_stop(signals, grace) }
 
   signal = try Interrupt.signal()
   stopped_at = since(start)
-  Book.stop(stopped_at)
+  SharedLedger.stop(stopped_at)
   stopping.wake_all()
 
   _ = tasks.limit_waits(grace, () => {
@@ -119,7 +119,7 @@ fn wait_after_early_stop(signals: SignalQueue, grace: Duration) -> SignalKind? {
   tasks.limit_waits(grace, () => interrupt.wait_for_first(signals))
 }
 
-fn send_all(target: Service, start: MonotonicTime) {
+fn send_all(service: Service, start: MonotonicTime) {
   claim before next_request(from) { from == start }
   claim before carry_out(_, request, from) { from == start and next_request returned :ok(request) }
 
@@ -127,7 +127,7 @@ fn send_all(target: Service, start: MonotonicTime) {
   tasks.workers(
     max_tasks: tasks.unlimited,
     next: () => next_request(start),
-    work: request => carry_out(target, request, start),
+    work: request => carry_out(service, request, start),
   )
 }
 
@@ -154,31 +154,31 @@ fn next_wait(time_left: Duration) -> Duration {
 expect next_wait(1s) == 1s and next_wait(2m) == 108s
 
 fn next_request(start: MonotonicTime) -> tasks.Next<Request> {
-  claim before Book.next(now) { is_current(now, start) }
+  claim before SharedLedger.next(now) { is_current(now, start) }
   claim before Timer.sleep(wait) {
-    last Book.next returned :wait_until(due)
+    last SharedLedger.next returned :wait_until(due)
       and last since(start) returned now
       and ends_on_time(wait, due - now)
   }
 
   // Each request that the ledger hands out is passed on, and only the ledger ends the run.
-  claim before Book.next(_) {
-    every Book.next(_) returned step { step is :wait_until(_) | :wait_for_room }
+  claim before SharedLedger.next(_) {
+    every SharedLedger.next(_) returned step { step is :wait_until(_) | :wait_for_room }
   }
 
   claim if result is :ok(request) {
-    last Book.next returned :send(request)
+    last SharedLedger.next returned :send(request)
   } else {
-    last Book.next returned :finished and announce_any_stop called
+    last SharedLedger.next returned :finished and announce_any_stop called
   }
 
   loop {
-    match Book.next(since(start)) {
+    match SharedLedger.next(since(start)) {
       :send(request) => return :ok(request)
       :wait_until(due) => {
         _ = tasks.cancel_on_wake(stopping, () => Timer.sleep(next_wait(due - since(start))))
       }
-      :wait_for_room => _ = settled.wait_until(forever, () => Book.has_room())
+      :wait_for_room => _ = settled.wait_until(forever, () => SharedLedger.has_room())
       :finished => {
         announce_any_stop()
         return :done
@@ -188,25 +188,27 @@ fn next_request(start: MonotonicTime) -> tasks.Next<Request> {
 }
 
 // Only this task settles the request, so its response and its deadline can't both be counted.
-fn carry_out(target: Service, request: Request, start: MonotonicTime) {
-  claim Book.settle.calls.size == 1
-  claim after Book.settle(_, _, _) returned _ { announce_any_stop called }
-  claim before Book.settle(number, _, _) { number == request.number }
+fn carry_out(service: Service, request: Request, start: MonotonicTime) {
+  claim SharedLedger.settle.calls.size == 1
+  claim after SharedLedger.settle(_, _, _) returned _ { announce_any_stop called }
+  claim before SharedLedger.settle(number, _, _) { number == request.number }
   claim before send_while_busy(_, sent, from) { sent == request and from == start }
   claim send_while_busy.calls.size == 1
 
   // The time is read once the last attempt has ended, and the answer is that attempt's.
-  claim before Book.settle(_, _, now) {
+  claim before SharedLedger.settle(_, _, now) {
     is_current(now, start) and after Service.attempt(_, _) returned _ { since called }
   }
 
-  claim before Book.settle(_, given, _) { is_final_answer(given, request.retries) }
-  claim before Book.settle(_, given, _) { last send_while_busy returned given }
-  claim before Service.attempt(_, number) { number == request.number and Book.settle never called }
+  claim before SharedLedger.settle(_, given, _) { is_final_answer(given, request.retries) }
+  claim before SharedLedger.settle(_, given, _) { last send_while_busy returned given }
+  claim before Service.attempt(_, number) {
+    number == request.number and SharedLedger.settle never called
+  }
 
   time_left = request.expires - since(start)
-  final = tasks.limit_waits(time_left, () => send_while_busy(target, request, start))
-  Book.settle(request.number, final, since(start))
+  final = tasks.limit_waits(time_left, () => send_while_busy(service, request, start))
+  SharedLedger.settle(request.number, final, since(start))
   settled.wake_all()
   announce_any_stop()
 }
@@ -214,9 +216,9 @@ fn carry_out(target: Service, request: Request, start: MonotonicTime) {
 // The ledger stops itself at the outcome that fails a slice. This has to follow before any wait, or
 // a request that was still connecting could be sent.
 fn announce_any_stop() {
-  claim Book.is_stopped returned false or Interrupt.note_stop called
+  claim SharedLedger.is_stopped returned false or Interrupt.note_stop called
 
-  if Book.is_stopped() {
+  if SharedLedger.is_stopped() {
     Interrupt.note_stop()
     stopping.wake_all()
   }
@@ -234,7 +236,7 @@ spec fn is_final_answer(final: Answer?, retries: Int) -> Bool {
 }
 
 // Returns the first response that isn't busy, or that comes with no retries left.
-fn send_while_busy(target: Service, request: Request, start: MonotonicTime) -> Answer? {
+fn send_while_busy(service: Service, request: Request, start: MonotonicTime) -> Answer? {
   claim before send_until_answered(_, sent, from) { sent == request and from == start }
 
   // It's sent again only after a busy response, and no more often than it may be.
@@ -252,20 +254,20 @@ fn send_while_busy(target: Service, request: Request, start: MonotonicTime) -> A
 
   // It only gives up when the ledger says so, and only takes a busy status with no retries left.
   claim is_final_answer(result, request.retries)
-  claim result is not none or last Book.may_send returned false
+  claim result is not none or last SharedLedger.may_send returned false
   claim if result is some(Answer { status: 429 | 503, .. }) {
     send_until_answered.calls.size == request.retries + 1
   }
 
   // Every other response is noted once, under its own status.
-  claim before Book.note_busy(status) {
+  claim before SharedLedger.note_busy(status) {
     last send_until_answered returned some(answer)
       and answer.status == status
       and status is 429 | 503
-      and Book.note_busy.calls.size + 1 == send_until_answered.calls.size
+      and SharedLedger.note_busy.calls.size + 1 == send_until_answered.calls.size
   }
 
-  claim Book.note_busy.calls.size + (if result is none { 0 } else { 1 })
+  claim SharedLedger.note_busy.calls.size + (if result is none { 0 } else { 1 })
     == send_until_answered.calls.size - if last send_until_answered returned none { 1 } else { 0 }
 
   var retries_left = request.retries
@@ -273,9 +275,9 @@ fn send_while_busy(target: Service, request: Request, start: MonotonicTime) -> A
     invariant 0 <= retries_left == request.retries - send_until_answered.calls.size
     invariant is_final_answer(none, request.retries)
 
-    answer = try send_until_answered(target, request, start)
+    answer = try send_until_answered(service, request, start)
     if retries_left == 0 or not is_busy(answer.status) { return answer }
-    Book.note_busy(answer.status)
+    SharedLedger.note_busy(answer.status)
     if not wait_to_retry(request, answer.wait, start) { return none }
     retries_left -= 1
   }
@@ -288,10 +290,10 @@ fn wait_to_retry(request: Request, wait: Duration, start: MonotonicTime) -> Bool
       from == start and last since(start) returned later and later - earlier >= wait
     }
   } else {
-    last Book.may_send returned false
+    last SharedLedger.may_send returned false
   }
 
-  claim before Book.may_send(asked, now) { asked == request and is_current(now, start) }
+  claim before SharedLedger.may_send(asked, now) { asked == request and is_current(now, start) }
   claim before wait_unless_stopped(pause) {
     since.calls[0].result is some(first)
       and last since(start) returned now
@@ -301,7 +303,7 @@ fn wait_to_retry(request: Request, wait: Duration, start: MonotonicTime) -> Bool
   began = since(start)
   loop {
     now = since(start)
-    if not Book.may_send(request, now) { return false }
+    if not SharedLedger.may_send(request, now) { return false }
     if now - began >= wait { return true }
     wait_unless_stopped(next_wait(min(began + wait, request.expires) - now))
   }
@@ -315,17 +317,17 @@ spec fn is_last_answer(given: Answer?) -> Bool {
   }
 }
 
-fn send_until_answered(target: Service, request: Request, start: MonotonicTime) -> Answer? {
+fn send_until_answered(service: Service, request: Request, start: MonotonicTime) -> Answer? {
   // Each attempt has the ledger's permission, and none follows a response, however large.
   claim before Service.attempt(_, _) {
-    last Book.may_send returned true
-      and Service.attempt.calls.size < Book.may_send.calls.size
+    last SharedLedger.may_send returned true
+      and Service.attempt.calls.size < SharedLedger.may_send.calls.size
       and every Service.attempt(_, _) returned earlier { earlier is :failed(_) }
   }
 
   // Permission goes stale, so there's no pause between it and the attempt.
   claim before Service.attempt(_, _) {
-    after wait_unless_stopped returned _ { Book.may_send called }
+    after wait_unless_stopped returned _ { SharedLedger.may_send called }
   }
 
   claim never uses tasks except [
@@ -335,7 +337,7 @@ fn send_until_answered(target: Service, request: Request, start: MonotonicTime) 
     Http.close,
   ]
 
-  claim before Book.may_send(asked, now) {
+  claim before SharedLedger.may_send(asked, now) {
     asked == request
       and is_current(now, start)
       and after Service.attempt(_, _) returned _ { since called }
@@ -348,26 +350,29 @@ fn send_until_answered(target: Service, request: Request, start: MonotonicTime) 
     if attempt is :answered(answer) { result == answer }
   }
 
-  claim result is not none or last Book.may_send returned false
+  claim result is not none or last SharedLedger.may_send returned false
 
   // A response that's too large is noted once, under its own status, and isn't a failed connection.
-  claim after Service.attempt(_, _) returned :too_large(_) { Book.note_too_large called }
-  claim before Book.note_too_large(status) { last Service.attempt returned :too_large(status) }
-  claim Book.note_too_large.calls.size <= 1
-  claim before Book.note_failure(_) { last Service.attempt returned :failed(_) }
+  claim after Service.attempt(_, _) returned :too_large(_) { SharedLedger.note_too_large called }
+  claim before SharedLedger.note_too_large(status) {
+    last Service.attempt returned :too_large(status)
+  }
+
+  claim SharedLedger.note_too_large.calls.size <= 1
+  claim before SharedLedger.note_failure(_) { last Service.attempt returned :failed(_) }
 
   var pause = 0s
-  while Book.may_send(request, since(start)) {
-    match target.attempt(request.number) {
+  while SharedLedger.may_send(request, since(start)) {
+    match service.attempt(request.number) {
       :answered(answer) => return answer
       :too_large(status) => {
-        Book.note_too_large(status)
+        SharedLedger.note_too_large(status)
         sit_out(request, start)
         return none
       }
       // An attempt that we cut short, or may have held back, says nothing about the connection.
       :failed(reason) => if not (tasks.is_canceled() or Interrupt.is_stopping()) {
-        Book.note_failure(reason)
+        SharedLedger.note_failure(reason)
       }
     }
 
@@ -380,10 +385,14 @@ fn send_until_answered(target: Service, request: Request, start: MonotonicTime) 
 
 // Keeps a request's place in flight until its deadline or a stop, as a stalled response would.
 fn sit_out(request: Request, start: MonotonicTime) {
-  while Book.may_send(request, since(start)) { wait_unless_stopped(request.expires - since(start)) }
+  while SharedLedger.may_send(request, since(start)) {
+    wait_unless_stopped(request.expires - since(start))
+  }
 }
 
-fn wait_unless_stopped(pause: Duration) { _ = stopping.wait_until(pause, () => Book.is_stopped()) }
+fn wait_unless_stopped(pause: Duration) {
+  _ = stopping.wait_until(pause, () => SharedLedger.is_stopped())
+}
 
 // Pauses double, so that retries don't swamp a service that's down. They shrink again near the
 // deadline, so that the time that's left isn't wasted.

@@ -2,7 +2,7 @@
 // Each time is rounded up to four significant digits, so none is made to look faster than it was.
 
 pub type Latency = Duration where it >= 0s
-pub type Thousandths = Int where 1 <= it <= 1000
+pub type PerMille = Int where 1 <= it <= 1000  // A percentile's share, so p99 is 990.
 
 pub type Latencies {
   counts: Map<Int, Size> = Map(),  // by rounded microseconds
@@ -38,7 +38,7 @@ pub fn Latencies.add(edit self, latency: Latency) {
 }
 
 // Returns the time that this share of a population was within. Those that have no time rank last.
-pub fn Latencies.percentile(self, share: Thousandths, population: Size) -> Duration? {
+pub fn Latencies.percentile(self, share: PerMille, population: Size) -> Duration? {
   claim is_percentile(result, @exact, share, population)
 
   if population == 0 { none } else { @at_rank(nearest_rank(share, population)) }
@@ -55,7 +55,7 @@ pub spec fn is_percentile(found: Duration?, times: [Int], share: Int, population
 }
 
 // Returns the lowest rank that covers this share of the population.
-pub fn nearest_rank(share: Thousandths, population: Size) -> Int {
+pub fn nearest_rank(share: PerMille, population: Size) -> Int {
   claim (result - 1) * 1000 < share * population <= result * 1000
 
   Int((i128(share) * population + 999) / 1000)

@@ -112,9 +112,9 @@ fn new_pool(max_in_flight: Cap) -> client.Connections {
 }
 
 // Returns whether all of it was written. With `as_csv`, it tries both streams even if one is lost.
-fn write_output(book: Ledger, as_csv: Bool) -> Bool {
-  claim before report.text(reported) { identical(reported, book) }
-  claim before slice_report.csv(sliced) { identical(sliced, book.slices) }
+fn write_output(ledger: Ledger, as_csv: Bool) -> Bool {
+  claim before report.text(reported) { identical(reported, ledger) }
+  claim before slice_report.csv(sliced) { identical(sliced, ledger.slices) }
   claim before Stderr.write(written) { as_csv and is_report(written) }
   claim before print_or_complain(_, written) {
     if as_csv {
@@ -128,11 +128,11 @@ fn write_output(book: Ledger, as_csv: Bool) -> Bool {
   claim print_or_complain.calls.size == 1 and (Stderr.write called) == as_csv
   claim result == (print_or_complain returned true and (not as_csv or Stderr.write returned :done))
 
-  whole = report.text(book)
+  whole = report.text(ledger)
   if not as_csv { return print_or_complain("the report", whole) }
 
   to_stderr = Stderr.write(whole)
-  csv = slice_report.csv(book.slices else panic("--csv turns slices on"))
+  csv = slice_report.csv(ledger.slices else panic("--csv turns slices on"))
   print_or_complain("the table", csv) and to_stderr is :done
 }
 
@@ -164,9 +164,9 @@ spec fn is_report(written: [u8]) -> Bool {
 }
 
 // Writes the output and returns the exit code. `signal` is the first that came during the run.
-fn finish(book: Ledger, signal: SignalKind?, as_csv: Bool, signals: SignalQueue) -> u8 {
+fn finish(ledger: Ledger, signal: SignalKind?, as_csv: Bool, signals: SignalQueue) -> u8 {
   claim write_output called
-  claim before write_output(written, csv) { identical(written, book) and csv == as_csv }
+  claim before write_output(written, csv) { identical(written, ledger) and csv == as_csv }
   claim before Signals.exit_with_signal(_) { write_output returned true }
 
   // Once all is written, it ends by the run's signal, or else by one that has come since.
@@ -182,41 +182,41 @@ fn finish(book: Ledger, signal: SignalKind?, as_csv: Bool, signals: SignalQueue)
     }
   }
 
-  if not write_output(book, as_csv) { return 1 }
+  if not write_output(ledger, as_csv) { return 1 }
 
   // Shells expect a program to end by the signal that it received. That may have come as the report
   // was being written.
   if (signal else signals.next(wait: 0s)) is some(received) { Signals.exit_with_signal(received) }
-  if book.has_failed() { 3 } else { 0 }
+  if ledger.has_failed() { 3 } else { 0 }
 }
 
 fn run(options: Options) -> u8 {
   // The driver gets a fresh ledger, with the timetable and the options that were given.
-  claim before driver.run(_, blank, _, grace) {
-    any read_timetable(_) returned given { identical(blank.timetable, given) }
-      and blank.due == 0
-      and blank.busy.is_empty()
-      and blank.broken_off.is_empty()
-      and blank.max_in_flight == options.max_in_flight
-      and blank.deadline == options.deadline
-      and blank.retries == (options.retry_busy else 0)
-      and blank.slices?.slicing == options.slicing()
+  claim before driver.run(_, ledger, _, grace) {
+    any read_timetable(_) returned given { identical(ledger.timetable, given) }
+      and ledger.due == 0
+      and ledger.busy.is_empty()
+      and ledger.broken_off.is_empty()
+      and ledger.max_in_flight == options.max_in_flight
+      and ledger.deadline == options.deadline
+      and ledger.retries == (options.retry_busy else 0)
+      and ledger.slices?.slicing == options.slicing()
       and grace == options.grace
   }
 
   // What's written is the report of that run, and an interrupt can't end the program before it.
-  claim before finish(book, signal, as_csv, _) {
+  claim before finish(reported, signal, as_csv, _) {
     as_csv == options.csv
-      and any driver.run returned ended { identical(ended.0, book) and ended.1 == signal }
+      and any driver.run returned ran { identical(ran.0, reported) and ran.1 == signal }
   }
 
   claim never uses write_output except [finish]
   claim never uses Signals.exit_with_signal except [finish]
   claim not driver.run called or finish called
 
-  target = find_service(options.url)
+  service = find_service(options.url)
   plan = read_timetable(options.timetable)
-  blank = Ledger.new(
+  ledger = Ledger.new(
     plan,
     options.max_in_flight,
     options.deadline,
@@ -230,11 +230,11 @@ fn run(options: Options) -> u8 {
   // hangup never reaches this queue.
   sockets.receive_signals([:int, :term, :hup], signals => {
     pool = new_pool(options.max_in_flight)
-    (book, signal) = with Interrupt = FirstSignal.new(), Net = Gate { signals }, Http = take pool {
-      driver.run(target, blank, signals, options.grace)
+    (ended, signal) = with Interrupt = FirstSignal.new(), Net = Gate { signals }, Http = take pool {
+      driver.run(service, ledger, signals, options.grace)
     }
 
-    finish(book, signal, options.csv, signals)
+    finish(ended, signal, options.csv, signals)
   })
 }
 

@@ -1,10 +1,10 @@
 // The final report.
 import unicode
-import ./latencies { Latencies, Thousandths, truly_within, well_within }
+import ./latencies { Latencies, PerMille, truly_within, well_within }
 import ./ledger { Ledger }
 import ./slice_report
 
-table Percentile | label: Str | share: Thousandths {
+table Percentile | label: Str | share: PerMille {
   p50            | "p50"      | 500
   p90            | "p90"      | 900
   p99            | "p99"      | 990
@@ -12,69 +12,71 @@ table Percentile | label: Str | share: Thousandths {
   slowest        | "max"      | 1000
 }
 
-pub fn text(book: Ledger) -> Text {
-  require book.in_flight.is_empty()
-  claim result.contains(outcomes(book))
-  claim book.due == 0 or result.contains(response_times(book))
+pub fn text(ledger: Ledger) -> Text {
+  require ledger.in_flight.is_empty()
+  claim result.contains(outcomes(ledger))
+  claim ledger.due == 0 or result.contains(response_times(ledger))
 
   var sections = List<Text>()
-  if book.stopped_at is some(time) {
-    never_due = book.timetable.size() - book.due
-    how = if book.stopped_early { "Stopped" } else { "Interrupted" }
+  if ledger.stopped_at is some(time) {
+    never_due = ledger.timetable.size() - ledger.due
+    how = if ledger.stopped_early { "Stopped" } else { "Interrupted" }
     sections.push("{how} at {milliseconds(time)}, before {never_due} more came due.\n")
   }
 
-  sections.push(outcomes(book))
-  if book.due > 0 { sections.push(response_times(book)) }
-  if book.completed > 0 { sections.push(by_status("Status", book.statuses)) }
-  if not book.busy.is_empty() { sections.push(by_status("Busy", book.busy)) }
-  if not book.broken_off.is_empty() { sections.push(by_status("Broken off", book.broken_off)) }
-  if not book.too_large.is_empty() {
-    sections.push(by_status("Too large to read", book.too_large))
+  sections.push(outcomes(ledger))
+  if ledger.due > 0 { sections.push(response_times(ledger)) }
+  if ledger.completed > 0 { sections.push(by_status("Status", ledger.statuses)) }
+  if not ledger.busy.is_empty() { sections.push(by_status("Busy", ledger.busy)) }
+  if not ledger.broken_off.is_empty() { sections.push(by_status("Broken off", ledger.broken_off)) }
+  if not ledger.too_large.is_empty() {
+    sections.push(by_status("Too large to read", ledger.too_large))
   }
 
-  if not book.failures.is_empty() { sections.push(failures(book)) }
-  if book.slices is some(sliced) { sections.push(slice_report.text(sliced)) }
-  sections.push("The driver was at most {milliseconds(book.worst_lag)} behind the timetable.\n")
+  if not ledger.failures.is_empty() { sections.push(failures(ledger)) }
+  if ledger.slices is some(sliced) { sections.push(slice_report.text(sliced)) }
+  sections.push("The driver was at most {milliseconds(ledger.worst_lag)} behind the timetable.\n")
   sections.join("\n")
 }
 
-fn outcomes(book: Ledger) -> Text {
+fn outcomes(ledger: Ledger) -> Text {
   columns([
     ["Outcome", "requests"],
-    ["completed", "{book.completed}"],
-    ["dropped", "{book.dropped}"],
-    ["expired", "{book.expired}"],
-    ["canceled", "{book.canceled}"],
-    ["all due", "{book.due}"],
+    ["completed", "{ledger.completed}"],
+    ["dropped", "{ledger.dropped}"],
+    ["expired", "{ledger.expired}"],
+    ["canceled", "{ledger.canceled}"],
+    ["all due", "{ledger.due}"],
   ])
 }
 
 // A service that answers only its quickest requests would look good in the first column. So the
 // second ranks every request that came due, and puts those that weren't completed last.
-fn response_times(book: Ledger) -> Text {
+fn response_times(ledger: Ledger) -> Text {
   claim last columns returned result
   claim before columns(rows) {
     rows.size == 1 + Percentile.all.size
       and rows[0] == ["Response time", "of completed", "of all due"]
-      and every index, percentile in Percentile.all { is_row_of(rows[index + 1], book, percentile) }
+      and every index, percentile in Percentile.all {
+        is_row_of(rows[index + 1], ledger, percentile)
+      }
   }
 
   var rows: List<List<Text>> = [["Response time", "of completed", "of all due"]]
-  for percentile in Percentile.all { rows.push(percentile_row(book, percentile)) }
+  for percentile in Percentile.all { rows.push(percentile_row(ledger, percentile)) }
   columns(rows)
 }
 
-fn percentile_row(book: Ledger, percentile: Percentile) -> List<Text> {
-  claim is_row_of(result, book, percentile)
+fn percentile_row(ledger: Ledger, percentile: Percentile) -> List<Text> {
+  claim is_row_of(result, ledger, percentile)
 
-  of_completed = percentile_text(book.latencies, percentile.share, book.completed)
-  [percentile.label, of_completed, percentile_text(book.latencies, percentile.share, book.due)]
+  of_completed = percentile_text(ledger.latencies, percentile.share, ledger.completed)
+  [percentile.label, of_completed, percentile_text(ledger.latencies, percentile.share, ledger.due)]
 }
 
-spec fn is_row_of(row: [Text], book: Ledger, percentile: Percentile) -> Bool {
-  times = book.latencies.exact
-  unanswered = book.dropped + book.expired + book.canceled + book.in_flight.size
+spec fn is_row_of(row: [Text], ledger: Ledger, percentile: Percentile) -> Bool {
+  times = ledger.latencies.exact
+  unanswered = ledger.dropped + ledger.expired + ledger.canceled + ledger.in_flight.size
   row is [label, of_completed, of_all_due]
     and label == percentile.label
     and shows_percentile(of_completed, times, percentile.share, times.size)
@@ -92,7 +94,7 @@ spec fn shows_percentile(cell: Str, times: [Int], share: Int, population: Int) -
   }
 }
 
-fn percentile_text(latencies: Latencies, share: Thousandths, population: Size) -> Text {
+fn percentile_text(latencies: Latencies, share: PerMille, population: Size) -> Text {
   claim shows_percentile(result, latencies.exact, share, population)
 
   time = latencies.percentile(share, population) else return "-"
@@ -105,9 +107,9 @@ fn by_status(heading: Str, responses: Map<u16, Int>) -> Text {
   columns(rows)
 }
 
-fn failures(book: Ledger) -> Text {
+fn failures(ledger: Ledger) -> Text {
   var rows: List<List<Text>> = [["Failed connection", "attempts"]]
-  for reason in book.failures.keys().sorted() { rows.push([reason, "{book.failures[reason]}"]) }
+  for reason in ledger.failures.keys().sorted() { rows.push([reason, "{ledger.failures[reason]}"]) }
   columns(rows)
 }
 

@@ -6,21 +6,21 @@ import ./timetable_file
 
 // A hundred requests are due a second apart. Request n takes n + 1 ms, unless it's never answered.
 fn finished_run(answered: Int) -> Ledger {
-  var book = Ledger.new(timetable_file.parse("100s 1"), 1, 500ms)
+  var ledger = Ledger.new(timetable_file.parse("100s 1"), 1, 500ms)
   for number in 0..100 {
-    _ = book.next(number * 1s + 25us)
+    _ = ledger.next(number * 1s + 25us)
     if number < answered {
-      book.settle(
+      ledger.settle(
         number,
         Answer { status: if number < 3 { 503 } else { 200 } },
         number * 1s + (number + 1) * 1ms,
       )
     } else {
-      book.settle(number, none, number * 1s + 500ms)
+      ledger.settle(number, none, number * 1s + 500ms)
     }
   }
 
-  book
+  ledger
 }
 
 test "the report has counts, percentiles and statuses" {
@@ -55,9 +55,9 @@ test "with no responses there are no times or statuses" {
 }
 
 test "failed attempts are counted by their reason" {
-  var book = finished_run(answered: 0)
-  for reason in ["reset", "refused", "reset"] { book.note_failure(reason) }
-  expect text(book).contains("""
+  var ledger = finished_run(answered: 0)
+  for reason in ["reset", "refused", "reset"] { ledger.note_failure(reason) }
+  expect text(ledger).contains("""
     Failed connection  attempts
     refused                   1
     reset                     2
@@ -65,10 +65,10 @@ test "failed attempts are counted by their reason" {
 }
 
 test "responses that were too large come between the statuses and the failed connections" {
-  var book = finished_run(answered: 90)
-  book.note_failure("reset")
-  for status in [u16(503), 200, 503] { book.note_too_large(status) }
-  expect text(book).contains("""
+  var ledger = finished_run(answered: 90)
+  ledger.note_failure("reset")
+  for status in [u16(503), 200, 503] { ledger.note_too_large(status) }
+  expect text(ledger).contains("""
     Status  responses
     200            87
     503             3
@@ -83,11 +83,11 @@ test "responses that were too large come between the statuses and the failed con
 
 test "busy responses come just after the statuses, or where those would be" {
   answered = each(0, 90)
-  var book = finished_run(answered)
-  expect not text(book).contains("Busy")
-  book.note_too_large(200)
-  for status in [u16(503), 429, 503] { book.note_busy(status) }
-  [.., before, busy, too_large, _] = text(book).split_text("\n\n").list() else panic("too short")
+  var ledger = finished_run(answered)
+  expect not text(ledger).contains("Busy")
+  ledger.note_too_large(200)
+  for status in [u16(503), 429, 503] { ledger.note_busy(status) }
+  [.., before, busy, too_large, _] = text(ledger).split_text("\n\n").list() else panic("too short")
   expect before.starts_with(if answered > 0 { "Status" } else { "Response time" })
   expect too_large.starts_with("Too large to read")
   expect busy == """
@@ -98,13 +98,14 @@ test "busy responses come just after the statuses, or where those would be" {
 }
 
 test "responses that were broken off come just after the busy ones, or where those would be" {
-  var book = Ledger.new(timetable_file.parse("1s 1"), 1, 1s)
-  _ = book.next(0s)
-  book.settle(0, Answer { status: 200, is_broken_off: true }, 1ms)
-  book.note_too_large(200)
+  var ledger = Ledger.new(timetable_file.parse("1s 1"), 1, 1s)
+  _ = ledger.next(0s)
+  ledger.settle(0, Answer { status: 200, is_broken_off: true }, 1ms)
+  ledger.note_too_large(200)
   was_busy = each(false, true)
-  if was_busy { book.note_busy(503) }
-  [.., before, broken, too_large, _] = text(book).split_text("\n\n").list() else panic("too short")
+  if was_busy { ledger.note_busy(503) }
+  [.., before, broken, too_large, _] =
+    text(ledger).split_text("\n\n").list() else panic("too short")
   expect before.starts_with(if was_busy { "Busy" } else { "Status" })
   expect too_large.starts_with("Too large to read")
   expect broken == """
@@ -114,9 +115,9 @@ test "responses that were broken off come just after the busy ones, or where tho
 }
 
 test "a run that's interrupted before anything is due still has a report" {
-  var book = Ledger.new(timetable_file.parse("5s 0\n1s 7"), 1, 1s)
-  book.stop(2s)
-  expect text(book) == """
+  var ledger = Ledger.new(timetable_file.parse("5s 0\n1s 7"), 1, 1s)
+  ledger.stop(2s)
+  expect text(ledger) == """
     Interrupted at 2000.000 ms, before 7 more came due.
 
     Outcome    requests
@@ -133,17 +134,17 @@ test "a run that's interrupted before anything is due still has a report" {
 
 // Of 2000 requests, 1990 are answered. They take 1 to 1990 ms, with the slowest first.
 test "each percentile has its own rank, and all that weren't completed rank last" {
-  var book = Ledger.new(timetable_file.parse("20000s 0.1"), 1, 1h)
+  var ledger = Ledger.new(timetable_file.parse("20000s 0.1"), 1, 1h)
   for number in 0..1990 {
-    _ = book.next(number * 10s)
-    book.settle(number, Answer { status: 200 }, number * 10s + (1990 - number) * 1ms)
+    _ = ledger.next(number * 10s)
+    ledger.settle(number, Answer { status: 200 }, number * 10s + (1990 - number) * 1ms)
   }
 
-  _ = book.next(19_900s)
-  _ = book.next(19_920s)
-  book.settle(1990, none, 19_900s + 1h)
-  book.stop(19_950s + 1h)
-  expect text(book).contains("""
+  _ = ledger.next(19_900s)
+  _ = ledger.next(19_920s)
+  ledger.settle(1990, none, 19_900s + 1h)
+  ledger.stop(19_950s + 1h)
+  expect text(ledger).contains("""
     completed      1990
     dropped           2
     expired           4

@@ -7,19 +7,19 @@ import ./timetable_file
 // Runs a timetable with one request at a time. Each takes as many ms as its number, and gets the
 // next of these statuses, or no response for a 0. The run is stopped when they run out.
 fn run_of(plan: Str, statuses: [u16], slicing: Slicing) -> Slices {
-  var book = Ledger.new(timetable_file.parse(plan), 1, 50ms, slicing)
+  var ledger = Ledger.new(timetable_file.parse(plan), 1, 50ms, slicing)
   for number, status in statuses {
-    due = book.timetable.due_at(number)
-    _ = book.next(due)
+    due = ledger.timetable.due_at(number)
+    _ = ledger.next(due)
     if status == 0 {
-      book.settle(number, none, due + 50ms)
+      ledger.settle(number, none, due + 50ms)
     } else {
-      book.settle(number, Answer { status }, due + number * 1ms)
+      ledger.settle(number, Answer { status }, due + number * 1ms)
     }
   }
 
-  if book.due < book.timetable.size() { book.stop(book.timetable.due_at(book.due)) }
-  book.slices else panic("slices are on")
+  if ledger.due < ledger.timetable.size() { ledger.stop(ledger.timetable.due_at(ledger.due)) }
+  ledger.slices else panic("slices are on")
 }
 
 test "a slice has a row if a request came due in it, and errors and misses rank last" {
