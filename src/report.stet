@@ -3,6 +3,7 @@ import unicode
 import ./latencies { Latencies, PerMille, truly_within, well_within }
 import ./ledger { Ledger }
 import ./slice_report
+import ./time_text { in_milliseconds }
 
 table Percentile | label: Str | share: PerMille {
   p50            | "p50"      | 500
@@ -114,9 +115,5 @@ fn failures(ledger: Ledger) -> Text {
 }
 
 fn milliseconds(time: Duration) -> Text { "{in_milliseconds(time)} ms" }
-
-pub fn in_milliseconds(time: Duration) -> Text {
-  "{time.ms()}.{(time.micros() % 1000).zero_pad(3)}"
-}
 
 fn columns(rows: [List<Text>]) -> Text { unicode.format_table(rows, [:left, :right, :right]) }

@@ -1,8 +1,8 @@
 // The part of the report that's about slices.
 import unicode
-import ./report { in_milliseconds }
 import ./slice { Slice }
 import ./slices { Slices }
+import ./time_text { in_milliseconds, in_seconds }
 
 const headings: List<Text> = [
   "start", "rate", "due", "completed", "dropped", "expired", "canceled", "errors", "p50", "p99",
@@ -53,5 +53,3 @@ fn row(slice: Slice, missing: Str) -> List<Text> {
     },
   ]
 }
-
-fn in_seconds(time: Duration) -> Text { "{time.seconds()}.{(time.ms() % 1000).zero_pad(3)}" }
