@@ -6,6 +6,7 @@ import server/scenarios {
   Behavior, CommandResult, FakeResponse, PeerRequest, Peers, peer_address, run_command, set_peer,
   set_peer_behavior, start_command, wait, HostProcess, main_host, write_file,
 }
+import ./options { Retries }
 
 // A scene's wall clock strays by up to a millisecond, so this uses the same clock as the driver.
 data Arrival { number: Int, at: MonotonicTime }
