@@ -1,14 +1,15 @@
 // Runs a timetable against a service, with a task for each request in flight. The ledger makes the
 // decisions, and this module gives it the time and does the waiting.
+import net { Net }
 import sockets { SignalQueue }
 import tasks
 import unix { SignalKind }
 import web { Http }
 import ./answer { Answer }
 import ./busy { is_busy }
-import ./interrupt { Interrupt }
+import ./interrupt { FirstSignal, Gate, Interrupt }
 import ./ledger { Ledger, Request }
-import ./service { Service }
+import ./service { Service, new_pool }
 
 const shortest_pause = 10ms
 const longest_pause = 500ms
@@ -53,10 +54,14 @@ pub fn run(
   claim never uses SharedLedger.stop except [watch, Ledger.stop_if_failed]
   claim before send_all(_, from) { start_clock returned from }
 
-  start = start_clock(service, ledger.timetable.due_at(0), signals)
-  with SharedLedger = take ledger {
-    (_, signal) = tasks.race(() => send_all(service, start), () => watch(signals, grace, start))
-    (SharedLedger.snapshot(), signal)
+  first_due = ledger.timetable.due_at(0)
+  pool = new_pool(ledger.max_in_flight)
+  with SharedLedger = take ledger, Interrupt = FirstSignal.new() {
+    with Net = Gate { signals }, Http = take pool {
+      start = start_clock(service, first_due, signals)
+      (_, signal) = tasks.race(() => send_all(service, start), () => watch(signals, grace, start))
+      (SharedLedger.snapshot(), signal)
+    }
   }
 }
 

@@ -2,16 +2,12 @@
 //
 // Sends requests to URL when the timetable says, and reports what became of them.
 import cli
-import client
 import io
-import net { Net }
 import sockets { SignalQueue }
 import unix { SignalKind }
-import web { Http }
 import ./driver
 import ./input { BadInput, find_service, read_timetable }
-import ./interrupt { FirstSignal, Gate, Interrupt }
-import ./ledger { Cap, Ledger }
+import ./ledger { Ledger }
 import ./options { Options }
 import ./output { write_output }
 import ./service { Service }
@@ -20,12 +16,6 @@ import ./timetable { max_slices }
 // Nothing is sent but the driver's attempts. The warm-up stays within this process and its helper.
 claim never uses network except [Service.attempt, Service.warm_up]
 claim never uses Service.attempt except [driver.run]
-
-// The pool can keep a connection for each request in flight. It mustn't ration new ones to spare a
-// struggling service, since that would lighten the load.
-fn new_pool(max_in_flight: Cap) -> client.Connections {
-  client.new_pool(max_idle: max_in_flight, handshake_limit: false, quiet: true)
-}
 
 // Writes the output and returns the exit code. `signal` is the first that came during the run.
 fn finish(ledger: Ledger, signal: SignalKind?, as_csv: Bool, signals: SignalQueue) -> u8 {
@@ -93,11 +83,7 @@ fn run(options: Options) -> u8 {
   // Signals are caught until the report is out, so that a late one can't lose it. Under nohup, a
   // hangup never reaches this queue.
   sockets.receive_signals([:int, :term, :hup], signals => {
-    pool = new_pool(options.max_in_flight)
-    (ended, signal) = with Interrupt = FirstSignal.new(), Net = Gate { signals }, Http = take pool {
-      driver.run(service, ledger, signals, options.grace)
-    }
-
+    (ended, signal) = driver.run(service, ledger, signals, options.grace)
     finish(ended, signal, options.csv, signals)
   })
 }

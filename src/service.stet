@@ -1,4 +1,5 @@
 // Makes one attempt at a request to the service under test.
+import client
 import net { Net }
 import sockets { Sockets }
 import system
@@ -7,6 +8,7 @@ import tls { Tls }
 import web
 import ./answer { Answer }
 import ./busy
+import ./ledger { Cap }
 
 pub type Attempt =
   | answered(Answer)
@@ -20,6 +22,12 @@ pub fn at(url: Url) -> Service {
   // This gives a TLS handshake 25 s, which is the most that the client allows, in place of 10 s.
   network = web.Network { connect_timeout: forever }
   Service { api: web.Client { site: web.site(url), network } }
+}
+
+// The pool can keep a connection for each request in flight. It mustn't ration new ones to spare a
+// struggling service, since that would lighten the load.
+pub fn new_pool(max_in_flight: Cap) -> client.Connections {
+  client.new_pool(max_idle: max_in_flight, handshake_limit: false, quiet: true)
 }
 
 // The first TLS handshake starts a helper program and loads the trusted certificates, which takes
