@@ -9,7 +9,9 @@ import ./answer { Answer }
 import ./busy { is_busy }
 import ./interrupt { FirstSignal, Gate, Interrupt }
 import ./ledger { Ledger, Request }
+import ./run_clock { ends_on_time, is_current, next_wait, since, start_clock }
 import ./service { Service, new_pool }
+import ./shared_ledger { SharedLedger }
 
 const shortest_pause = 10ms
 const longest_pause = 500ms
@@ -17,24 +19,8 @@ const longest_pause = 500ms
 // Programs such as `timeout` deliver one interrupt twice, which mustn't count as a second one.
 const echo_time = 200ms
 
-// A warm-up only lasts a second, after which TLS checks its trusted certificates again.
-const warm_up_lead = 100ms
-
 const stopping = tasks.Notify.new()
 const settled = tasks.Notify.new()
-
-shared port SharedLedger = Ledger {
-  next,
-  may_send,
-  note_busy,
-  note_failure,
-  note_too_large,
-  settle,
-  stop,
-  is_stopped,
-  has_room,
-  snapshot,
-}
 
 // Returns the ledger once every request has its outcome, and the first signal, if one came.
 pub fn run(
@@ -62,28 +48,6 @@ pub fn run(
       (_, signal) = tasks.race(() => send_all(service, start), () => watch(signals, grace, start))
       (SharedLedger.snapshot(), signal)
     }
-  }
-}
-
-// Warms up shortly before the first request, and returns the start of the run's clock. That stands
-// still meanwhile, so the driver's own start-up is in no response time.
-fn start_clock(service: Service, first_due: Duration, signals: SignalQueue) -> MonotonicTime {
-  claim Service.warm_up returned _
-  claim after Service.warm_up returned _ { Clock.monotonic called and since never called }
-  claim last since returned elapsed
-    and last Clock.monotonic returned now
-    and result == now - elapsed
-
-  began = Clock.monotonic()
-  loop {
-    elapsed = since(began)
-    time_left = first_due - warm_up_lead - elapsed
-    if time_left <= 0s or interrupt.has_come() {
-      service.warm_up()
-      return Clock.monotonic() - elapsed
-    }
-
-    _ = tasks.limit_waits(next_wait(time_left), () => interrupt.wait_for_first(signals))
   }
 }
 
@@ -135,28 +99,6 @@ fn send_all(service: Service, start: MonotonicTime) {
     work: request => carry_out(service, request, start),
   )
 }
-
-fn since(start: MonotonicTime) -> Duration {
-  claim last Clock.monotonic returned reading and result == reading - start
-
-  Clock.monotonic() - start
-}
-
-// Whether `now` is this task's latest reading of the run's clock.
-spec fn is_current(now: Duration, start: MonotonicTime) -> Bool { last since(start) returned now }
-
-// The system may end a wait late by a share of its length, which on Linux is up to 0.5%. So one
-// that's over a second has to leave room for that before the time that it's waiting for.
-spec fn ends_on_time(wait: Duration, time_left: Duration) -> Bool {
-  wait <= time_left and (wait <= 1s or wait + wait / 20 <= time_left)
-}
-
-// A long wait is made in ever shorter steps, so even a year's takes fewer than ten.
-fn next_wait(time_left: Duration) -> Duration {
-  if time_left <= 1s { time_left } else { time_left - time_left / 10 }
-}
-
-expect next_wait(1s) == 1s and next_wait(2m) == 108s
 
 fn next_request(start: MonotonicTime) -> tasks.Next<Request> {
   claim before SharedLedger.next(now) { is_current(now, start) }

@@ -1,0 +1,15 @@
+// The one ledger of a run, which all of the driver's tasks share.
+import ./ledger { Ledger }
+
+pub shared port SharedLedger = Ledger {
+  next,
+  may_send,
+  note_busy,
+  note_failure,
+  note_too_large,
+  settle,
+  stop,
+  is_stopped,
+  has_room,
+  snapshot,
+}
