@@ -7,28 +7,27 @@ import unix { SignalKind }
 import web { Http }
 import ./answer { Answer }
 import ./busy { is_busy }
-import ./interrupt { FirstSignal, Gate, Interrupt }
-import ./ledger { Ledger, Request }
+import ./gate { Gate }
+import ./interrupt { FirstSignal, Interrupt }
+import ./ledger { Cap, Ledger, Request }
 import ./run_clock { ends_on_time, is_current, next_wait, since, start_clock }
 import ./service { Service, new_pool }
 import ./shared_ledger { SharedLedger }
+import ./stop { is_stopping, stopped, wait_unless_stopped, wake_if_stopped, watch }
 
 const shortest_pause = 10ms
 const longest_pause = 500ms
 
-// Programs such as `timeout` deliver one interrupt twice, which mustn't count as a second one.
-const echo_time = 200ms
-
-const stopping = tasks.Notify.new()
 const settled = tasks.Notify.new()
 
-// Returns the ledger once every request has its outcome, and the first signal, if one came.
+// Returns once every request has its outcome in the shared ledger, with the first signal, if one
+// came.
 pub fn run(
   service: Service,
-  take ledger: Ledger,
-  signals: SignalQueue,
+  max_in_flight: Cap,
   grace: Duration,
-) -> (Ledger, SignalKind?) {
+  signals: SignalQueue,
+) -> SignalKind? {
   // There's no way around the claims of these functions.
   claim never uses Service.attempt except [send_until_answered]
   claim never uses send_until_answered except [send_while_busy]
@@ -38,54 +37,18 @@ pub fn run(
   claim never uses SharedLedger.note_too_large except [send_until_answered]
   claim never uses SharedLedger.next except [next_request]
   claim never uses SharedLedger.stop except [watch, Ledger.stop_if_failed]
+
+  with Interrupt = FirstSignal.new(), Net = Gate { signals }, Http = new_pool(max_in_flight) {
+    send_and_watch(service, grace, signals)
+  }
+}
+
+fn send_and_watch(service: Service, grace: Duration, signals: SignalQueue) -> SignalKind? {
   claim before send_all(_, from) { start_clock returned from }
 
-  first_due = ledger.timetable.due_at(0)
-  pool = new_pool(ledger.max_in_flight)
-  with SharedLedger = take ledger, Interrupt = FirstSignal.new() {
-    with Net = Gate { signals }, Http = take pool {
-      start = start_clock(service, first_due, signals)
-      (_, signal) = tasks.race(() => send_all(service, start), () => watch(signals, grace, start))
-      (SharedLedger.snapshot(), signal)
-    }
-  }
-}
-
-// Stops the run at the first signal, unless it has stopped early. It returns after the grace period
-// or a further signal, which cancels the requests that are still in flight.
-fn watch(signals: SignalQueue, grace: Duration, start: MonotonicTime) -> SignalKind? {
-  // The time is read once the signal has come.
-  claim before SharedLedger.stop(now) {
-    is_current(now, start) and after interrupt.wait_for_first(_) returned _ { since called }
-  }
-
-  claim if wait_after_early_stop called {
-    wait_after_early_stop returned result and SharedLedger.stop never called
-  } else {
-    (result is not none) == SharedLedger.stop called
-  }
-
-  while not (interrupt.has_come() or SharedLedger.is_stopped() or tasks.is_canceled()) {
-    _ = tasks.cancel_on_wake(stopping, () => interrupt.wait_for_first(signals))
-  }
-
-  if SharedLedger.is_stopped() { return wait_after_early_stop(signals, grace) }
-
-  signal = try Interrupt.signal()
-  stopped_at = since(start)
-  SharedLedger.stop(stopped_at)
-  stopping.wake_all()
-
-  _ = tasks.limit_waits(grace, () => {
-    while signals.next() is not none and since(start) - stopped_at < echo_time {}
-  })
-
+  start = start_clock(service, SharedLedger.first_due(), signals)
+  (_, signal) = tasks.race(() => send_all(service, start), () => watch(signals, grace, start))
   signal
-}
-
-// The first signal ends this wait, however soon it comes, since it can't be an echo.
-fn wait_after_early_stop(signals: SignalQueue, grace: Duration) -> SignalKind? {
-  tasks.limit_waits(grace, () => interrupt.wait_for_first(signals))
 }
 
 fn send_all(service: Service, start: MonotonicTime) {
@@ -116,18 +79,18 @@ fn next_request(start: MonotonicTime) -> tasks.Next<Request> {
   claim if result is :ok(request) {
     last SharedLedger.next returned :send(request)
   } else {
-    last SharedLedger.next returned :finished and announce_any_stop called
+    last SharedLedger.next returned :finished and wake_if_stopped called
   }
 
   loop {
     match SharedLedger.next(since(start)) {
       :send(request) => return :ok(request)
       :wait_until(due) => {
-        _ = tasks.cancel_on_wake(stopping, () => Timer.sleep(next_wait(due - since(start))))
+        _ = tasks.cancel_on_wake(stopped, () => Timer.sleep(next_wait(due - since(start))))
       }
       :wait_for_room => _ = settled.wait_until(forever, () => SharedLedger.has_room())
       :finished => {
-        announce_any_stop()
+        wake_if_stopped()
         return :done
       }
     }
@@ -137,7 +100,7 @@ fn next_request(start: MonotonicTime) -> tasks.Next<Request> {
 // Only this task settles the request, so its response and its deadline can't both be counted.
 fn carry_out(service: Service, request: Request, start: MonotonicTime) {
   claim SharedLedger.settle.calls.size == 1
-  claim after SharedLedger.settle(_, _, _) returned _ { announce_any_stop called }
+  claim after SharedLedger.settle(_, _, _) returned _ { wake_if_stopped called }
   claim before SharedLedger.settle(number, _, _) { number == request.number }
   claim before send_while_busy(_, sent, from) { sent == request and from == start }
   claim send_while_busy.calls.size == 1
@@ -157,18 +120,7 @@ fn carry_out(service: Service, request: Request, start: MonotonicTime) {
   final = tasks.limit_waits(time_left, () => send_while_busy(service, request, start))
   SharedLedger.settle(request.number, final, since(start))
   settled.wake_all()
-  announce_any_stop()
-}
-
-// The ledger stops itself at the outcome that fails a slice. This has to follow before any wait, or
-// a request that was still connecting could be sent.
-fn announce_any_stop() {
-  claim SharedLedger.is_stopped returned false or Interrupt.note_stop called
-
-  if SharedLedger.is_stopped() {
-    Interrupt.note_stop()
-    stopping.wake_all()
-  }
+  wake_if_stopped()
 }
 
 // With no final answer, any that came were busy ones that left a retry to be made.
@@ -318,7 +270,7 @@ fn send_until_answered(service: Service, request: Request, start: MonotonicTime)
         return none
       }
       // An attempt that we cut short, or may have held back, says nothing about the connection.
-      :failed(reason) => if not (tasks.is_canceled() or Interrupt.is_stopping()) {
+      :failed(reason) => if not (tasks.is_canceled() or is_stopping()) {
         SharedLedger.note_failure(reason)
       }
     }
@@ -335,10 +287,6 @@ fn sit_out(request: Request, start: MonotonicTime) {
   while SharedLedger.may_send(request, since(start)) {
     wait_unless_stopped(request.expires - since(start))
   }
-}
-
-fn wait_unless_stopped(pause: Duration) {
-  _ = stopping.wait_until(pause, () => SharedLedger.is_stopped())
 }
 
 // Pauses double, so that retries don't swamp a service that's down. They shrink again near the

@@ -1,9 +1,11 @@
-// Reads the URL and the timetable that the command line names, or says why one is refused.
+// Turns the command line into a service and a ledger, or says why the URL or timetable is refused.
 import cli
 import io
 import settings
+import ./ledger { Ledger }
+import ./options { Options }
 import ./service { Service }
-import ./timetable { Timetable }
+import ./timetable { Timetable, max_slices }
 import ./timetable_file
 
 pub data BadInput { message: LogLine }
@@ -26,7 +28,32 @@ fn why_refused(address: Str) -> LogLine {
   "expected an http or https URL, such as http://localhost:8080/"
 }
 
-pub fn read_timetable(file: cli.FileOrDash) -> Timetable {
+// Returns a fresh ledger, with the timetable and the options that were given.
+pub fn new_ledger(options: Options) -> Ledger {
+  claim if succeeds {
+    any read_timetable(_) returned given { identical(result.timetable, given) }
+      and result.due == 0
+      and result.busy.is_empty()
+      and result.broken_off.is_empty()
+      and result.max_in_flight == options.max_in_flight
+      and result.deadline == options.deadline
+      and result.retries == (options.retry_busy else 0)
+      and result.slices?.slicing == options.slicing()
+  }
+
+  plan = read_timetable(options.timetable)
+  Ledger.new(
+    plan,
+    options.max_in_flight,
+    options.deadline,
+    options.slicing(),
+    retries: options.retry_busy else 0,
+  ) catch _ {
+    fail BadInput { message: "the timetable would have more than {max_slices} slices" }
+  }
+}
+
+fn read_timetable(file: cli.FileOrDash) -> Timetable {
   bytes = io.reader_or_stdin(file.path()).read_all() catch e { fail BadInput { message: "{e}" } }
   parsed = timetable_file.parse(bytes.utf8_lossy()) catch bad {
     fail BadInput { message: "line {bad.number} of the timetable: {bad.problem.message}" }

@@ -1,5 +1,4 @@
-// Notices the first signal, and lets nothing be written to the network after it or an early stop.
-import net { Conn, Net }
+// Notices the first signal, and keeps it.
 import sockets { SignalQueue }
 import tasks
 import unix { SignalKind }
@@ -7,9 +6,9 @@ import unix { SignalKind }
 const noticed = tasks.Notify.new()
 
 // Either `wait_for_first` or a `Gate` may be the one that takes the signal from the queue.
-pub shared port Interrupt = FirstSignal { keep, signal, note_stop, is_stopping }
+pub shared port Interrupt = FirstSignal { keep, signal }
 
-pub type FirstSignal { kept: SignalKind? = none, has_stopped: Bool = false }
+pub type FirstSignal { kept: SignalKind? = none }
 
 pub fn FirstSignal.new() -> FirstSignal { FirstSignal {} }
 
@@ -19,11 +18,6 @@ fn FirstSignal.keep(edit self, signal: SignalKind) {
   @kept = @kept else signal
   noticed.wake_all()
 }
-
-// A run that stops early has no signal to show for it.
-fn FirstSignal.note_stop(edit self) { @has_stopped = true }
-
-fn FirstSignal.is_stopping(self) -> Bool { @kept is not none or @has_stopped }
 
 pub fn has_come() -> Bool { Interrupt.signal() is not none }
 
@@ -36,48 +30,4 @@ pub fn wait_for_first(signals: SignalQueue) -> SignalKind? {
   }
 
   Interrupt.signal()
-}
-
-// Goes between the HTTP client and the network. The client connects and sends in one call, so this
-// is the only place to hold back a request that was still connecting.
-pub data Gate { signals: read SignalQueue }
-
-// A busy driver, or one that has just been resumed, can get here before `wait_for_first` has had a
-// turn. So this looks in the queue itself.
-fn Gate.is_shut(self) -> Bool {
-  claim last Interrupt.is_stopping returned result
-
-  if not has_come() and @signals.next(wait: 0s) is some(signal) { Interrupt.keep(signal) }
-  Interrupt.is_stopping()
-}
-
-pub Gate is Net {
-  fn write(self, c: Conn, bytes: [u8]) -> Net.write {
-    claim before Net.write(_, _) { last Gate.is_shut returned false }
-
-    if @is_shut() { :canceled } else { Net.write(c, bytes) }
-  }
-
-  fn write_pieces(self, c: Conn, pieces: [[u8]]) -> Net.write_pieces {
-    claim before Net.write_pieces(_, _) { last Gate.is_shut returned false }
-
-    if @is_shut() { :canceled } else { Net.write_pieces(c, pieces) }
-  }
-
-  fn write_counted(self, c: Conn, bytes: [u8], idle: Duration) -> Net.write_counted {
-    claim before Net.write_counted(_, _, _) { last Gate.is_shut returned false }
-
-    if @is_shut() { :canceled } else { Net.write_counted(c, bytes, idle) }
-  }
-
-  // This one may not wait, so it can't look in the queue.
-  fn write_some(self, c: Conn, bytes: [u8]) -> Net.write_some {
-    claim before Net.write_some(_, _) { last Interrupt.is_stopping returned false }
-
-    if Interrupt.is_stopping() { :closed } else { Net.write_some(c, bytes) }
-  }
-
-  forward listen, listen_as, accept, connect, connect_public, read, read_some, peek, wait_for_any
-  forward wait_for_close, bytes_written, unacked_bytes, peer_key, cancel_on_close, shutdown
-  forward cancel_holder, close, reset_on_close, is_open, keep_open, attach_to_task
 }

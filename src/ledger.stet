@@ -109,6 +109,7 @@ pub fn Ledger.new(
   Ledger { timetable, max_in_flight, deadline, retries, slices: sliced }
 }
 
+pub fn Ledger.first_due(self) -> Duration { @timetable.due_at(0) }
 pub fn Ledger.is_stopped(self) -> Bool { @stopped_at is not none }
 pub fn Ledger.has_failed(self) -> Bool { @slices?.has_failed else false }
 pub fn Ledger.has_room(self) -> Bool { @in_flight.size < @max_in_flight }
@@ -436,7 +437,7 @@ spec fn Ledger.responses_with(self, status: u16) -> Int { @statuses.get(status) 
 spec fn Ledger.busy_with(self, status: u16) -> Int { @busy.get(status) else 0 }
 spec fn Ledger.broken_off_with(self, status: u16) -> Int { @broken_off.get(status) else 0 }
 
-// A port owns its value, so this is how the driver gets the ledger back.
+// A port owns its value, so this is how the report gets the ledger back.
 pub fn Ledger.snapshot(self) -> Ledger {
   claim identical(result, self)
 

@@ -6,12 +6,12 @@ import io
 import sockets { SignalQueue }
 import unix { SignalKind }
 import ./driver
-import ./input { BadInput, find_service, read_timetable }
+import ./input { find_service, new_ledger }
 import ./ledger { Ledger }
 import ./options { Options }
 import ./output { write_output }
 import ./service { Service }
-import ./timetable { max_slices }
+import ./shared_ledger { SharedLedger }
 
 // Nothing is sent but the driver's attempts. The warm-up stays within this process and its helper.
 claim never uses network except [Service.attempt, Service.warm_up]
@@ -44,48 +44,42 @@ fn finish(ledger: Ledger, signal: SignalKind?, as_csv: Bool, signals: SignalQueu
   if ledger.has_failed() { 3 } else { 0 }
 }
 
-fn run(options: Options) -> u8 {
-  // The driver gets a fresh ledger, with the timetable and the options that were given.
-  claim before driver.run(_, ledger, _, grace) {
-    any read_timetable(_) returned given { identical(ledger.timetable, given) }
-      and ledger.due == 0
-      and ledger.busy.is_empty()
-      and ledger.broken_off.is_empty()
-      and ledger.max_in_flight == options.max_in_flight
-      and ledger.deadline == options.deadline
-      and ledger.retries == (options.retry_busy else 0)
-      and ledger.slices?.slicing == options.slicing()
-      and grace == options.grace
+// This is apart from `run` because the prover can't follow a ledger into or out of the `with` that
+// provides it to the gate.
+fn drive_and_finish(service: Service, options: Options, signals: SignalQueue) -> u8 {
+  claim before driver.run(_, cap, grace, _) {
+    cap == options.max_in_flight and grace == options.grace
   }
 
   // What's written is the report of that run, and an interrupt can't end the program before it.
   claim before finish(reported, signal, as_csv, _) {
     as_csv == options.csv
-      and any driver.run returned ran { identical(ran.0, reported) and ran.1 == signal }
+      and driver.run returned signal
+      and after driver.run returned _ { SharedLedger.snapshot called }
+      and last SharedLedger.snapshot returned ended
+      and identical(ended, reported)
   }
 
+  claim finish called
+
+  first_signal = driver.run(service, options.max_in_flight, options.grace, signals)
+  finish(SharedLedger.snapshot(), first_signal, options.csv, signals)
+}
+
+fn run(options: Options) -> u8 {
+  claim never uses SharedLedger except [driver.run, SharedLedger.snapshot]
+  claim never uses driver.run except [drive_and_finish]
   claim never uses write_output except [finish]
   claim never uses Signals.exit_with_signal except [finish]
-  claim not driver.run called or finish called
 
   service = find_service(options.url)
-  plan = read_timetable(options.timetable)
-  ledger = Ledger.new(
-    plan,
-    options.max_in_flight,
-    options.deadline,
-    options.slicing(),
-    retries: options.retry_busy else 0,
-  ) catch _ {
-    fail BadInput { message: "the timetable would have more than {max_slices} slices" }
+  with SharedLedger = new_ledger(options) {
+    // Signals are caught until the report is out, so that a late one can't lose it. Under nohup, a
+    // hangup never reaches this queue.
+    sockets.receive_signals([:int, :term, :hup], signals => {
+      drive_and_finish(service, options, signals)
+    })
   }
-
-  // Signals are caught until the report is out, so that a late one can't lose it. Under nohup, a
-  // hangup never reaches this queue.
-  sockets.receive_signals([:int, :term, :hup], signals => {
-    (ended, signal) = driver.run(service, ledger, signals, options.grace)
-    finish(ended, signal, options.csv, signals)
-  })
 }
 
 fn main() -> u8 {

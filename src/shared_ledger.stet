@@ -2,6 +2,7 @@
 import ./ledger { Ledger }
 
 pub shared port SharedLedger = Ledger {
+  first_due,
   next,
   may_send,
   note_busy,
