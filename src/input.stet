@@ -33,8 +33,7 @@ pub fn new_ledger(options: Options) -> Ledger {
   claim if succeeds {
     any read_timetable(_) returned given { identical(result.timetable, given) }
       and result.due == 0
-      and result.busy.is_empty()
-      and result.broken_off.is_empty()
+      and result.responses.is_empty()
       and result.max_in_flight == options.max_in_flight
       and result.deadline == options.deadline
       and result.retries == (options.retry_busy else 0)

@@ -3,6 +3,7 @@
 import ./answer { Answer }
 import ./busy { is_busy }
 import ./latencies { Latencies }
+import ./responses { Responses }
 import ./slice { Miss }
 import ./slices { Slices, Slicing, count_below }
 import ./timetable { Period, Timetable, due_from_its_time, due_never_falls }
@@ -38,13 +39,10 @@ pub type Ledger {
   pub readonly stopped_early: Bool = false,  // by a slice that failed, and not by an interrupt
 
   pub readonly latencies: Latencies = Latencies.new(),
-  pub readonly statuses: Map<u16, Int> = Map(),
-  pub readonly busy: Map<u16, Int> = Map(),        // busy responses that completed nothing
-  pub readonly broken_off: Map<u16, Int> = Map(),  // those among `statuses` that weren't whole
-  pub readonly too_large: Map<u16, Int> = Map(),   // responses that weren't read, by their status
-  pub readonly failures: Map<Text, Int> = Map(),   // failed attempts, by their reason
-  pub readonly worst_lag: Elapsed = 0s,            // the latest that the driver got to a request
-  pub readonly slices: Slices?,                    // the same outcomes, by when they were due
+  pub readonly responses: Responses = Responses {},
+  pub readonly failures: Map<Text, Int> = Map(),  // failed attempts, by their reason
+  pub readonly worst_lag: Elapsed = 0s,           // the latest that the driver got to a request
+  pub readonly slices: Slices?,                   // the same outcomes, by when they were due
 }
   claim @due == @completed + @dropped + @expired + @canceled + @in_flight.size
   claim @canceled == 0 or @is_stopped()
@@ -52,7 +50,7 @@ pub type Ledger {
   claim every number, _ in @in_flight { 0 <= number < @due }
   claim @in_flight.size <= @max_in_flight
   claim @latencies.size == @completed and @latencies.slowest <= @deadline
-  claim @statuses.values().sum() == @completed
+  claim @responses.completed.total() == @completed
   claim not @stopped_early or @is_stopped()
 
   // The slices add up to the whole run.
@@ -99,8 +97,7 @@ pub fn Ledger.new(
       and result.slices?.slicing == slicing
       and not result.has_failed()
       and result.due == 0
-      and result.busy.is_empty()
-      and result.broken_off.is_empty()
+      and result.responses.is_empty()
       and result.stopped_at is none
       and result.worst_lag == 0s
   }
@@ -153,8 +150,7 @@ pub fn Ledger.next(edit self, now: Elapsed) -> Step {
 
   claim (old self).is_stopped() or @expired == old @expired + (old self).overdue_unsent(now)
   claim @completed == old @completed and (@canceled == old @canceled or @stopped_early)
-  claim identical(@statuses, old @statuses) and identical(@latencies, old @latencies)
-  claim identical(@busy, old @busy) and identical(@broken_off, old @broken_off)
+  claim identical(@responses, old @responses) and identical(@latencies, old @latencies)
   claim @has_same_slice_times(old self)
 
   // The worst lag is kept, and no request is sent later than it says.
@@ -195,8 +191,7 @@ pub fn Ledger.stop(edit self, now: Elapsed) {
   claim @expired == old @expired + (old self).overdue_unsent(now)
   claim @completed == old @completed and @dropped == old @dropped
   claim identical(@in_flight, old @in_flight)
-  claim identical(@statuses, old @statuses) and identical(@latencies, old @latencies)
-  claim identical(@busy, old @busy) and identical(@broken_off, old @broken_off)
+  claim identical(@responses, old @responses) and identical(@latencies, old @latencies)
   claim @worst_lag == max(old @worst_lag, (old self).lag(now))
 
   proof due_never_falls(@timetable, now - @deadline, now)
@@ -314,23 +309,20 @@ pub fn Ledger.note_failure(edit self, reason: Str) {
 
 // This isn't an outcome. The request stays in flight, to be sent again.
 pub fn Ledger.note_busy(edit self, status: u16) {
-  claim identical(self, Ledger { ..old self, busy: @busy })
-  claim every code: u16 {
-    @busy_with(code) == (old self).busy_with(code) + if code == status { 1 } else { 0 }
-  }
+  claim identical(self, Ledger { ..old self, responses: @responses })
+  claim identical(@responses, Responses { ..old @responses, busy: @responses.busy })
+  claim @responses.busy.has_added(old @responses.busy, status)
 
-  @busy.get_or_insert(status, 0) += 1
+  @responses.busy.add(status)
 }
 
 // This isn't an outcome. The request stays in flight, as one that's had no response.
 pub fn Ledger.note_too_large(edit self, status: u16) {
-  claim identical(self, Ledger { ..old self, too_large: @too_large })
-  claim every code: u16 {
-    gained = if code == status { 1 } else { 0 }
-    (@too_large.get(code) else 0) == ((old @too_large).get(code) else 0) + gained
-  }
+  claim identical(self, Ledger { ..old self, responses: @responses })
+  claim identical(@responses, Responses { ..old @responses, too_large: @responses.too_large })
+  claim @responses.too_large.has_added(old @responses.too_large, status)
 
-  @too_large.get_or_insert(status, 0) += 1
+  @responses.too_large.add(status)
 }
 
 // Gives a request in flight its one outcome. `response` is its last, if one came. The
@@ -363,23 +355,18 @@ pub fn Ledger.settle(edit self, number: Int, response: Answer?, now: Elapsed) {
 
   // Only a completed request has a time or a status, and its status is the one that it was given.
   claim @completed > old @completed or @latencies.exact == old @latencies.exact
-  claim every code: u16 {
-    gained = if status == code { @completed - old @completed } else { 0 }
-    @responses_with(code) == (old self).responses_with(code) + gained
-  }
+  spec completing = if took <= old @deadline { status } else { none }
+  claim @responses.completed.has_added(old @responses.completed, completing)
 
   // It's counted as broken off just if it was, and completed the request.
-  claim every code: u16 {
-    gained = if status == code and is_broken_off { @completed - old @completed } else { 0 }
-    @broken_off_with(code) == (old self).broken_off_with(code) + gained
-  }
+  claim @responses.broken_off.has_added(
+    old @responses.broken_off,
+    if is_broken_off { completing } else { none },
+  )
 
   // With retries on, a busy response that's too late to complete it is counted with the others.
-  claim every code: u16 {
-    is_other =
-      status == code and code is 429 | 503 and @retries > 0 and @completed == old @completed
-    @busy_with(code) == (old self).busy_with(code) + if is_other { 1 } else { 0 }
-  }
+  spec is_late_busy = status is some(429 | 503) and old @retries > 0 and took > old @deadline
+  claim @responses.busy.has_added(old @responses.busy, if is_late_busy { status } else { none })
 
   // Its slice gets the same time, unless it's an error, and no other slice gets one.
   spec is_timed =
@@ -400,13 +387,13 @@ pub fn Ledger.settle(edit self, number: Int, response: Answer?, now: Elapsed) {
   if response is some(answer) and latency <= @deadline {
     @completed += 1
     @latencies.add(latency)
-    @statuses.get_or_insert(answer.status, 0) += 1
-    if answer.is_broken_off { @broken_off.get_or_insert(answer.status, 0) += 1 }
+    @responses.completed.add(answer.status)
+    if answer.is_broken_off { @responses.broken_off.add(answer.status) }
     if edit @slices is some(sliced) { sliced.count_response(number, answer, latency) }
   } else if latency >= @deadline {
     @expired += 1
     if response?.status is some(code) and is_busy(code) and @retries > 0 {
-      @busy.get_or_insert(code, 0) += 1
+      @responses.busy.add(code)
     }
 
     if edit @slices is some(sliced) { sliced.count_misses(:expired, number, number + 1) }
@@ -432,10 +419,6 @@ spec fn Ledger.expired_by_stop(self, before: Ledger, now: Duration) -> Int {
 spec fn Ledger.canceled_by_stop(self, before: Ledger, now: Duration) -> Int {
   @due - before.due - @expired_by_stop(before, now)
 }
-
-spec fn Ledger.responses_with(self, status: u16) -> Int { @statuses.get(status) else 0 }
-spec fn Ledger.busy_with(self, status: u16) -> Int { @busy.get(status) else 0 }
-spec fn Ledger.broken_off_with(self, status: u16) -> Int { @broken_off.get(status) else 0 }
 
 // A port owns its value, so this is how the report gets the ledger back.
 pub fn Ledger.snapshot(self) -> Ledger {

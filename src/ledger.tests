@@ -17,7 +17,7 @@ test "a request that's sent late is still timed from when it was due" {
   var ledger = ledger_for("1s 1")
   expect ledger.next(300ms) == :send(Request { number: 0, due: 0s, expires: 1s })
   ledger.settle(0, Answer { status: 503 }, 310ms)
-  expect ledger.completed == 1 and ledger.statuses.get(503) == 1
+  expect ledger.completed == 1 and ledger.responses.completed.by_status.get(503) == 1
   expect ledger.latencies.slowest == 310ms and ledger.worst_lag == 300ms
 }
 
@@ -51,7 +51,7 @@ test "a response at its deadline is completed, and one just after it is expired"
   ledger.settle(0, Answer { status: 200 }, if is_late { 1s + 1us } else { 1s })
   expect (ledger.completed, ledger.expired) == if is_late { (0, 1) } else { (1, 0) }
   expect ledger.latencies.size == ledger.completed
-  expect ledger.statuses.get(200) == if is_late { none } else { 1 }
+  expect ledger.responses.completed.by_status.get(200) == if is_late { none } else { 1 }
 }
 
 test "after a long stall, what's past its deadline is expired without being sent" {
@@ -90,7 +90,9 @@ test "a busy response that's noted leaves its request in flight" {
   var ledger = Ledger.new(timetable_file.parse("1s 1"), 1, 1s, retries: 2)
   expect ledger.next(0s) is :send(Request { retries: 2, .. })
   ledger.note_busy(503)
-  expect ledger.busy.get(503) == 1 and ledger.statuses.is_empty() and not ledger.has_room()
+  expect ledger.responses.busy.by_status.get(503) == 1
+    and ledger.responses.completed.is_empty()
+    and not ledger.has_room()
 }
 
 test "with retries on, a last busy response is counted as busy only if it's too late" {
@@ -100,7 +102,7 @@ test "with retries on, a last busy response is counted as busy only if it's too 
   var ledger = Ledger.new(timetable_file.parse("1s 1"), 1, 1s, retries: retries)
   _ = ledger.next(0s)
   ledger.settle(0, Answer { status: u16(status) }, now)
-  expect (ledger.busy.get(u16(status)) else 0) == busy
+  expect (ledger.responses.busy.by_status.get(u16(status)) else 0) == busy
 }
 
 fn sliced_ledger(text: Str, length: Duration, cap: Cap = 100, deadline: Deadline = 1s) -> Ledger {
@@ -149,7 +151,8 @@ test "a response that's broken off is only counted as that if it completes its r
   _ = ledger.next(0s)
   (now, count) = each((1s, 1), (1s + 1us, 0))
   ledger.settle(0, Answer { status: 200, is_broken_off: true }, now)
-  expect (ledger.broken_off.get(200) else 0) == count and ledger.sliced().list[0].errors == count
+  expect (ledger.responses.broken_off.by_status.get(200) else 0) == count
+    and ledger.sliced().list[0].errors == count
   expect ledger.completed == count and ledger.latencies.size == count
 }
 
@@ -251,7 +254,7 @@ test "the counts match a model that follows each request" (events: List<Event>) 
     modeled = Fate.all.map(it => fates.count(fate => fate == it))
     expect modeled[..2] == [40 - ledger.due, ledger.in_flight.size]
     expect modeled[2..] == [ledger.completed, ledger.dropped, ledger.expired, ledger.canceled]
-    expect ledger.worst_lag == worst_lag and ledger.statuses == statuses
+    expect ledger.worst_lag == worst_lag and ledger.responses.completed.by_status == statuses
     if slicing is none { continue }
 
     expect ledger.outcomes_by_slice() == List.filled_by(10, index => {

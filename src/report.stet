@@ -2,6 +2,7 @@
 import unicode
 import ./latencies { Latencies, PerMille, truly_within, well_within }
 import ./ledger { Ledger }
+import ./responses { Responses, StatusCounts }
 import ./slice_report
 import ./time_text { in_milliseconds }
 
@@ -27,13 +28,7 @@ pub fn text(ledger: Ledger) -> Text {
 
   sections.push(outcomes(ledger))
   if ledger.due > 0 { sections.push(response_times(ledger)) }
-  if ledger.completed > 0 { sections.push(by_status("Status", ledger.statuses)) }
-  if not ledger.busy.is_empty() { sections.push(by_status("Busy", ledger.busy)) }
-  if not ledger.broken_off.is_empty() { sections.push(by_status("Broken off", ledger.broken_off)) }
-  if not ledger.too_large.is_empty() {
-    sections.push(by_status("Too large to read", ledger.too_large))
-  }
-
+  sections.extend(status_tables(ledger.responses))
   if not ledger.failures.is_empty() { sections.push(failures(ledger)) }
   if ledger.slices is some(sliced) { sections.push(slice_report.text(sliced)) }
   sections.push("The driver was at most {milliseconds(ledger.worst_lag)} behind the timetable.\n")
@@ -102,9 +97,25 @@ fn percentile_text(latencies: Latencies, share: PerMille, population: Size) -> T
   milliseconds(time)
 }
 
-fn by_status(heading: Str, responses: Map<u16, Int>) -> Text {
+// Returns those that have any rows.
+fn status_tables(responses: Responses) -> List<Text> {
+  tables = [
+    by_status("Status", responses.completed),
+    by_status("Busy", responses.busy),
+    by_status("Broken off", responses.broken_off),
+    by_status("Too large to read", responses.too_large),
+  ]
+
+  tables.filter_map(it => it)
+}
+
+fn by_status(heading: Str, counts: StatusCounts) -> Text? {
+  if counts.is_empty() { return none }
   var rows: List<List<Text>> = [[heading, "responses"]]
-  for status in responses.keys().sorted() { rows.push(["{status}", "{responses[status]}"]) }
+  for status in counts.by_status.keys().sorted() {
+    rows.push(["{status}", "{counts.by_status[status]}"])
+  }
+
   columns(rows)
 }
 
