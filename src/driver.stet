@@ -30,7 +30,7 @@ pub fn run(
   claim never uses retries.send_until_answered except [send_while_busy]
   claim never uses send_while_busy except [carry_out]
   claim never uses SharedLedger.settle except [carry_out]
-  claim never uses SharedLedger.note_busy except [send_while_busy]
+  claim never uses SharedLedger.note_busy except [send_while_busy, Ledger.expire]
   claim never uses SharedLedger.note_too_large except [retries.send_until_answered]
   claim never uses SharedLedger.next except [next_request]
   claim never uses SharedLedger.stop except [watch, Ledger.stop_if_failed]

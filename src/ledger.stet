@@ -2,7 +2,7 @@
 // the time, which counts from the start of the run.
 import ./answer { Answer }
 import ./busy { is_busy }
-import ./latencies { Latencies }
+import ./latencies { Latencies, Latency }
 import ./responses { Responses }
 import ./slice { Miss }
 import ./slices { Slices, Slicing, count_below }
@@ -307,7 +307,8 @@ pub fn Ledger.note_failure(edit self, reason: Str) {
   @failures.increment(reason)
 }
 
-// This isn't an outcome. The request stays in flight, to be sent again.
+// Counts a busy response that completes nothing. This isn't an outcome, so the request stays in
+// flight.
 pub fn Ledger.note_busy(edit self, status: u16) {
   claim identical(self, Ledger { ..old self, responses: @responses })
   claim identical(@responses, Responses { ..old @responses, busy: @responses.busy })
@@ -333,83 +334,123 @@ pub fn Ledger.settle(edit self, number: Int, response: Answer?, now: Elapsed) {
     and (response is not none or now - due >= @deadline or @is_stopped())
 
   spec took = now - (old @in_flight)[number]
-  spec status = response?.status
-  spec is_broken_off = response is some(answer) and answer.is_broken_off
-
-  // If this stops the run, the requests that are due but unsent get their outcomes too.
-  claim @stops_just_if_failed(old self, now)
-  claim if @stopped_at == old @stopped_at {
-    @due == old @due and @worst_lag == old @worst_lag
-  } else {
-    @due == max(old @due, @timetable.due_by(now))
-      and @worst_lag == max(old @worst_lag, (old self).lag(now))
-  }
-
-  claim if status is not none and took <= @deadline {
-    @completed == old @completed + 1 and @latencies.exact == old @latencies.exact + [took.micros()]
+  claim if response is some(answer) and took <= @deadline {
+    @has_outcomes_added(old self, now, completed: 1, expired: 0, canceled: 0)
+      and @has_completion_added(old self, number, answer, took)
   } else if took >= @deadline {
-    @expired == old @expired + @expired_by_stop(old self, now) + 1
+    @has_outcomes_added(old self, now, completed: 0, expired: 1, canceled: 0)
+      and @has_no_completion_added(old self, response)
   } else {
-    @canceled == old @canceled + @canceled_by_stop(old self, now) + 1
+    @has_outcomes_added(old self, now, completed: 0, expired: 0, canceled: 1)
+      and @has_no_completion_added(old self, none)
   }
 
-  // Only a completed request has a time or a status, and its status is the one that it was given.
-  claim @completed > old @completed or @latencies.exact == old @latencies.exact
-  spec completing = if took <= old @deadline { status } else { none }
-  claim @responses.completed.has_added(old @responses.completed, completing)
-
-  // It's counted as broken off just if it was, and completed the request.
-  claim @responses.broken_off.has_added(
-    old @responses.broken_off,
-    if is_broken_off { completing } else { none },
-  )
-
-  // With retries on, a busy response that's too late to complete it is counted with the others.
-  spec is_late_busy = status is some(429 | 503) and old @retries > 0 and took > old @deadline
-  claim @responses.busy.has_added(old @responses.busy, if is_late_busy { status } else { none })
-
-  // Its slice gets the same time, unless it's an error, and no other slice gets one.
-  spec is_timed =
-    status is some(code) and code < 400 and not is_broken_off and took <= old @deadline
-  claim if is_timed {
-    @has_slice_time_added(old self, number, took)
-  } else {
-    @has_same_slice_times(old self)
-  }
-
-  claim @completed >= old @completed and @expired >= old @expired + @expired_by_stop(old self, now)
-  claim @canceled >= old @canceled + @canceled_by_stop(old self, now)
-
-  claim not @in_flight.has(number) and @dropped == old @dropped
+  claim not @in_flight.has(number)
   claim every other, due in old @in_flight { other == number or @in_flight.get(other) == due }
 
-  latency = now - (@in_flight.swap_remove(number) else panic("it's in flight"))
+  // If this stops the run, the requests that are due but unsent get their outcomes too.
+  claim @stops_just_if_failed(old self, now) and @catches_up_just_if_stopped(old self, now)
+
+  latency = now - @in_flight[number]
   if response is some(answer) and latency <= @deadline {
-    @completed += 1
-    @latencies.add(latency)
-    @responses.completed.add(answer.status)
-    if answer.is_broken_off { @responses.broken_off.add(answer.status) }
-    if edit @slices is some(sliced) { sliced.count_response(number, answer, latency) }
+    @complete(number, answer, latency)
   } else if latency >= @deadline {
-    @expired += 1
-    if response?.status is some(code) and is_busy(code) and @retries > 0 {
-      @responses.busy.add(code)
-    }
-
-    if edit @slices is some(sliced) { sliced.count_misses(:expired, number, number + 1) }
+    @expire(number, too_late: response)
   } else {
-    @canceled += 1
-    if edit @slices is some(sliced) { sliced.count_misses(:canceled, number, number + 1) }
-  }
-
-  // This holds before any stop, which leaves the times alone.
-  prove if is_timed {
-    @has_slice_time_added(old self, number, took)
-  } else {
-    @has_same_slice_times(old self)
+    @cancel(number)
   }
 
   _ = @stop_if_failed(now)
+}
+
+fn Ledger.complete(edit self, number: Int, answer: Answer, latency: Latency) {
+  proved require @in_flight.has(number) and latency <= @deadline
+  claim @has_completion_added(old self, number, answer, latency)
+
+  _ = @in_flight.swap_remove(number)
+  @completed += 1
+  @latencies.add(latency)
+  @responses.completed.add(answer.status)
+  if answer.is_broken_off { @responses.broken_off.add(answer.status) }
+  if edit @slices is some(sliced) { sliced.count_response(number, answer, latency) }
+}
+
+fn Ledger.expire(edit self, number: Int, too_late: Answer?) {
+  proved require @in_flight.has(number)
+  claim @has_no_completion_added(old self, too_late)
+
+  // With retries on, every busy response that completes nothing is noted.
+  if too_late is some(answer) and is_busy(answer.status) and @retries > 0 {
+    @note_busy(answer.status)
+  }
+
+  _ = @in_flight.swap_remove(number)
+  @expired += 1
+  if edit @slices is some(sliced) { sliced.count_misses(:expired, number, number + 1) }
+}
+
+fn Ledger.cancel(edit self, number: Int) {
+  proved require @in_flight.has(number) and @is_stopped()
+  claim @has_no_completion_added(old self, none)
+
+  _ = @in_flight.swap_remove(number)
+  @canceled += 1
+  if edit @slices is some(sliced) { sliced.count_misses(:canceled, number, number + 1) }
+}
+
+// These are the only outcomes that were added, apart from those of a stop at `now`.
+spec fn Ledger.has_outcomes_added(
+  self,
+  before: Ledger,
+  now: Duration,
+  completed: Int,
+  expired: Int,
+  canceled: Int,
+) -> Bool {
+  @completed == before.completed + completed
+    and @dropped == before.dropped
+    and @expired == before.expired + expired + @expired_by_stop(before, now)
+    and @canceled == before.canceled + canceled + @canceled_by_stop(before, now)
+}
+
+// The request's time and status are counted once, and it's counted as broken off just if it was.
+// Its slice gets the same time, unless it's an error, and no other slice gets one.
+spec fn Ledger.has_completion_added(
+  self,
+  before: Ledger,
+  number: Int,
+  answer: Answer,
+  took: Duration,
+) -> Bool {
+  broken_off: u16? = if answer.is_broken_off { answer.status } else { none }
+  @latencies.exact == before.latencies.exact + [took.micros()]
+    and @responses.completed.has_added(before.responses.completed, answer.status)
+    and @responses.broken_off.has_added(before.responses.broken_off, broken_off)
+    and @responses.busy.has_added(before.responses.busy, none)
+    and if answer.status < 400 and not answer.is_broken_off {
+      @has_slice_time_added(before, number, took)
+    } else {
+      @has_same_slice_times(before)
+    }
+}
+
+// No time or status is counted, except that with retries on, a late busy response counts as busy.
+spec fn Ledger.has_no_completion_added(self, before: Ledger, too_late: Answer?) -> Bool {
+  busy = if too_late?.status is some(429 | 503) and @retries > 0 { too_late?.status } else { none }
+  @latencies.exact == before.latencies.exact
+    and @responses.completed.has_added(before.responses.completed, none)
+    and @responses.broken_off.has_added(before.responses.broken_off, none)
+    and @responses.busy.has_added(before.responses.busy, busy)
+    and @has_same_slice_times(before)
+}
+
+spec fn Ledger.catches_up_just_if_stopped(self, before: Ledger, now: Duration) -> Bool {
+  if @stopped_at == before.stopped_at {
+    @due == before.due and @worst_lag == before.worst_lag
+  } else {
+    @due == max(before.due, @timetable.due_by(now))
+      and @worst_lag == max(before.worst_lag, before.lag(now))
+  }
 }
 
 spec fn Ledger.expired_by_stop(self, before: Ledger, now: Duration) -> Int {
