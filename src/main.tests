@@ -3,109 +3,53 @@ import sim
 import time
 import unix { SignalKind }
 import server/scenarios {
-  Behavior, CommandResult, FakeResponse, PeerRequest, Peers, peer_address, run_command, set_peer,
-  set_peer_behavior, start_command, wait, HostProcess, main_host, write_file,
+  Behavior, CommandResult, FakeResponse, HostProcess, Peers, main_host, peer_address, run_command,
+  set_peer, set_peer_behavior, start_command, wait, write_file,
 }
 import ./options { Retries }
-
-// A scene's wall clock strays by up to a millisecond, so this uses the same clock as the driver.
-data Arrival { number: Int, at: MonotonicTime }
-
-shared type FakeService {
-  arrivals: List<Arrival> = [],
-  status: Int = 200,
-  exceptions: Map<Int, FakeResponse> = Map(),  // by the request's number
-  // given in turn, before a request's usual response
-  at_first: Map<Int, List<FakeResponse>> = Map(),
+import ./scenes/fake_service {
+  FakeService, HeaderCount, HeaderSize, answer_with_too_much, arrived_at, asking_to_wait,
+  broken_off, came_again_after, gaps, is_about, padding, rounding,
 }
-
-FakeService is Peers {
-  fn respond(edit self, request: PeerRequest) -> FakeResponse {
-    expect request.route == ["GET", "work"] and request.query.get("size") == "2"
-    number = request.header("x-request-number")?.to_int() else panic("every request is numbered")
-    @arrivals.push(Arrival { number, at: Clock.monotonic() })
-    if edit @at_first.get(number) is some(turns) and not turns.is_empty() { return turns.remove(0) }
-    @exceptions.get(number) else FakeResponse { status: @status }
-  }
+import ./scenes/printed {
+  Counts, column, conclusion, count, counts, csv_headings, expect_rows_to_add_up, rows, time_of,
+  too_large,
 }
 
 with Peers = FakeService {}
 
 // The simulator adds no random delays here.
-fn with_service(story: fn()) {
+pub fn with_service(story: fn()) {
   sim.set_max_delay(0ms)
   _ = peer_address("service")
   scenarios.run(main, autostart: false, story)
 }
 
-fn arguments(options: Str) -> Text { "{peer_address("service")}/work?size=2 - {options}" }
+pub fn arguments(options: Str) -> Text { "{peer_address("service")}/work?size=2 - {options}" }
 
 // Runs a timetable to its end, and returns the report.
-fn drive(plan: Str, options: Str = "", exit_code: Int = 0) -> Text {
+pub fn drive(plan: Str, options: Str = "", exit_code: Int = 0) -> Text {
   ended = run_command(arguments(options), input: plan)
   expect ended.exit_code == exit_code and ended.stderr == ""
   ended.stdout
 }
 
 // Like `drive`, but leaves the run going.
-fn begin(plan: Str, options: Str = "") -> HostProcess {
+pub fn begin(plan: Str, options: Str = "") -> HostProcess {
   process = start_command(arguments(options))
   process.type_text(plan)
   process.close_input()
   process
 }
 
-fn report_of(process: HostProcess, exit_code: Int = 0, within: Duration = 1m) -> Text {
+pub fn report_of(process: HostProcess, exit_code: Int = 0, within: Duration = 1m) -> Text {
   expect process.wait_for_exit(within) == exit_code and process.stderr() == ""
   process.stdout()
 }
 
-// Returns the first cell after a label in the report.
-fn cell(printed: Str, label: Str) -> Text {
-  line = printed.lines().first_where(it => it.starts_with("{label} ")) else return "missing"
-  line[label.size..].words().first() else "missing"
-}
-
-data Counts { completed: Int = 0, dropped: Int = 0, expired: Int = 0, canceled: Int = 0 }
-
-fn count(printed: Str, label: Str) -> Int { cell(printed, label).to_int() else panic("no {label}") }
-
-// Returns the rows under a heading, with one space between their cells.
-fn rows(printed: Str, heading: Str) -> List<Text> {
-  section =
-    printed.split_text("\n\n").first_where(it => it.starts_with("{heading} ")) else return []
-  section.lines()[1..].map(row => row.words().list().join(" "))
-}
-
-fn too_large(printed: Str) -> List<Text> { rows(printed, "Too large to read") }
-
-// Adds up the table of statuses.
-fn responses(printed: Str) -> Int {
-  rows(printed, "Status").sum(row => row.words().last()?.to_int() else panic("no count in {row}"))
-}
-
-fn counts(printed: Str) -> Counts {
-  completed = count(printed, "completed")
-  dropped = count(printed, "dropped")
-  expired = count(printed, "expired")
-  canceled = count(printed, "canceled")
-  expect completed + dropped + expired + canceled == count(printed, "all due")
-  expect responses(printed) == completed
-  Counts { completed, dropped, expired, canceled }
-}
-
-fn time_of(printed: Str, label: Str) -> Duration {
-  time.parse_duration("{cell(printed, label)}ms") else panic("no time for {label}")
-}
-
-// A scene rounds waits up to whole milliseconds, in both the driver and the service.
-const rounding = 2ms
-
-fn is_about(measured: Duration, exact: Duration) -> Bool { exact <= measured <= exact + rounding }
-
-fn arrived_at(due: [Duration]) -> Bool {
-  times = Peers.arrivals.map(it => it.at - Peers.arrivals[0].at)
-  times.size == due.size and every i in 0..due.size { is_about(times[i], due[i]) }
+// The test runs once for each. A program that ends by a signal has 128 more than its number.
+pub fn each_interrupt() -> (SignalKind, Int) {
+  each((SignalKind.hup, 129), (SignalKind.int, 130), (SignalKind.term, 143))
 }
 
 test "requests keep to a ramp, however slowly they're answered" with scenarios {
@@ -222,12 +166,6 @@ test "a response is timed to the end of its body, which has to beat the deadline
 }
 
 type Status = Int where 200 <= it <= 599 and it != 204 and it != 304  // Those two have no body.
-type HeaderCount = Int where 0 <= it <= 2000
-type HeaderSize = Int where 1 <= it <= 400
-
-fn padding(count: HeaderCount, size: HeaderSize = 1) -> List<(Text, Text)> {
-  List.filled_by(count, number => ("x-{number}", "y".repeat(size)))
-}
 
 test "no response is timed before its last byte, whatever its status or its headers" (
   status: Status,
@@ -249,12 +187,6 @@ test "no response is timed before its last byte, whatever its status or its head
       expect counts(printed) == Counts { expired: 1 } and too_large(printed) == ["{status} 1"]
     }
   })
-}
-
-// A 503 that announces 20,000,000 bytes, and is in no hurry to send them.
-fn answer_with_too_much() {
-  Peers.status = 503
-  set_peer_behavior("service", Behavior { body: "x".repeat(20_000_000), send_duration: 1000h })
 }
 
 test "a response that's too large keeps its place until its deadline" with scenarios {
@@ -371,11 +303,6 @@ test "whatever the network does, every request is counted once" with scenarios {
     if seen.completed > 0 { expect time_of(printed, "max") <= 150ms }
     expect Set.of(Peers.arrivals.map(it => it.number)).size <= 6 - seen.dropped
   })
-}
-
-// The test runs once for each. A program that ends by a signal has 128 more than its number.
-fn each_interrupt() -> (SignalKind, Int) {
-  each((SignalKind.hup, 129), (SignalKind.int, 130), (SignalKind.term, 143))
 }
 
 test "an interrupt stops new sends, and reports once those in flight are answered" with scenarios {
@@ -691,19 +618,6 @@ test "a slice's length is written like a stage's" with scenarios {
   })
 }
 
-// Returns one column of the table of slices.
-fn column(printed: Str, heading: Str) -> List<Text> {
-  headings = printed.lines().first_where(it => it.starts_with("start ")) else panic("no table")
-  index = headings.words().list().find(heading) else panic("no column for {heading}")
-  rows(printed, "start").map(row => "{row.words().list()[index]}")
-}
-
-// Returns the lines between the table of slices and the report's last line.
-fn conclusion(printed: Str) -> Text {
-  [.., lines, _] = printed.split_text("\n\n").list() else panic("a report has several sections")
-  lines
-}
-
 test "the report says which rate held, and where the service gave way" with scenarios {
   with_service(() => {
     Peers.exceptions[9] = FakeResponse { delay_ms: 500 }
@@ -802,9 +716,6 @@ test "over 10,000 stages are only refused with slices on" with scenarios {
       == refusal("the timetable would have more than 10000 slices")
   })
 }
-
-const csv_headings =
-  "start,rate,due,completed,dropped,expired,canceled,errors,p50,p99,good,verdict\n"
 
 test "--csv prints only the table, and the report goes to standard error" with scenarios {
   with_service(() => {
@@ -956,19 +867,6 @@ test "a signal still ends the program if the run stops early before it's read" w
   })
 }
 
-fn expect_rows_to_add_up(printed: Str) {
-  for (heading, label) in [
-    ("due", "all due"),
-    ("completed", "completed"),
-    ("dropped", "dropped"),
-    ("expired", "expired"),
-    ("canceled", "canceled"),
-  ] {
-    total = column(printed, heading).sum(it => it.to_int() else panic("{it} isn't a count"))
-    expect total == count(printed, label)
-  }
-}
-
 test "an early stop can race due times, responses, deadlines and a signal" with scenarios {
   with_service(() => {
     set_peer("service", :slow(20ms), optional: true)
@@ -988,21 +886,6 @@ test "an early stop can race due times, responses, deadlines and a signal" with 
     expect Peers.arrivals.size <= count(printed, "all due") - counts(printed).dropped
     expect not column(printed, "verdict").has("pass")
   })
-}
-
-fn asking_to_wait(retry_after: Str, status: Int = 503) -> FakeResponse {
-  FakeResponse { status, headers: [("Retry-After", retry_after)] }
-}
-
-// Returns the times between one request's arrivals.
-fn gaps(number: Int) -> List<Duration> {
-  times = Peers.arrivals.filter(it => it.number == number).map(it => it.at)
-  List.filled_by(times.size - 1, i => times[i + 1] - times[i])
-}
-
-fn came_again_after(number: Int, waits: [Duration]) -> Bool {
-  measured = gaps(number)
-  measured.size == waits.size and every i in 0..waits.size { is_about(measured[i], waits[i]) }
 }
 
 test "a busy response is retried after its wait, until no retries are left" with scenarios {
@@ -1187,12 +1070,6 @@ test "only a request's last busy response stops a run early, which ends the wait
     expect counts(printed) == Counts { completed: 1, canceled: 1 }
     expect Peers.arrivals.map(it => it.number) == [0, 1, 1, 1]
   })
-}
-
-// The connection closes after three bytes of its body.
-fn broken_off(response: FakeResponse) -> FakeResponse {
-  promise: List<(Text, Text)> = [("content-length", "1000"), ("connection", "close")]
-  FakeResponse { ..response, headers: response.headers + promise, body: "cut" }
 }
 
 // What the service does with one attempt, and the least wait before the next.
