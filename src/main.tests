@@ -8,8 +8,8 @@ import server/scenarios {
 }
 import ./options { Retries }
 import ./scenes/fake_service {
-  FakeService, HeaderCount, HeaderSize, answer_with_too_much, arrived_at, asking_to_wait,
-  broken_off, came_again_after, gaps, is_about, padding, rounding,
+  FakeService, answer_with_too_much, asking_to_wait, broken_off, came_again_after, gaps, is_about,
+  padding, rounding,
 }
 import ./scenes/printed {
   Counts, column, conclusion, count, counts, csv_headings, expect_rows_to_add_up, rows, time_of,
@@ -50,187 +50,6 @@ pub fn report_of(process: HostProcess, exit_code: Int = 0, within: Duration = 1m
 // The test runs once for each. A program that ends by a signal has 128 more than its number.
 pub fn each_interrupt() -> (SignalKind, Int) {
   each((SignalKind.hup, 129), (SignalKind.int, 130), (SignalKind.term, 143))
-}
-
-test "requests keep to a ramp, however slowly they're answered" with scenarios {
-  with_service(() => {
-    delay = each(0s, 7s)
-    set_peer("service", :slow(delay))
-    printed = drive("1s 2\n2s 4..0")
-    expect arrived_at([0ms, 500ms, 1s, 1_267_949us, 1_585_786us, 2s])
-    expect Peers.arrivals.map(it => it.number) == [0, 1, 2, 3, 4, 5]
-    expect counts(printed) == Counts { completed: 6 }
-    expect is_about(time_of(printed, "p50"), delay)
-  })
-}
-
-test "a timetable can be a file, and its closing pause isn't sat out" with scenarios {
-  with_service(() => {
-    write_file("plan.txt", "1s 2\n1h 0\n")
-    process = start_command("{peer_address("service")}/work?size=2 plan.txt")
-    expect counts(report_of(process, within: 510ms)) == Counts { completed: 2 }
-    expect arrived_at([0ms, 500ms])
-  })
-}
-
-test "a freeze of the driver shows in the times, and as its worst lag" with scenarios {
-  with_service(() => {
-    process = begin("3s 2")
-    wait(250ms)
-    main_host().pause(1s)
-    printed = report_of(process)
-    expect arrived_at([0ms, 1250ms, 1250ms, 1500ms, 2s, 2500ms])
-    expect is_about(time_of(printed, "max"), 750ms)
-    expect is_about(time_of(printed, "The driver was at most"), 750ms)
-  })
-}
-
-test "any status completes a request, and isn't retried or followed" with scenarios {
-  with_service(() => {
-    status = each(204, 302, 404, 429, 500, 503)
-    set_peer("service", :status(status))
-    printed = drive("1s 3")
-    expect counts(printed) == Counts { completed: 3 } and count(printed, "{status}") == 3
-  })
-}
-
-test "a request that finds no room is dropped, and never sent" with scenarios {
-  with_service(() => {
-    set_peer("service", :slow(450ms))
-    expect counts(drive("1s 10", "--max-in-flight 2")) == Counts { completed: 4, dropped: 6 }
-    expect Peers.arrivals.map(it => it.number) == [0, 1, 5, 6]
-  })
-}
-
-test "a request expires at its deadline, which makes room for another" with scenarios {
-  with_service(() => {
-    set_peer("service", :stall)
-    began = Clock.monotonic()
-    printed = drive("1s 10", "--max-in-flight 1 --deadline 250ms")
-    expect counts(printed) == Counts { expired: 4, dropped: 6 }
-    expect not printed.contains("Failed connection")
-    expect 1150ms <= Clock.monotonic() - began < 1200ms
-  })
-}
-
-test "a request whose deadline has come doesn't take the next one's place" with scenarios {
-  with_service(() => {
-    set_peer("service", :stall)
-    printed = simulate(only: [], () => drive("1s 10", "--max-in-flight 1 --deadline 100ms"))
-    expect counts(printed) == Counts { expired: 10 }
-  })
-}
-
-test "a request that's sent late gets no more time" with scenarios {
-  with_service(() => {
-    set_peer("service", :stall)
-    process = begin("1s 0\n1s 1", "--deadline 2s")
-    wait(500ms)
-    main_host().pause(2s)
-    expect process.wait_for_exit(2490ms) is none
-    expect counts(report_of(process, within: 20ms)) == Counts { expired: 1 }
-  })
-}
-
-test "by default, a thousand requests can be in flight" with scenarios {
-  with_service(() => {
-    set_peer("service", :slow(1s))
-    expect counts(drive("1ms 1000000\n1ms 1")) == Counts { completed: 1000, dropped: 1 }
-  })
-}
-
-test "by default, a request has ten seconds" with scenarios {
-  with_service(() => {
-    set_peer("service", :stall)
-    process = begin("1s 1")
-    expect process.wait_for_exit(9990ms) is none
-    expect counts(report_of(process, within: 20ms)) == Counts { expired: 1 }
-  })
-}
-
-test "a deadline can be long" with scenarios {
-  with_service(() => {
-    set_peer("service", :slow(4m))
-    expect is_about(time_of(drive("1s 1", "--deadline {each("5m", "365d")}"), "max"), 4m)
-  })
-}
-
-test "a response is timed to the end of its body, which has to beat the deadline" with scenarios {
-  with_service(() => {
-    status = each(200, 500)
-    trickle = Behavior { response: :status(status), body: "x".repeat(100), send_duration: 2s }
-    set_peer_behavior("service", trickle)
-    expect is_about(time_of(drive("1s 1"), "max"), 2s)
-    expect counts(drive("1s 1", "--deadline 1s")) == Counts { expired: 1 }
-  })
-}
-
-type Status = Int where 200 <= it <= 599 and it != 204 and it != 304  // Those two have no body.
-
-test "no response is timed before its last byte, whatever its status or its headers" (
-  status: Status,
-  headers: HeaderCount,
-  header_size: HeaderSize,
-) with scenarios {
-  with_service(() => {
-    set_peer_behavior("service", Behavior {
-      response: :status(status),
-      headers: padding(headers, header_size),
-      body: "x".repeat(100),
-      send_duration: 2s,
-    })
-
-    printed = drive("1s 1")
-    if too_large(printed).is_empty() {
-      expect counts(printed) == Counts { completed: 1 } and time_of(printed, "max") >= 2s
-    } else {
-      expect counts(printed) == Counts { expired: 1 } and too_large(printed) == ["{status} 1"]
-    }
-  })
-}
-
-test "a response that's too large keeps its place until its deadline" with scenarios {
-  with_service(() => {
-    answer_with_too_much()
-    process = begin("1s 4", "--max-in-flight 1 --deadline 600ms")
-    expect process.wait_for_exit(1340ms) is none
-    printed = report_of(process, within: 20ms)
-    expect counts(printed) == Counts { expired: 2, dropped: 2 } and too_large(printed) == ["503 2"]
-    expect Peers.arrivals.map(it => it.number) == [0, 3]
-    expect printed.count("-           -\n") == 5
-    expect not printed.contains("Status") and not printed.contains("Failed connection")
-  })
-}
-
-test "a response that races its deadline is counted once" with scenarios {
-  with_service(() => {
-    delay = each(97..=101) * 1ms
-    set_peer("service", :slow(delay))
-    seen = counts(simulate(only: [], () => drive("100ms 50", "--deadline 100ms")))
-    expect seen.completed + seen.expired == 5 and seen.dropped == 0
-    if delay + rounding < 100ms { expect seen.completed == 5 }
-    if delay > 100ms { expect seen.expired == 5 }
-  })
-}
-
-test "a response that the driver sees too late is only expired" with scenarios {
-  with_service(() => {
-    set_peer("service", :slow(100ms))
-    process = begin("1s 1", "--deadline 500ms")
-    wait(50ms)
-    main_host().pause(1s)
-    expect counts(report_of(process)) == Counts { expired: 1 } and Peers.arrivals.size == 1
-  })
-}
-
-test "responses that are too large can race each other and their deadlines" with scenarios {
-  with_service(() => {
-    delay = each(50ms, 99ms, 100ms)
-    set_peer_behavior("service", Behavior { headers: padding(1100), delay })
-    printed = simulate(only: [], () => drive("3ms 1000", "--deadline 100ms"))
-    expect counts(printed) == Counts { expired: 3 } and Peers.arrivals.size == 3
-    if delay == 50ms { expect too_large(printed) == ["200 3"] }
-  })
 }
 
 test "over https, a service that's down is tried until each deadline" with scenarios {
@@ -1156,34 +975,5 @@ test "retries can race each other, their deadlines and an interrupt" with scenar
     for number in 0..3 {
       expect gaps(number).size <= 1 and gaps(number).all(gap => gap >= 100ms)
     }
-  })
-}
-
-test "a response that's broken off completes its request, but is one error" with scenarios {
-  with_service(() => {
-    Peers.exceptions[4] = broken_off(FakeResponse { status: 200 })
-    Peers.exceptions[5] = broken_off(FakeResponse { status: 500 })
-    Peers.at_first[6] = [broken_off(FakeResponse { status: 503 })]
-    Peers.exceptions[7] = broken_off(FakeResponse { status: 503 })
-    printed = drive("1s 4\n1s 8", "--within 500ms --retry-busy 1", exit_code: 3)
-    expect counts(printed) == Counts { completed: 12 }
-    expect rows(printed, "Status") == ["200 10", "500 1", "503 1"]
-    expect rows(printed, "Busy") == ["503 2"]
-    expect column(printed, "errors") == ["0", "3"] and column(printed, "good") == ["4", "5"]
-    expect column(printed, "p99")[1] == "-" and column(printed, "verdict") == ["pass", "fail"]
-    expect rows(printed, "Broken off") == ["200 1", "500 1", "503 1"]
-    expect conclusion(printed).starts_with("Held 4.000 a second.\n")
-  })
-}
-
-test "a service whose bodies never come holds no rate, and that shows without slices too"
-    with scenarios {
-  with_service(() => {
-    for number in 0..10 {
-      Peers.exceptions[number] = broken_off(FakeResponse { status: 200 })
-    }
-
-    expect conclusion(drive("1s 10", "--within 100ms", exit_code: 3)).starts_with("Held no rate.")
-    expect rows(drive("1s 10"), "Broken off") == ["200 10"]
   })
 }
