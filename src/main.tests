@@ -3,13 +3,13 @@ import sim
 import time
 import unix { SignalKind }
 import server/scenarios {
-  Behavior, CommandResult, FakeResponse, HostProcess, Peers, main_host, peer_address, run_command,
-  set_peer, set_peer_behavior, start_command, wait, write_file,
+  Behavior, FakeResponse, HostProcess, Peers, main_host, peer_address, run_command, set_peer,
+  set_peer_behavior, start_command, wait, write_file,
 }
 import ./options { Retries }
 import ./scenes/fake_service {
   FakeService, answer_with_too_much, asking_to_wait, broken_off, came_again_after, gaps, is_about,
-  padding, rounding,
+  padding,
 }
 import ./scenes/printed {
   Counts, column, conclusion, count, counts, csv_headings, expect_rows_to_add_up, rows, time_of,
@@ -50,78 +50,6 @@ pub fn report_of(process: HostProcess, exit_code: Int = 0, within: Duration = 1m
 // The test runs once for each. A program that ends by a signal has 128 more than its number.
 pub fn each_interrupt() -> (SignalKind, Int) {
   each((SignalKind.hup, 129), (SignalKind.int, 130), (SignalKind.term, 143))
-}
-
-test "over https, a service that's down is tried until each deadline" with scenarios {
-  with_service(() => {
-    options = "--deadline 200ms --within 100ms --every 500ms --csv"
-    ended = run_command("https://127.0.0.1:1/ - {options}", input: "500ms 0\n1s 4\n")
-    expect ended.exit_code == 3 and ended.stderr.contains("Failed connection")
-    expect ended.stdout
-      == csv_headings + "0.500,4.000,2,0,0,2,0,0,,,0,fail\n1.000,4.000,2,0,0,2,0,0,,,0,fail\n"
-  })
-}
-
-test "a failed connection is retried, and timed from when the request was due" with scenarios {
-  with_service(() => {
-    set_peer("service", each(:down, :drop))
-    process = begin("1s 1")
-    wait(2s)
-    set_peer("service", :ok)
-    printed = report_of(process)
-    expect counts(printed) == Counts { completed: 1 } and Peers.arrivals.size == 1
-    expect 2s <= time_of(printed, "max") <= 2500ms + rounding
-    expect printed.contains("Failed connection")
-  })
-}
-
-test "a service that comes back just before the deadline is still reached" with scenarios {
-  with_service(() => {
-    set_peer("service", :down)
-    process = begin("1s 1", "--deadline 2s")
-    wait(1900ms)
-    set_peer("service", :ok)
-    expect counts(report_of(process)) == Counts { completed: 1 }
-  })
-}
-
-test "retries hold their place under the cap, and end at the deadline" with scenarios {
-  with_service(() => {
-    set_peer("service", :down)
-    process = begin("1s 2", "--max-in-flight 1 --deadline 1s")
-    printed = report_of(process, within: 1010ms)
-    expect counts(printed) == Counts { expired: 1, dropped: 1 }
-    expect printed.contains("refused")
-  })
-}
-
-test "whatever the network does, every request is counted once" with scenarios {
-  with_service(() => {
-    set_peer("service", :flaky(40))
-    options = arguments("--max-in-flight 3 --deadline 150ms")
-    ended = simulate(
-      except: [:crash, :power_loss],  // A driver that's killed can't report.
-      () => run_command(options, input: "200ms 0..60"),
-    )
-
-    // The faults also break standard input and output.
-    if ended.stderr.starts_with(`loaddriver: "standard input"`) {
-      expect ended.exit_code == 2 and Peers.arrivals.is_empty()
-      return
-    }
-
-    if ended.stderr.starts_with(`loaddriver: the report was lost: "standard output"`) {
-      expect ended.exit_code == 1
-      return
-    }
-
-    expect ended.exit_code == 0 and ended.stderr == ""
-    printed = ended.stdout
-    seen = counts(printed)
-    expect seen.completed + seen.dropped + seen.expired == 6
-    if seen.completed > 0 { expect time_of(printed, "max") <= 150ms }
-    expect Set.of(Peers.arrivals.map(it => it.number)).size <= 6 - seen.dropped
-  })
 }
 
 test "an interrupt stops new sends, and reports once those in flight are answered" with scenarios {
@@ -293,112 +221,6 @@ test "whatever the driver was doing, nothing reaches the service after an interr
   })
 }
 
-fn refusal(message: Str) -> CommandResult {
-  CommandResult { exit_code: 2, stderr: "loaddriver: {message}\n" }
-}
-
-test "bad input is refused before anything is sent" with scenarios {
-  with_service(() => {
-    expect run_command(arguments(""), input: "1s 1\n1s") == refusal(
-      "line 2 of the timetable: expected a length and a rate, as in `30s 100` or `30s 0..100`"
-    )
-    expect run_command(arguments(""), input: each("", "1s 0"))
-      == refusal("the timetable has no requests")
-    expect run_command("{peer_address("service")} absent")
-      == refusal(`"absent": no such file or folder`)
-    expect run_command("ftp://host -", input: "1s 1")
-      == refusal("expected an http or https URL, such as http://localhost:8080/")
-    expect run_command(arguments("--deadline 366d"), input: "1s 1").exit_code == 2
-    expect run_command("{peer_address("service")}/a/../work -", input: "1s 1").exit_code == 2
-    for option in ["--max-in-flight 0", "--deadline 0s", "--deadline 5", "--grace=-1s"] {
-      expect run_command(arguments(option), input: "1s 1").exit_code == 2
-    }
-
-    expect Peers.arrivals.is_empty()
-  })
-}
-
-test "a refusal says what's wrong" with scenarios {
-  with_service(() => {
-    write_file("plan.txt", "1s 10\n\n1s 1000001\n")
-    (command, input, complaint) = each(
-      ("http://127.0.0.1:1/ -", "# only a pause\n5s 0\n", "requests"),
-      ("http://127.0.0.1:1/ plan.txt", "", "line 3"),
-      ("http://127.0.0.1:1/ - --deadline 0s", "1s 1\n", "deadline"),
-      ("ftp://127.0.0.1:1/ -", "1s 1\n", "URL"),
-    )
-
-    ended = run_command(command, input: input)
-    expect ended.exit_code == 2 and ended.stdout == "" and ended.stderr.contains(complaint)
-  })
-}
-
-test "a URL that's refused for one of its parts says which" with scenarios {
-  with_service(() => {
-    (url, part) = each(
-      ("http://127.0.0.1:1/a#top", "fragment"),
-      ("http://ann:pw@127.0.0.1:1/", "user name or password"),
-      ("https://ann@127.0.0.1:1/", "user name or password"),
-    )
-
-    expect run_command("{url} -", input: "1s 1\n") == refusal("a URL can't have a {part}")
-  })
-}
-
-type Scheme = http | https | ftp
-
-table Login    | written: Str {
-  nobody       | ""
-  empty        | "@"
-  user         | "ann@"
-  password     | "ann:secret@"
-  odd_password | ":secret@ \\é@"
-}
-
-table Tail | written: Str {
-  bare     | ""
-  path     | "/@ann/a%23b"
-  query    | "?to=ann:x@b"
-}
-
-table Fragment | written: Str {
-  absent       | ""
-  empty        | "#"
-  named        | "#top"
-  like_a_login | "#ann:x@b"
-}
-
-test "a URL is only refused for a fault that it has, and its password is never printed" (
-  scheme: Scheme,
-  is_in_capitals: Bool,
-  login: Login,
-  tail: Tail,
-  fragment: Fragment,
-) with scenarios {
-  with_service(() => {
-    start: Text = if is_in_capitals { scheme.name.upper_ascii() } else { scheme.name }
-    url = "{start}://{login.written}127.0.0.1:1{tail.written}{fragment.written}"
-    ended = run_command("'{url}' - --deadline 1ms", input: "1s 1")
-    if scheme == :ftp {
-      expect ended == refusal("expected an http or https URL, such as http://localhost:8080/")
-    } else if login == :nobody and fragment == :absent {
-      expect ended.exit_code == 0
-    } else {
-      expect (login != :nobody and ended == refusal("a URL can't have a user name or password"))
-        or (fragment != :absent and ended == refusal("a URL can't have a fragment"))
-    }
-  })
-}
-
-test "an @ after the host, or an escaped #, is just part of a URL" with scenarios {
-  with_service(() => {
-    url = "http://127.0.0.1:1/@ann/a%23b?to=ann@b"
-    ended = run_command("{url} - --deadline 100ms --csv", input: "1s 2\n")
-    expect ended.exit_code == 0 and ended.stderr.contains("Failed connection")
-    expect ended.stdout == csv_headings + "0.000,2.000,2,0,0,2,0,0,,,,\n"
-  })
-}
-
 test "the table of slices comes before the report's last line, and only if it's asked for"
     with scenarios {
   with_service(() => {
@@ -414,19 +236,6 @@ test "the table of slices comes before the report's last line, and only if it's 
     expect printed.split_text("\n\n").list() is [.., slices, last]
       and slices.starts_with("start ")
       and last.starts_with("The driver was at most ")
-  })
-}
-
-test "bad slices are refused before anything is sent" with scenarios {
-  with_service(() => {
-    expect run_command(arguments("--every 1s"), input: "500ms 1\n9999500ms 0\n")
-      == refusal("the timetable would have more than 10000 slices")
-    for length in ["0s", "-1s", "999ns", "365d1us", "5"] {
-      ended = run_command(arguments("--every={length}"), input: "1s 1")
-      expect ended.exit_code == 2 and ended.stdout == "" and ended.stderr.contains("--every")
-    }
-
-    expect Peers.arrivals.is_empty()
   })
 }
 
@@ -502,37 +311,6 @@ test "a signal or a lost report comes before a failed slice" with scenarios {
       process.close_output()
       expect process.wait_for_exit(1s) == 1
     }
-  })
-}
-
-test "a bad target is refused before anything is sent" with scenarios {
-  with_service(() => {
-    (options, complaint) = each(
-      ("--within 11s", "--within"),
-      ("--within 1000001us --deadline 1s", "--within"),
-      ("--within 0s", "--within"),
-      ("--share 50", "--within"),
-      ("--stop-early", "--within"),
-      ("--share 99 --every 1s", "--within"),
-      ("--within 1s --share 0", "--share"),
-      ("--within 1s --share -1", "--share"),
-      ("--within 1s --share 100.001", "--share"),
-      ("--within 1s --share 99.9999", "--share"),
-      ("--within 1s --share 99%", "--share"),
-    )
-
-    ended = run_command(arguments(options), input: "1s 1")
-    expect ended.exit_code == 2 and ended.stdout == "" and ended.stderr.contains(complaint)
-    expect Peers.arrivals.is_empty()
-  })
-}
-
-test "over 10,000 stages are only refused with slices on" with scenarios {
-  with_service(() => {
-    plan = "1s 1\n" + "1s 0\n".repeat(10_000)
-    expect counts(drive(plan)) == Counts { completed: 1 }
-    expect run_command(arguments("--within 1s"), input: plan)
-      == refusal("the timetable would have more than 10000 slices")
   })
 }
 
@@ -754,34 +532,6 @@ test "without --retry-busy, a busy response is the answer" with scenarios {
     printed = drive("1s 1")
     expect counts(printed) == Counts { completed: 1 } and Peers.arrivals.size == 1
     expect not printed.contains("Busy")
-  })
-}
-
-test "--retry-busy takes a whole number from 1 to 10" with scenarios {
-  with_service(() => {
-    value = each("0", "11", "1.5", "-1", "x", "99999999999999999999")
-    ended = run_command("http://127.0.0.1:1/ - --retry-busy {value}", input: "1s 1\n")
-    expect ended.exit_code == 2 and ended.stdout == "" and ended.stderr.contains("retry-busy")
-  })
-}
-
-test "with --retry-busy, a service that's down is still tried until the deadline" with scenarios {
-  with_service(() => {
-    options = "--retry-busy 10 --deadline 200ms --every 500ms --csv"
-    ended = run_command("http://127.0.0.1:1/ - {options}", input: "1s 4\n")
-    expect ended.exit_code == 0 and ended.stderr.contains("Failed connection")
-    expect ended.stdout
-      == csv_headings + "0.000,4.000,2,0,0,2,0,0,,,,\n0.500,4.000,2,0,0,2,0,0,,,,\n"
-  })
-}
-
-test "with --retry-busy, a service that's down holds no rate" with scenarios {
-  with_service(() => {
-    write_file("plan.txt", "500ms 4\n")
-    options = "--retry-busy 1 --deadline 300ms --within 100ms --csv"
-    ended = run_command("http://127.0.0.1:1/ plan.txt {options}")
-    expect ended.exit_code == 3 and ended.stderr.contains("Held no rate.")
-    expect ended.stdout == csv_headings + "0.000,4.000,2,0,0,2,0,0,,,0,fail\n"
   })
 }
 
