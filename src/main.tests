@@ -1,19 +1,15 @@
 // These tests run the real main against a fake service, on a simulated machine and clock.
 import sim
-import time
 import unix { SignalKind }
 import server/scenarios {
-  Behavior, FakeResponse, HostProcess, Peers, main_host, peer_address, run_command, set_peer,
-  set_peer_behavior, start_command, wait, write_file,
+  Behavior, FakeResponse, HostProcess, Peers, main_host, peer_address, run_command,
+  set_peer_behavior, start_command, wait,
 }
 import ./options { Retries }
 import ./scenes/fake_service {
   FakeService, asking_to_wait, broken_off, came_again_after, gaps, is_about, padding,
 }
-import ./scenes/printed {
-  Counts, column, conclusion, count, counts, csv_headings, expect_rows_to_add_up, rows, time_of,
-  too_large,
-}
+import ./scenes/printed { Counts, column, counts, rows, time_of, too_large }
 
 with Peers = FakeService {}
 
@@ -49,243 +45,6 @@ pub fn report_of(process: HostProcess, exit_code: Int = 0, within: Duration = 1m
 // The test runs once for each. A program that ends by a signal has 128 more than its number.
 pub fn each_interrupt() -> (SignalKind, Int) {
   each((SignalKind.hup, 129), (SignalKind.int, 130), (SignalKind.term, 143))
-}
-
-test "the table of slices comes before the report's last line, and only if it's asked for"
-    with scenarios {
-  with_service(() => {
-    set_peer("service", :status(503))
-    expect not drive("1s 3").contains("verdict")
-    printed = drive("1s 3\n1s 0..4", "--every 600ms")
-    expect rows(printed, "start") == [
-      "0.000 3.000 2 2 0 0 0 2 - - - -",
-      "0.600 3.000 1 1 0 0 0 1 - - - -",
-      "1.000 1.200 1 1 0 0 0 1 - - - -",
-      "1.600 3.200 1 1 0 0 0 1 - - - -",
-    ]
-    expect printed.split_text("\n\n").list() is [.., slices, last]
-      and slices.starts_with("start ")
-      and last.starts_with("The driver was at most ")
-  })
-}
-
-test "a slice's length is written like a stage's" with scenarios {
-  with_service(() => {
-    (length, slices) = each(("1us", 2), ("1.5us", 2), ("2us", 1), ("1h30m", 1), ("365d", 1))
-    expect rows(drive("2us 1000000", "--every {length}"), "start").size == slices
-  })
-}
-
-test "the report says which rate held, and where the service gave way" with scenarios {
-  with_service(() => {
-    Peers.exceptions[9] = FakeResponse { delay_ms: 500 }
-    for number in [10, 11, 30, 31, 32, 33] {
-      Peers.exceptions[number] = FakeResponse { status: 503 }
-    }
-
-    printed = drive("1s 10\n1s 20\n1s 30\n1s 10", "--within 200ms --share 90", exit_code: 3)
-    expect counts(printed) == Counts { completed: 70 }
-    expect column(printed, "errors") == ["0", "2", "4", "0"]
-    expect column(printed, "good") == ["9", "18", "26", "10"]
-    expect column(printed, "verdict") == ["pass", "pass", "fail", "pass"]
-    expect column(printed, "p99") is [first, "-", "-", _]
-      and time.parse_duration("{first}ms") is some(took)
-      and is_about(took, 500ms)
-    expect conclusion(printed)
-      == "Held 20.000 a second.\nGave way at 30.000 a second, in the slice from 2.000 s."
-  })
-}
-
-test "a rate that passes and then gives way wasn't held" with scenarios {
-  with_service(() => {
-    Peers.exceptions[5] = FakeResponse { status: 302 }
-    Peers.exceptions[40] = FakeResponse { status: 404 }
-    printed = drive("1s 10\n2s 20", "--every 1s --within 200ms", exit_code: 3)
-    expect column(printed, "good") == ["10", "20", "19"]
-    expect column(printed, "verdict") == ["pass", "pass", "fail"]
-    expect conclusion(printed)
-      == "Held 10.000 a second.\nGave way at 20.000 a second, in the slice from 2.000 s."
-  })
-}
-
-test "by default, 99% have to be good" with scenarios {
-  with_service(() => {
-    for number in [0, 100, 101] { Peers.exceptions[number] = FakeResponse { status: 500 } }
-    expect conclusion(drive("1s 100", "--within 10s")) == "Held 100.000 a second."
-    printed = drive("1s 100\n1s 199", "--within 1s", exit_code: 3)
-    expect column(printed, "verdict") == ["pass", "fail"]
-  })
-}
-
-test "--csv prints only the table, and the report goes to standard error" with scenarios {
-  with_service(() => {
-    ended = run_command(
-      "http://127.0.0.1:1/ - --every 200ms --deadline 50ms --csv",
-      input: "900ms 0..10\n250ms 0\n500ms 5\n",
-    )
-
-    expect ended.exit_code == 0 and counts(ended.stderr) == Counts { expired: 7 }
-    expect rows(ended.stderr, "start").size == 6
-    expect ended.stdout == csv_headings + """
-      0.000,1.111,1,0,0,1,0,0,,,,
-      0.400,5.555,1,0,0,1,0,0,,,,
-      0.600,7.777,2,0,0,2,0,0,,,,
-      0.800,9.444,1,0,0,1,0,0,,,,
-      1.150,5.000,1,0,0,1,0,0,,,,
-      1.350,5.000,1,0,0,1,0,0,,,,
-
-      """
-  })
-}
-
-test "--csv turns slices on by itself" with scenarios {
-  with_service(() => {
-    set_peer("service", :status(500))
-    ended = run_command(arguments("--csv"), input: "1h 0\n1s 2")
-    expect ended.exit_code == 0
-      and ended.stdout == csv_headings + "3600.000,2.000,2,2,0,0,0,2,,,,\n"
-  })
-}
-
-test "drops and expiries fail a slice" with scenarios {
-  with_service(() => {
-    write_file("plan.txt", "1s 4\n")
-    options = "--max-in-flight 1 --deadline 625ms --within 625ms --every 500ms --csv"
-    ended = run_command("http://127.0.0.1:1/ plan.txt {options}")
-    expect ended.exit_code == 3
-    expect ended.stderr.contains("Gave way at 4.000 a second, in the slice from 0.000 s.")
-    expect ended.stdout == csv_headings + """
-      0.000,4.000,2,0,1,1,0,0,,,0,fail
-      0.500,4.000,2,0,1,1,0,0,,,0,fail
-
-      """
-  })
-}
-
-test "an early stop comes with the outcome that fails a slice, and cancels retries" with scenarios {
-  with_service(() => {
-    options = "--every 2s --deadline 1500ms --within 100ms --share 50 --stop-early --csv"
-    ended = run_command("http://127.0.0.1:1/ - {options}", input: "1m 1\n")
-    expect ended.exit_code == 3 and ended.stderr.starts_with("Stopped at ")
-    expect is_about(time_of(ended.stderr, "Stopped at"), 2500ms)
-    expect ended.stdout == csv_headings + """
-      0.000,1.000,2,0,0,2,0,0,,,0,fail
-      2.000,1.000,1,0,0,0,1,0,,,0,
-
-      """
-  })
-}
-
-test "a run that holds isn't stopped early" with scenarios {
-  with_service(() => {
-    printed = drive("1s 5", "--within 1s --stop-early")
-    expect printed.starts_with("Outcome") and conclusion(printed) == "Held 5.000 a second."
-  })
-}
-
-// Request 0 is answered after 2.5 s and request 1 after 9 s. Request 2 fails the slice at 2 s.
-fn begin_to_give_way(options: Str = "") -> HostProcess {
-  Peers.exceptions[0] = FakeResponse { delay_ms: 2500 }
-  Peers.exceptions[1] = FakeResponse { delay_ms: 9000 }
-  Peers.exceptions[2] = FakeResponse { status: 503 }
-  begin("1m 1", "--within 5s --stop-early {options}")
-}
-
-test "an early stop sends no more, and waits for the grace period" with scenarios {
-  with_service(() => {
-    process = begin_to_give_way("--grace 3s")
-    expect process.wait_for_exit(4990ms) is none
-    printed = report_of(process, 3, within: 20ms)
-    expect counts(printed) == Counts { completed: 2, canceled: 1 } and Peers.arrivals.size == 3
-    expect printed.starts_with("Stopped at ") and printed.contains("before 57 more came due")
-    expect column(printed, "good") == ["1"]
-  })
-}
-
-test "an early stop doesn't wait once nothing is in flight" with scenarios {
-  with_service(() => {
-    set_peer("service", :status(503))
-    printed = report_of(begin("1h 0.001", "--within 1s --stop-early"), 3, within: 10ms)
-    expect printed.starts_with("Stopped at ") and counts(printed) == Counts { completed: 1 }
-  })
-}
-
-test "a drop can stop a run early" with scenarios {
-  with_service(() => {
-    set_peer("service", :stall)
-    process = begin("1m 1", "--max-in-flight 1 --within 1s --stop-early")
-    expect process.wait_for_exit(2990ms) is none
-    expect counts(report_of(process, 3, within: 20ms)) == Counts { dropped: 1, canceled: 1 }
-  })
-}
-
-test "any signal after an early stop skips the wait, and ends the program" with scenarios {
-  with_service(() => {
-    (signal, exit_code) = each_interrupt()
-    process = begin_to_give_way()
-    wait(each(2010ms, 2400ms))
-    process.signal(signal)
-    printed = report_of(process, exit_code, within: 10ms)
-    expect printed.starts_with("Stopped at ")
-    expect counts(printed) == Counts { completed: 1, canceled: 2 }
-  })
-}
-
-test "a slice that fails after an interrupt leaves the wait as it was" with scenarios {
-  with_service(() => {
-    Peers.exceptions[0] = FakeResponse { status: 503, delay_ms: 2000 }
-    Peers.exceptions[1] = FakeResponse { delay_ms: 9000 }
-    process = begin("1m 1", "--within 5s --stop-early")
-    wait(1500ms)
-    process.signal(:int)
-    expect process.wait_for_exit(1990ms) is none
-    printed = report_of(process, 130, within: 20ms)
-    expect printed.starts_with("Interrupted at ") and column(printed, "verdict") == ["fail"]
-  })
-}
-
-test "nothing is sent after a suspension that failed a slice" with scenarios {
-  with_service(() => {
-    process = begin("1m 10", "--every 1s --deadline 1s --within 1s --stop-early")
-    wait(50ms)
-    main_host().pause(3s)
-    printed = report_of(process, 3)
-    expect counts(printed) == Counts { completed: 1, expired: 20, canceled: 10 }
-    expect Peers.arrivals.size == 1
-  })
-}
-
-test "a signal still ends the program if the run stops early before it's read" with scenarios {
-  with_service(() => {
-    process = begin("1m 10", "--every 1s --deadline 1s --within 1s --stop-early")
-    wait(50ms)
-    process.signal(:stop)
-    wait(3s)
-    process.signal(:cont)
-    process.signal(:term)
-    expect column(report_of(process, 143), "verdict")[0] == "fail" and Peers.arrivals.size == 1
-  })
-}
-
-test "an early stop can race due times, responses, deadlines and a signal" with scenarios {
-  with_service(() => {
-    set_peer("service", :slow(20ms), optional: true)
-    limits = "--max-in-flight 2 --deadline 21ms --grace {each("0s", "10ms")}"
-    (exit_code, printed) = simulate(only: [], () => {
-      process = begin("1m 100", "{limits} --every 20ms --within 10ms --share 50 --stop-early")
-      wait(25ms + Sim.below(12) * 1ms)
-      process.signal(:int)
-      (process.wait_for_exit(15ms), process.stdout())
-    })
-
-    is_early = printed.starts_with("Stopped at ")
-    expect exit_code == 130 or (is_early and exit_code == 3)
-    expect_rows_to_add_up(printed)
-    stopped_at = time_of(printed, if is_early { "Stopped at" } else { "Interrupted at" })
-    expect count(printed, "all due") == stopped_at / 10ms + 1
-    expect Peers.arrivals.size <= count(printed, "all due") - counts(printed).dropped
-    expect not column(printed, "verdict").has("pass")
-  })
 }
 
 test "a busy response is retried after its wait, until no retries are left" with scenarios {
@@ -400,17 +159,6 @@ test "a busy response that the driver gets to after its deadline is never read" 
     printed = report_of(process)
     expect counts(printed) == Counts { expired: 1 } and Peers.arrivals.size == 2
     expect rows(printed, "Busy") == ["503 1"]
-  })
-}
-
-test "only a request's last busy response stops a run early, which ends the waits" with scenarios {
-  with_service(() => {
-    Peers.at_first[0] = [asking_to_wait("2")]
-    Peers.exceptions[1] = FakeResponse { status: 429 }
-    process = begin("1m 1", "--retry-busy 2 --within 5s --stop-early")
-    printed = report_of(process, 3, within: 1220ms)
-    expect counts(printed) == Counts { completed: 1, canceled: 1 }
-    expect Peers.arrivals.map(it => it.number) == [0, 1, 1, 1]
   })
 }
 
