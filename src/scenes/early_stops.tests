@@ -1,11 +1,9 @@
 // --stop-early.
 import sim
-import server/scenarios { FakeResponse, HostProcess, Peers, main_host, run_command, set_peer, wait }
-import /src/main { begin, drive, each_interrupt, report_of, with_service }
+import server/scenarios { FakeResponse, HostProcess, Peers, main_host, set_peer, wait }
+import /src/main { begin, drive, drive_while_down, each_interrupt, report_of, with_service }
 import ./fake_service { FakeService, asking_to_wait, is_about }
-import ./printed {
-  Counts, column, conclusion, count, counts, csv_headings, expect_rows_to_add_up, time_of,
-}
+import ./printed { Counts, column, conclusion, count, counts, expect_rows_to_add_up, time_of }
 
 with Peers = FakeService {}
 
@@ -26,15 +24,10 @@ test "a run that holds isn't stopped early" with scenarios {
 
 test "an early stop comes with the outcome that fails a slice, and cancels retries" with scenarios {
   with_service(() => {
-    options = "--every 2s --deadline 1500ms --within 100ms --share 50 --stop-early --csv"
-    ended = run_command("http://127.0.0.1:1/ - {options}", input: "1m 1\n")
-    expect ended.exit_code == 3 and ended.stderr.starts_with("Stopped at ")
-    expect is_about(time_of(ended.stderr, "Stopped at"), 2500ms)
-    expect ended.stdout == csv_headings + """
-      0.000,1.000,2,0,0,2,0,0,,,0,fail
-      2.000,1.000,1,0,0,0,1,0,,,0,
-
-      """
+    options = "--every 2s --deadline 1500ms --within 100ms --share 50 --stop-early"
+    rows = ["0.000,1.000,2,0,0,2,0,0,,,0,fail", "2.000,1.000,1,0,0,0,1,0,,,0,"]
+    printed = drive_while_down("1m 1\n", options, rows, 3)
+    expect printed.starts_with("Stopped at ") and is_about(time_of(printed, "Stopped at"), 2500ms)
   })
 }
 

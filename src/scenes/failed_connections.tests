@@ -1,8 +1,8 @@
 // Connections that fail, and a service that's down.
-import server/scenarios { Peers, run_command, set_peer, wait, write_file }
-import /src/main { arguments, begin, report_of, with_service }
+import server/scenarios { Peers, run_command, set_peer, wait }
+import /src/main { arguments, begin, drive_while_down, report_of, with_service }
 import ./fake_service { FakeService, rounding }
-import ./printed { Counts, counts, csv_headings, time_of }
+import ./printed { Counts, counts, time_of }
 
 with Peers = FakeService {}
 
@@ -39,33 +39,29 @@ test "retries hold their place under the cap, and end at the deadline" with scen
   })
 }
 
-test "over https, a service that's down is tried until each deadline" with scenarios {
+test "a service that's down is tried until each deadline, with or without --retry-busy"
+    with scenarios {
   with_service(() => {
-    options = "--deadline 200ms --within 100ms --every 500ms --csv"
-    ended = run_command("https://127.0.0.1:1/ - {options}", input: "500ms 0\n1s 4\n")
-    expect ended.exit_code == 3 and ended.stderr.contains("Failed connection")
-    expect ended.stdout
-      == csv_headings + "0.500,4.000,2,0,0,2,0,0,,,0,fail\n1.000,4.000,2,0,0,2,0,0,,,0,fail\n"
+    options = "--deadline 200ms --every 500ms {each("", "--retry-busy 10")}"
+    rows = ["0.000,4.000,2,0,0,2,0,0,,,,", "0.500,4.000,2,0,0,2,0,0,,,,"]
+    expect drive_while_down("1s 4\n", options, rows).contains("Failed connection")
   })
 }
 
-test "with --retry-busy, a service that's down is still tried until the deadline" with scenarios {
+test "over https, a service that's down is tried until each deadline" with scenarios {
   with_service(() => {
-    options = "--retry-busy 10 --deadline 200ms --every 500ms --csv"
-    ended = run_command("http://127.0.0.1:1/ - {options}", input: "1s 4\n")
-    expect ended.exit_code == 0 and ended.stderr.contains("Failed connection")
-    expect ended.stdout
-      == csv_headings + "0.000,4.000,2,0,0,2,0,0,,,,\n0.500,4.000,2,0,0,2,0,0,,,,\n"
+    options = "--deadline 200ms --within 100ms --every 500ms"
+    rows = ["0.500,4.000,2,0,0,2,0,0,,,0,fail", "1.000,4.000,2,0,0,2,0,0,,,0,fail"]
+    printed = drive_while_down("500ms 0\n1s 4\n", options, rows, 3, url: "https://127.0.0.1:1/")
+    expect printed.contains("Failed connection")
   })
 }
 
 test "with --retry-busy, a service that's down holds no rate" with scenarios {
   with_service(() => {
-    write_file("plan.txt", "500ms 4\n")
-    options = "--retry-busy 1 --deadline 300ms --within 100ms --csv"
-    ended = run_command("http://127.0.0.1:1/ plan.txt {options}")
-    expect ended.exit_code == 3 and ended.stderr.contains("Held no rate.")
-    expect ended.stdout == csv_headings + "0.000,4.000,2,0,0,2,0,0,,,0,fail\n"
+    options = "--retry-busy 1 --deadline 300ms --within 100ms"
+    rows = ["0.000,4.000,2,0,0,2,0,0,,,0,fail"]
+    expect drive_while_down("500ms 4\n", options, rows, 3, in_file: true).contains("Held no rate.")
   })
 }
 

@@ -1,8 +1,8 @@
 // Input that's refused, and input like it that isn't.
 import server/scenarios { CommandResult, Peers, peer_address, run_command, write_file }
-import /src/main { arguments, drive, with_service }
+import /src/main { arguments, drive, drive_while_down, with_service }
 import ./fake_service { FakeService }
-import ./printed { Counts, counts, csv_headings }
+import ./printed { Counts, counts }
 
 with Peers = FakeService {}
 
@@ -106,9 +106,9 @@ test "a URL is only refused for a fault that it has, and its password is never p
 test "an @ after the host, or an escaped #, is just part of a URL" with scenarios {
   with_service(() => {
     url = "http://127.0.0.1:1/@ann/a%23b?to=ann@b"
-    ended = run_command("{url} - --deadline 100ms --csv", input: "1s 2\n")
-    expect ended.exit_code == 0 and ended.stderr.contains("Failed connection")
-    expect ended.stdout == csv_headings + "0.000,2.000,2,0,0,2,0,0,,,,\n"
+    rows = ["0.000,2.000,2,0,0,2,0,0,,,,"]
+    printed = drive_while_down("1s 2\n", "--deadline 100ms", rows, url: url)
+    expect printed.contains("Failed connection")
   })
 }
 

@@ -1,7 +1,7 @@
 // The table of slices, its verdicts, the rate that gave way, and --csv.
 import time
-import server/scenarios { FakeResponse, Peers, run_command, set_peer, write_file }
-import /src/main { arguments, drive, with_service }
+import server/scenarios { FakeResponse, Peers, run_command, set_peer }
+import /src/main { arguments, drive, drive_while_down, with_service }
 import ./fake_service { FakeService, is_about }
 import ./printed { Counts, column, conclusion, counts, csv_headings, rows }
 
@@ -75,37 +75,25 @@ test "by default, 99% have to be good" with scenarios {
 
 test "drops and expiries fail a slice" with scenarios {
   with_service(() => {
-    write_file("plan.txt", "1s 4\n")
-    options = "--max-in-flight 1 --deadline 625ms --within 625ms --every 500ms --csv"
-    ended = run_command("http://127.0.0.1:1/ plan.txt {options}")
-    expect ended.exit_code == 3
-    expect ended.stderr.contains("Gave way at 4.000 a second, in the slice from 0.000 s.")
-    expect ended.stdout == csv_headings + """
-      0.000,4.000,2,0,1,1,0,0,,,0,fail
-      0.500,4.000,2,0,1,1,0,0,,,0,fail
-
-      """
+    options = "--max-in-flight 1 --deadline 625ms --within 625ms --every 500ms"
+    failed = ["0.000,4.000,2,0,1,1,0,0,,,0,fail", "0.500,4.000,2,0,1,1,0,0,,,0,fail"]
+    printed = drive_while_down("1s 4\n", options, failed, 3, in_file: true)
+    expect printed.contains("Gave way at 4.000 a second, in the slice from 0.000 s.")
   })
 }
 
 test "--csv prints only the table, and the report goes to standard error" with scenarios {
   with_service(() => {
-    ended = run_command(
-      "http://127.0.0.1:1/ - --every 200ms --deadline 50ms --csv",
-      input: "900ms 0..10\n250ms 0\n500ms 5\n",
-    )
+    printed = drive_while_down("900ms 0..10\n250ms 0\n500ms 5\n", "--every 200ms --deadline 50ms", [
+      "0.000,1.111,1,0,0,1,0,0,,,,",
+      "0.400,5.555,1,0,0,1,0,0,,,,",
+      "0.600,7.777,2,0,0,2,0,0,,,,",
+      "0.800,9.444,1,0,0,1,0,0,,,,",
+      "1.150,5.000,1,0,0,1,0,0,,,,",
+      "1.350,5.000,1,0,0,1,0,0,,,,",
+    ])
 
-    expect ended.exit_code == 0 and counts(ended.stderr) == Counts { expired: 7 }
-    expect rows(ended.stderr, "start").size == 6
-    expect ended.stdout == csv_headings + """
-      0.000,1.111,1,0,0,1,0,0,,,,
-      0.400,5.555,1,0,0,1,0,0,,,,
-      0.600,7.777,2,0,0,2,0,0,,,,
-      0.800,9.444,1,0,0,1,0,0,,,,
-      1.150,5.000,1,0,0,1,0,0,,,,
-      1.350,5.000,1,0,0,1,0,0,,,,
-
-      """
+    expect counts(printed) == Counts { expired: 7 } and rows(printed, "start").size == 6
   })
 }
 
