@@ -40,6 +40,14 @@ test "a drop can stop a run early" with scenarios {
   })
 }
 
+test "a drop that stops a run early cancels the retries that filled the cap" with scenarios {
+  with_service(() => {
+    options = "--max-in-flight 1 --within 1s --stop-early"
+    printed = drive_while_down("1m 1\n", options, ["0.000,1.000,2,0,1,0,1,0,,,0,fail"], 3)
+    expect printed.contains("before 58 more came due")
+  })
+}
+
 test "only a request's last busy response stops a run early, which ends the waits" with scenarios {
   with_service(() => {
     Peers.at_first[0] = [asking_to_wait("2")]

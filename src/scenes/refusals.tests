@@ -62,6 +62,14 @@ test "a refusal says what's wrong" with scenarios {
       ("http://127.0.0.1:1/ plan.txt", "", "line 3"),
       ("http://127.0.0.1:1/ - --deadline 0s", "1s 1\n", "deadline"),
       ("ftp://127.0.0.1:1/ -", "1s 1\n", "URL"),
+      ("http://127.0.0.1:1/ absent.txt", "", "absent.txt"),
+      ("http://127.0.0.1:1/ - --stop-early", "1s 1\n", "--stop-early needs --within"),
+      ("http://127.0.0.1:1/ - --within 1s --share 100.001", "1s 1\n", "--share"),
+      (
+        "http://127.0.0.1:1/ -",
+        "365d 1\n1us 1\n",
+        "line 2 of the timetable: the timetable lasts more than 365 days",
+      ),
     )
 
     ended = run_command(command, input: input)
