@@ -7,6 +7,7 @@ import time
 
 sys.path.insert(0, os.path.join(os.path.dirname(os.path.abspath(__file__)), "..", "test"))
 from service import Report, Service, service_with_certificate, start, trust_only
+from support.runner import run_tests
 
 
 def a_quick_https_service_holds_its_rate():
@@ -38,5 +39,4 @@ def a_quick_service_holds_its_rate_after_a_long_pause():
 os.environ["PROGRAM"] = os.path.abspath(sys.argv[1])
 with tempfile.TemporaryDirectory() as folder:
     os.chdir(folder)
-    a_quick_https_service_holds_its_rate()
-    a_quick_service_holds_its_rate_after_a_long_pause()
+    run_tests()

@@ -2,9 +2,10 @@
 """Runs the built program with --retry-busy. The limits on time allow for a busy machine."""
 import collections
 from service import Report, Service, chunked, response, start
+from support.runner import run_tests
 
 
-def gaps(service):
+def _gaps(service):
     """Returns the times between each request's arrivals, by its number."""
     times = collections.defaultdict(list)
     for number, at in service.arrivals:
@@ -12,16 +13,16 @@ def gaps(service):
     return {number: [b - a for a, b in zip(seen, seen[1:])] for number, seen in times.items()}
 
 
-def expect_one_retry_each(script, at_least, deadline):
+def _expect_one_retry_each(script, at_least, deadline):
     service = Service(script=script)
     report = Report(start(service.url + "/script-and-hang-up", f"1s {len(script)}",
                           "--retry-busy", "1", "--deadline", deadline))
     assert report.table("Status") == report.table("Busy") == {"503": len(script)}
-    assert all(gap >= at_least for [gap] in gaps(service).values()), gaps(service)
+    assert all(gap >= at_least for [gap] in _gaps(service).values()), _gaps(service)
 
 
 def one_header_of_digits_sets_the_wait():
-    expect_one_retry_each([
+    _expect_one_retry_each([
         response(503, 2, headers=["Retry-After: 1"]),
         response(503, 2, headers=["RETRY-AFTER:\t 01 \t"]),
         b"HTTP/1.1 503 X\r\nretry-after: 1\r\ntransfer-encoding: chunked\r\n\r\n0\r\n\r\n",
@@ -31,7 +32,7 @@ def one_header_of_digits_sets_the_wait():
 
 def any_other_busy_response_waits_100_ms():
     # If one of these were taken at its word, it would come back too soon, or expire.
-    expect_one_retry_each([script for seconds in [b"0", b"60"] for script in [
+    _expect_one_retry_each([script for seconds in [b"0", b"60"] for script in [
         b"HTTP/1.1 503 X\r\nretry-after: %s\r\n%s" % (seconds, rest) for rest in [
             b"content-length: 99\r\n\r\nhalf",
             b"transfer-encoding: chunked\r\n\r\n9\r\nhalf",
@@ -56,11 +57,8 @@ def the_most_retries_of_many_requests_are_all_counted():
                           "--deadline", "40s"))
     assert report.table("Status") == {"429": 250, "503": 250}
     assert report.table("Busy") == {"429": 2500, "503": 2500}
-    for number, seen in gaps(service).items():
+    for number, seen in _gaps(service).items():
         assert len(seen) == 10 and (number % 2 == 1 or min(seen) >= 0.1), (number, seen)
 
 
-one_header_of_digits_sets_the_wait()
-any_other_busy_response_waits_100_ms()
-a_busy_response_that_is_too_large_or_stalls_is_not_retried()
-the_most_retries_of_many_requests_are_all_counted()
+run_tests()

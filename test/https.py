@@ -4,6 +4,7 @@ import collections
 import signal
 import time
 from service import Report, Service, service_with_certificate, start, trust_only
+from support.runner import run_tests
 
 
 def a_trusted_service_gets_each_request_once():
@@ -116,11 +117,4 @@ def only_a_whole_response_is_good_wherever_and_however_its_connection_ends():
                 str(status) for status, _, is_whole in cases if not is_whole)
 
 
-a_trusted_service_gets_each_request_once()
-a_service_with_a_bad_certificate_gets_no_request()
-handshakes_that_time_out_do_not_lighten_the_load()
-a_slow_handshake_is_waited_for_while_the_request_has_time()
-a_request_that_is_still_connecting_at_an_interrupt_is_not_sent()
-a_request_that_is_still_connecting_at_an_early_stop_is_not_sent()
-a_body_with_no_length_is_whole_whether_or_not_tls_was_closed()
-only_a_whole_response_is_good_wherever_and_however_its_connection_ends()
+run_tests()

@@ -8,9 +8,10 @@ import subprocess
 import termios
 import time
 from service import Report, Service, chunked, padding, response, start
+from support.runner import run_tests
 
 
-def wait_for_arrivals(service, count):
+def _wait_for_arrivals(service, count):
     give_up = time.monotonic() + 20
     while len(service.arrivals) < count:
         assert time.monotonic() < give_up
@@ -116,7 +117,7 @@ def a_connection_that_breaks_is_retried():
 def a_stall_of_the_driver_itself_shows_in_the_times():
     service = Service()
     driver = start(service.url + "/ok", "2s 100")
-    wait_for_arrivals(service, 1)
+    _wait_for_arrivals(service, 1)
     driver.send_signal(signal.SIGSTOP)
     time.sleep(1.5)
     driver.send_signal(signal.SIGCONT)
@@ -127,7 +128,7 @@ def a_stall_of_the_driver_itself_shows_in_the_times():
 def a_suspended_driver_that_is_interrupted_does_not_send_its_backlog():
     service = Service()
     driver = start(service.url + "/ok", "1s 1\n1s 0\n1m 100")
-    wait_for_arrivals(service, 1)
+    _wait_for_arrivals(service, 1)
     driver.send_signal(signal.SIGSTOP)
     os.waitpid(driver.pid, os.WUNTRACED)
     time.sleep(2.5)
@@ -150,7 +151,7 @@ def an_interrupt_of_the_largest_timetable_still_reports():
         service = Service()
         driver = start(service.url + "/stall", "365d 1000000",
                        "--max-in-flight", "50", "--deadline", "1m", "--grace", "300ms")
-        wait_for_arrivals(service, 50)
+        _wait_for_arrivals(service, 50)
         driver.send_signal(interrupt)
         report = Report(driver, exit_code=-interrupt)
         assert report.counts["canceled"] >= 50 and len(service.arrivals) == 50
@@ -160,7 +161,7 @@ def an_interrupt_of_the_largest_timetable_still_reports():
 def a_hangup_is_an_interrupt():
     service = Service(script=[response(503, 20_000_000, sent=3)] * 2)
     driver = start(service.url + "/script", "1m 1", "--deadline", "30s", "--grace", "20s")
-    wait_for_arrivals(service, 2)
+    _wait_for_arrivals(service, 2)
     time.sleep(0.3)
     driver.send_signal(signal.SIGHUP)
     driver.wait(timeout=10)
@@ -173,7 +174,7 @@ def a_hangup_is_an_interrupt():
 def a_hangup_is_ignored_under_nohup():
     service = Service()
     driver = start(service.url + "/ok", "2s 10", under=["nohup"])
-    wait_for_arrivals(service, 5)
+    _wait_for_arrivals(service, 5)
     driver.send_signal(signal.SIGHUP)
     report = Report(driver)
     assert report.counts["completed"] == 20 and "Interrupted" not in report.text
@@ -188,7 +189,7 @@ def closing_the_terminal_only_loses_a_report_that_was_going_to_it():
                        start_new_session=True,
                        preexec_fn=lambda: fcntl.ioctl(2, termios.TIOCSCTTY, 0))
         os.close(terminal)
-        wait_for_arrivals(service, 1)
+        _wait_for_arrivals(service, 1)
         os.close(window)
         if is_redirected:
             assert Report(driver, exit_code=-signal.SIGHUP).text.startswith("Interrupted at ")
@@ -218,7 +219,7 @@ def a_signal_while_an_early_stop_is_being_reported_ends_the_program():
     service = Service(script=[response(503, 0)])
     driver = start(service.url + "/script", "1m 1", "--within", "5s", "--stop-early", stdout=writer)
     os.close(writer)
-    wait_for_arrivals(service, 1)
+    _wait_for_arrivals(service, 1)
     time.sleep(0.5)
     driver.send_signal(signal.SIGTERM)
     with open(reader) as output:
@@ -226,7 +227,7 @@ def a_signal_while_an_early_stop_is_being_reported_ends_the_program():
     assert driver.wait(timeout=20) == -signal.SIGTERM, driver.returncode
 
 
-def start_with_a_long_report(*options, **streams):
+def _start_with_a_long_report(*options, **streams):
     """Returns once the driver has begun to write a table that doesn't fit in a pipe."""
     driver = start("http://127.0.0.1:1/", "400ms 10000", "--every", "100us", "--deadline", "10ms",
                    *options, **streams)
@@ -237,13 +238,13 @@ def start_with_a_long_report(*options, **streams):
 def a_signal_during_the_report_ends_the_program_once_all_is_written():
     for interrupt in [signal.SIGTERM, signal.SIGINT, signal.SIGHUP]:
         for options in [[], ["--within", "10ms"]]:  # Otherwise these would exit with 0 and 3.
-            driver = start_with_a_long_report(*options)
+            driver = _start_with_a_long_report(*options)
             driver.send_signal(interrupt)
             time.sleep(0.1)
             assert len(Report(driver, exit_code=-interrupt).slices()) == 4000
 
         for stream in ["stderr", "stdout"]:
-            driver = start_with_a_long_report("--csv", stderr=subprocess.PIPE)
+            driver = _start_with_a_long_report("--csv", stderr=subprocess.PIPE)
             if stream == "stderr":
                 driver.send_signal(interrupt)
             assert any(line.startswith("The driver was at most") for line in driver.stderr)
@@ -254,31 +255,11 @@ def a_signal_during_the_report_ends_the_program_once_all_is_written():
 
 
 def a_report_that_is_lost_after_a_signal_still_exits_with_1():
-    driver = start_with_a_long_report()
+    driver = _start_with_a_long_report()
     driver.send_signal(signal.SIGTERM)
     time.sleep(0.1)
     driver.stdout.close()
     assert driver.wait(timeout=20) == 1, driver.returncode
 
 
-each_request_of_a_ramp_arrives_once_and_never_early()
-an_odd_response_still_completes_its_request()
-a_stalled_response_expires_whatever_its_size_or_status()
-a_stall_is_not_hidden_by_chunks_that_can_not_be_read()
-a_response_over_a_limit_never_arrives_even_if_it_is_whole()
-headers_are_read_up_to_their_limits()
-a_connection_is_kept_for_each_request_in_flight()
-running_out_of_files_is_reported_and_does_not_hold_up_the_timetable()
-a_request_whose_deadline_has_come_does_not_take_the_next_ones_place()
-a_connection_that_breaks_is_retried()
-a_stall_of_the_driver_itself_shows_in_the_times()
-a_suspended_driver_that_is_interrupted_does_not_send_its_backlog()
-the_highest_rate_does_not_prolong_the_run()
-an_interrupt_of_the_largest_timetable_still_reports()
-a_hangup_is_an_interrupt()
-a_hangup_is_ignored_under_nohup()
-closing_the_terminal_only_loses_a_report_that_was_going_to_it()
-with_csv_each_stream_is_written_even_if_the_other_is_lost()
-a_signal_while_an_early_stop_is_being_reported_ends_the_program()
-a_signal_during_the_report_ends_the_program_once_all_is_written()
-a_report_that_is_lost_after_a_signal_still_exits_with_1()
+run_tests()

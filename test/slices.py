@@ -3,6 +3,7 @@
 import signal
 import time
 from service import Report, Service, response, start
+from support.runner import run_tests
 
 
 def the_report_names_the_rate_that_gave_way():
@@ -45,7 +46,4 @@ def an_interrupt_of_the_largest_timetable_has_no_verdict_yet():
     assert row["rate"] == "1000000.000" and row["verdict"] == "-"
 
 
-the_report_names_the_rate_that_gave_way()
-an_early_stop_spares_the_service()
-the_most_slices_at_the_highest_rate_do_not_prolong_the_run()
-an_interrupt_of_the_largest_timetable_has_no_verdict_yet()
+run_tests()

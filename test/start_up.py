@@ -6,6 +6,7 @@ import shutil
 import statistics
 import subprocess
 from service import Report, Service, service_with_certificate, start, trust_only
+from support.runner import run_tests
 
 
 def the_first_request_takes_as_long_as_any_other_on_a_new_connection():
@@ -33,4 +34,4 @@ def the_first_request_takes_as_long_as_any_other_on_a_new_connection():
         assert any(extra_milliseconds(*case) < 10 for _ in range(5)), (case[0].url, *case[1:])
 
 
-the_first_request_takes_as_long_as_any_other_on_a_new_connection()
+run_tests()

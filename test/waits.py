@@ -7,11 +7,12 @@ Linux may end a wait late by a thousandth of its length, or five times that unde
 import os
 import statistics
 from service import OK, Report, Service, response, start
+from support.runner import run_tests
 
 NICE = ["nice", "-n", "1"]
 
 
-def finish(driver):
+def _finish(driver):
     """Returns the report, having checked that the waiting took next to no CPU."""
     before = os.times()
     report = Report(driver)
@@ -24,7 +25,7 @@ def finish(driver):
 def a_request_goes_out_promptly_after_a_long_pause():
     service = Service()
     drivers = [start(service.url + "/ok", "20s 0\n1s 1", under=NICE) for _ in range(7)]
-    lags = [float(finish(driver).cell("The driver was at most")) for driver in drivers]
+    lags = [float(_finish(driver).cell("The driver was at most")) for driver in drivers]
     assert statistics.median(lags) < 20, lags
 
 
@@ -33,10 +34,9 @@ def a_retry_goes_out_promptly_after_a_long_wait():
     drivers = [start(service.url + "/turns/closing", "1s 1", "--retry-busy", "1", "--deadline", "1m",
                      under=NICE) for service in services]
     for driver in drivers:
-        assert finish(driver).table("Status") == {"200": 1}
+        assert _finish(driver).table("Status") == {"200": 1}
     gaps = [second - first for service in services for (_, first), (_, second) in [service.arrivals]]
     assert min(gaps) >= 20 and statistics.median(gaps) < 20.025, gaps
 
 
-a_request_goes_out_promptly_after_a_long_pause()
-a_retry_goes_out_promptly_after_a_long_wait()
+run_tests()
