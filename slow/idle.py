@@ -6,8 +6,10 @@ import tempfile
 import time
 
 sys.path.insert(0, os.path.join(os.path.dirname(os.path.abspath(__file__)), "..", "test"))
-from service import Report, Service, service_with_certificate, start, trust_only
+from support.launcher import start
+from support.report import Report
 from support.runner import run_tests
+from support.service import Service, service_with_certificate, trust_only
 
 
 def a_quick_https_service_holds_its_rate():

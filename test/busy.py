@@ -1,8 +1,10 @@
 #!/usr/bin/env python3
 """Runs the built program with --retry-busy. The limits on time allow for a busy machine."""
 import collections
-from service import Report, Service, chunked, response, start
+from support.launcher import start
+from support.report import Report
 from support.runner import run_tests
+from support.service import Service, chunked, response
 
 
 def _gaps(service):

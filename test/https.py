@@ -3,8 +3,10 @@
 import collections
 import signal
 import time
-from service import Report, Service, service_with_certificate, start, trust_only
+from support.launcher import start
+from support.report import Report
 from support.runner import run_tests
+from support.service import Service, service_with_certificate, trust_only
 
 
 def a_trusted_service_gets_each_request_once():

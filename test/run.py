@@ -7,15 +7,10 @@ import signal
 import subprocess
 import termios
 import time
-from service import Report, Service, chunked, padding, response, start
+from support.launcher import start
+from support.report import Report
 from support.runner import run_tests
-
-
-def _wait_for_arrivals(service, count):
-    give_up = time.monotonic() + 20
-    while len(service.arrivals) < count:
-        assert time.monotonic() < give_up
-        time.sleep(0.005)
+from support.service import Service, chunked, padding, response
 
 
 def each_request_of_a_ramp_arrives_once_and_never_early():
@@ -117,7 +112,7 @@ def a_connection_that_breaks_is_retried():
 def a_stall_of_the_driver_itself_shows_in_the_times():
     service = Service()
     driver = start(service.url + "/ok", "2s 100")
-    _wait_for_arrivals(service, 1)
+    service.wait_for_arrivals(1)
     driver.send_signal(signal.SIGSTOP)
     time.sleep(1.5)
     driver.send_signal(signal.SIGCONT)
@@ -128,7 +123,7 @@ def a_stall_of_the_driver_itself_shows_in_the_times():
 def a_suspended_driver_that_is_interrupted_does_not_send_its_backlog():
     service = Service()
     driver = start(service.url + "/ok", "1s 1\n1s 0\n1m 100")
-    _wait_for_arrivals(service, 1)
+    service.wait_for_arrivals(1)
     driver.send_signal(signal.SIGSTOP)
     os.waitpid(driver.pid, os.WUNTRACED)
     time.sleep(2.5)
@@ -151,7 +146,7 @@ def an_interrupt_of_the_largest_timetable_still_reports():
         service = Service()
         driver = start(service.url + "/stall", "365d 1000000",
                        "--max-in-flight", "50", "--deadline", "1m", "--grace", "300ms")
-        _wait_for_arrivals(service, 50)
+        service.wait_for_arrivals(50)
         driver.send_signal(interrupt)
         report = Report(driver, exit_code=-interrupt)
         assert report.counts["canceled"] >= 50 and len(service.arrivals) == 50
@@ -161,7 +156,7 @@ def an_interrupt_of_the_largest_timetable_still_reports():
 def a_hangup_is_an_interrupt():
     service = Service(script=[response(503, 20_000_000, sent=3)] * 2)
     driver = start(service.url + "/script", "1m 1", "--deadline", "30s", "--grace", "20s")
-    _wait_for_arrivals(service, 2)
+    service.wait_for_arrivals(2)
     time.sleep(0.3)
     driver.send_signal(signal.SIGHUP)
     driver.wait(timeout=10)
@@ -174,7 +169,7 @@ def a_hangup_is_an_interrupt():
 def a_hangup_is_ignored_under_nohup():
     service = Service()
     driver = start(service.url + "/ok", "2s 10", under=["nohup"])
-    _wait_for_arrivals(service, 5)
+    service.wait_for_arrivals(5)
     driver.send_signal(signal.SIGHUP)
     report = Report(driver)
     assert report.counts["completed"] == 20 and "Interrupted" not in report.text
@@ -189,7 +184,7 @@ def closing_the_terminal_only_loses_a_report_that_was_going_to_it():
                        start_new_session=True,
                        preexec_fn=lambda: fcntl.ioctl(2, termios.TIOCSCTTY, 0))
         os.close(terminal)
-        _wait_for_arrivals(service, 1)
+        service.wait_for_arrivals(1)
         os.close(window)
         if is_redirected:
             assert Report(driver, exit_code=-signal.SIGHUP).text.startswith("Interrupted at ")
@@ -219,7 +214,7 @@ def a_signal_while_an_early_stop_is_being_reported_ends_the_program():
     service = Service(script=[response(503, 0)])
     driver = start(service.url + "/script", "1m 1", "--within", "5s", "--stop-early", stdout=writer)
     os.close(writer)
-    _wait_for_arrivals(service, 1)
+    service.wait_for_arrivals(1)
     time.sleep(0.5)
     driver.send_signal(signal.SIGTERM)
     with open(reader) as output:

@@ -1,9 +1,10 @@
 #!/usr/bin/env python3
 """Runs the built program with slices on. The limits on time allow for a busy machine."""
 import signal
-import time
-from service import Report, Service, response, start
+from support.launcher import start
+from support.report import Report
 from support.runner import run_tests
+from support.service import Service, response
 
 
 def the_report_names_the_rate_that_gave_way():
@@ -39,8 +40,7 @@ def an_interrupt_of_the_largest_timetable_has_no_verdict_yet():
     service = Service()
     driver = start(service.url + "/stall", "365d 1000000", "--max-in-flight", "50", "--grace", "0s",
                    "--every", "52m33s600ms", "--within", "1s", "--share", "50", "--stop-early")
-    while not service.arrivals and driver.poll() is None:
-        time.sleep(0.005)
+    service.wait_for_arrivals(1)
     driver.send_signal(signal.SIGINT)
     [row] = Report(driver, exit_code=-signal.SIGINT).slices()
     assert row["rate"] == "1000000.000" and row["verdict"] == "-"

@@ -5,8 +5,10 @@ import os
 import shutil
 import statistics
 import subprocess
-from service import Report, Service, service_with_certificate, start, trust_only
+from support.launcher import start
+from support.report import Report
 from support.runner import run_tests
+from support.service import Service, service_with_certificate, trust_only
 
 
 def the_first_request_takes_as_long_as_any_other_on_a_new_connection():

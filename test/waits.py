@@ -6,8 +6,10 @@ Linux may end a wait late by a thousandth of its length, or five times that unde
 """
 import os
 import statistics
-from service import OK, Report, Service, response, start
+from support.launcher import start
+from support.report import Report
 from support.runner import run_tests
+from support.service import OK, Service, response
 
 NICE = ["nice", "-n", "1"]
 

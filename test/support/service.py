@@ -1,10 +1,8 @@
 """A fake service for the scripts, on the loopback address. The path says how it behaves."""
 import asyncio
-import concurrent.futures
 import contextlib
 import os
 import select
-import signal
 import socket
 import ssl
 import struct
@@ -13,7 +11,6 @@ import threading
 import time
 
 OK = b"HTTP/1.1 200 OK\r\ncontent-length: 2\r\n\r\nok"
-OUTCOMES = ["completed", "dropped", "expired", "canceled"]
 
 
 def response(status, size, sent=None, headers=()):
@@ -57,6 +54,12 @@ class Service:
     def wait_for_a_caller(self):
         """Waits, while it's frozen, until there's a connection to accept."""
         assert select.select([self.listener], [], [], 20)[0]
+
+    def wait_for_arrivals(self, count):
+        give_up = time.monotonic() + 20
+        while len(self.arrivals) < count:
+            assert time.monotonic() < give_up
+            time.sleep(0.005)
 
     async def serve(self, reader, writer):
         self.connections += 1
@@ -136,53 +139,3 @@ def service_with_certificate(name, address="127.0.0.1"):
 
 def trust_only(name):
     os.environ["SSL_CERT_FILE"] = os.path.abspath(f"{name}.pem")
-
-
-def start(url, timetable, *options, max_files=None, under=(), stdout=subprocess.PIPE, **popen):
-    # The tests may have been started with hangups ignored, which the driver would inherit.
-    signal.signal(signal.SIGHUP, signal.SIG_DFL)
-    command = [*under, os.environ["PROGRAM"], url, "-", *options]
-    if max_files:
-        command = ["sh", "-c", f'ulimit -n {max_files} && exec "$@"', "sh", *command]
-    driver = subprocess.Popen(command, text=True, stdin=subprocess.PIPE, stdout=stdout, **popen)
-    driver.stdin.write(timetable)
-    driver.stdin.close()
-    return driver
-
-
-class Report:
-    """Waits for the driver to end, and reads its report."""
-
-    def __init__(self, driver, exit_code=0):
-        # A long table of slices doesn't fit in the pipe, so it's read while the driver runs.
-        with concurrent.futures.ThreadPoolExecutor() as threads:
-            output = threads.submit(driver.stdout.read)
-            try:
-                assert driver.wait(timeout=50) == exit_code, driver.returncode
-            finally:
-                driver.kill()
-        self.text = output.result()
-        print(self.text[:4000])
-        self.counts = {name: int(self.cell(name)) for name in OUTCOMES}
-        self.due = int(self.cell("all due"))
-        assert sum(self.counts.values()) == self.due
-        assert sum(self.table("Status").values()) == self.counts["completed"]
-
-    def slices(self):
-        """Returns the rows of the table of slices, having checked that they add up."""
-        section = next(part for part in self.text.split("\n\n") if part.startswith("start "))
-        headings, *lines = [line.split() for line in section.splitlines()]
-        rows = [dict(zip(headings, line, strict=True)) for line in lines]
-        for name, total in [*self.counts.items(), ("due", self.due)]:
-            assert sum(int(row[name]) for row in rows) == total, name
-        return rows
-
-    def table(self, heading):
-        """Returns the counts under a heading, by their labels."""
-        sections = [part for part in self.text.split("\n\n") if part.startswith(heading + " ")]
-        rows = [row.rsplit(None, 1) for part in sections for row in part.splitlines()[1:]]
-        return {label: int(count) for label, count in rows}
-
-    def cell(self, label):
-        line = next(line for line in self.text.splitlines() if line.startswith(label + " "))
-        return line[len(label):].split()[0]
