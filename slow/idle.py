@@ -15,14 +15,14 @@ from support.service import Service, service_with_certificate, trust_only
 def a_quick_https_service_holds_its_rate():
     service = service_with_certificate("quick")
     trust_only("quick")
-    report = Report(start(service.url + "/ok", "1s 10\n1s 100\n1s 300", "--within", "10ms"))
+    report = Report(start(service.url, "1s 10\n1s 100\n1s 300", "--within", "10ms"))
     assert [row["verdict"] for row in report.slices()] == ["pass"] * 3
     assert "Held 300.000 a second." in report.text and len(service.arrivals) == 410
 
 
 def a_quick_service_holds_its_rate_after_a_long_pause():
     def begin(service, within):
-        return start(service.url + "/ok", "1s 10\n2m 0\n1s 100", "--within", within,
+        return start(service.url, "1s 10\n2m 0\n1s 100", "--within", within,
                      "--deadline", "50ms")
 
     secure = service_with_certificate("rested")

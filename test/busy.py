@@ -4,7 +4,7 @@ import collections
 from support.launcher import start
 from support.report import Report
 from support.runner import run_tests
-from support.service import Service, chunked, response
+from support.service import Ending, Service, by_number, chunked, response
 
 
 def _gaps(service):
@@ -16,8 +16,8 @@ def _gaps(service):
 
 
 def _expect_one_retry_each(script, at_least, deadline):
-    service = Service(script=script)
-    report = Report(start(service.url + "/script-and-hang-up", f"1s {len(script)}",
+    service = Service(by_number(script, Ending.CLOSE))
+    report = Report(start(service.url, f"1s {len(script)}",
                           "--retry-busy", "1", "--deadline", deadline))
     assert report.table("Status") == report.table("Busy") == {"503": len(script)}
     assert all(gap >= at_least for [gap] in _gaps(service).values()), _gaps(service)
@@ -47,16 +47,16 @@ def any_other_busy_response_waits_100_ms():
 
 def a_busy_response_that_is_too_large_or_stalls_is_not_retried():
     headers = ["retry-after: 0"]
-    service = Service(script=[response(503, size, 3, headers) for size in [99, 20_000_000]])
-    report = Report(start(service.url + "/script", "1s 2", "--retry-busy", "3", "--deadline", "1s"))
+    service = Service(by_number([response(503, size, 3, headers) for size in [99, 20_000_000]]))
+    report = Report(start(service.url, "1s 2", "--retry-busy", "3", "--deadline", "1s"))
     assert report.counts["expired"] == len(service.arrivals) == 2
     assert report.table("Too large to read") == {"503": 1} and not report.table("Busy")
 
 
 def the_most_retries_of_many_requests_are_all_counted():
-    service = Service(script=[response(429, 0), response(503, 0, headers=["retry-after: 0"])] * 250)
-    report = Report(start(service.url + "/script", "1s 500", "--retry-busy", "10",
-                          "--deadline", "40s"))
+    script = [response(429, 0), response(503, 0, headers=["retry-after: 0"])] * 250
+    service = Service(by_number(script))
+    report = Report(start(service.url, "1s 500", "--retry-busy", "10", "--deadline", "40s"))
     assert report.table("Status") == {"429": 250, "503": 250}
     assert report.table("Busy") == {"429": 2500, "503": 2500}
     for number, seen in _gaps(service).items():

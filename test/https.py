@@ -6,13 +6,13 @@ import time
 from support.launcher import start
 from support.report import Report
 from support.runner import run_tests
-from support.service import Service, service_with_certificate, trust_only
+from support.service import Ending, Service, by_attempt, service_with_certificate, trust_only
 
 
 def a_trusted_service_gets_each_request_once():
     service = service_with_certificate("trusted")
     trust_only("trusted")
-    report = Report(start(service.url + "/ok", "2s 50"))
+    report = Report(start(service.url, "2s 50"))
     assert report.table("Status") == {"200": 100} and not report.table("Failed connection")
     assert sorted(number for number, _ in service.arrivals) == list(range(100))
     assert service.connections < 100, "connections are reused"
@@ -23,7 +23,7 @@ def a_service_with_a_bad_certificate_gets_no_request():
     misnamed = service_with_certificate("misnamed", address="127.0.0.2")
     trust_only("misnamed")
     for service in [stranger, misnamed]:
-        report = Report(start(service.url + "/ok", "1s 1", "--deadline", "2s"))
+        report = Report(start(service.url, "1s 1", "--deadline", "2s"))
         assert report.counts["expired"] == 1 and not service.arrivals
         [reason] = report.table("Failed connection")
         assert "certificate" in reason
@@ -33,7 +33,7 @@ def handshakes_that_time_out_do_not_lighten_the_load():
     # This service doesn't speak TLS, so it never answers a handshake. A pool that rationed its
     # connections would begin to once the first ten had timed out.
     service = Service()
-    report = Report(start(f"https://127.0.0.1:{service.port}/ok", "5s 20", "--deadline", "2s"))
+    report = Report(start(service.url.replace("http:", "https:"), "5s 20", "--deadline", "2s"))
     assert report.counts["expired"] == 100 and not report.table("Failed connection")
     assert service.connections == 100, service.connections
 
@@ -42,7 +42,7 @@ def a_slow_handshake_is_waited_for_while_the_request_has_time():
     service = service_with_certificate("slow")
     trust_only("slow")
     with service.frozen():
-        driver = start(service.url + "/ok", "1s 1", "--deadline", "40s")
+        driver = start(service.url, "1s 1", "--deadline", "40s")
         service.wait_for_a_caller()
         time.sleep(11)
     report = Report(driver)
@@ -54,7 +54,7 @@ def a_request_that_is_still_connecting_at_an_interrupt_is_not_sent():
     service = service_with_certificate("busy")
     trust_only("busy")
     with service.frozen():
-        driver = start(service.url + "/ok", "1m 20", "--grace", "5s")
+        driver = start(service.url, "1m 20", "--grace", "5s")
         service.wait_for_a_caller()
         time.sleep(0.3)
         driver.send_signal(signal.SIGINT)
@@ -69,7 +69,7 @@ def a_request_that_is_still_connecting_at_an_early_stop_is_not_sent():
     service = service_with_certificate("overloaded")
     trust_only("overloaded")
     with service.frozen():
-        driver = start(service.url + "/ok", "1m 10", "--max-in-flight", "2", "--grace", "8s",
+        driver = start(service.url, "1m 10", "--max-in-flight", "2", "--grace", "8s",
                        "--within", "10s", "--share", "100", "--stop-early")
         service.wait_for_a_caller()
         time.sleep(2)
@@ -81,12 +81,11 @@ def a_request_that_is_still_connecting_at_an_early_stop_is_not_sent():
 
 def a_body_with_no_length_is_whole_whether_or_not_tls_was_closed():
     ok = b"HTTP/1.1 200 OK\r\n\r\nok"
-    for ending in ["closing-tls", "without-closing-tls"]:
-        service = service_with_certificate("unsized")
+    script = [[b"HTTP/1.1 503 X\r\nRetry-After: 2\r\n\r\nbusy", ok], [ok]]
+    for ending in [Ending.CLOSE, Ending.CLOSE_WITHOUT_CLOSING_TLS]:
+        service = service_with_certificate("unsized", by_attempt(script, ending))
         trust_only("unsized")
-        service.script = [[b"HTTP/1.1 503 X\r\nRetry-After: 2\r\n\r\nbusy", ok], [ok]]
-        report = Report(start(f"{service.url}/turns/{ending}", "1s 2",
-                              "--retry-busy", "1", "--within", "3s"))
+        report = Report(start(service.url, "1s 2", "--retry-busy", "1", "--within", "3s"))
         first, second = [at for number, at in service.arrivals if number == 0]
         assert second - first >= 2, (ending, second - first)
         assert report.slices()[0]["good"] == "2" and "Broken off" not in report.text
@@ -100,16 +99,17 @@ def only_a_whole_response_is_good_wherever_and_however_its_connection_ends():
             for size in range(len(body) + 1):
                 yield header + b"\r\n\r\n" + body[:size], size == len(body)
         for body in [b"", b"body"]:
-            yield b"\r\n" + body, ending != "resetting"
+            yield b"\r\n" + body, ending is not Ending.RESET
 
     for service in [Service(), service_with_certificate("cutting")]:
         trust_only("cutting")
-        for ending in ["closing-tls", "without-closing-tls", "resetting"]:
+        for ending in [Ending.CLOSE, Ending.CLOSE_WITHOUT_CLOSING_TLS, Ending.RESET]:
             cases = [(status, *framing) for status in [200, 302, 500] for framing in framings(ending)]
-            service.script = [[b"HTTP/1.1 %d X\r\nconnection: close\r\n%s" % (status, rest)]
-                              for status, rest, _ in cases]
+            script = [[b"HTTP/1.1 %d X\r\nconnection: close\r\n%s" % (status, rest)]
+                      for status, rest, _ in cases]
+            service.behavior = by_attempt(script, ending)
             service.arrivals.clear()
-            driver = start(f"{service.url}/turns/{ending}", f"{len(cases) * 10}ms 100",
+            driver = start(service.url, f"{len(cases) * 10}ms 100",
                            "--every", "10ms", "--within", "10s")
             report = Report(driver, exit_code=3)
             for (status, rest, is_whole), row in zip(cases, report.slices(), strict=True):

@@ -8,12 +8,13 @@ import subprocess
 from support.launcher import start
 from support.report import Report
 from support.runner import run_tests
-from support.service import Service, service_with_certificate, trust_only
+from support.service import Ending, Service, always, service_with_certificate, trust_only
 
 
 def the_first_request_takes_as_long_as_any_other_on_a_new_connection():
     # A large folder of trusted certificates makes the driver's start-up long enough to stand out.
-    services = [Service(), service_with_certificate("prompt")]
+    unsized = always(b"HTTP/1.0 200 OK\r\n\r\nok", Ending.CLOSE)
+    services = [Service(unsized), service_with_certificate("prompt", unsized)]
     trust_only("prompt")
     os.mkdir("roots")
     for number in range(500):
@@ -23,7 +24,7 @@ def the_first_request_takes_as_long_as_any_other_on_a_new_connection():
     def extra_milliseconds(service, host, pause):
         os.utime("prompt.pem")  # TLS loads all of them again a second later, if one is this new.
         connections, arrivals = service.connections, len(service.arrivals)
-        driver = start(service.url.replace("127.0.0.1", host) + "/unsized", pause + "200ms 20",
+        driver = start(service.url.replace("127.0.0.1", host), pause + "200ms 20",
                        "--every", "50ms", env=environment, stderr=subprocess.PIPE)
         first, *later = [float(row["p50"]) for row in Report(driver).slices()]
         assert service.connections - connections == len(service.arrivals) - arrivals == 4

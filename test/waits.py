@@ -9,7 +9,7 @@ import statistics
 from support.launcher import start
 from support.report import Report
 from support.runner import run_tests
-from support.service import OK, Service, response
+from support.service import OK, Ending, Service, by_attempt, response
 
 NICE = ["nice", "-n", "1"]
 
@@ -26,14 +26,15 @@ def _finish(driver):
 
 def a_request_goes_out_promptly_after_a_long_pause():
     service = Service()
-    drivers = [start(service.url + "/ok", "20s 0\n1s 1", under=NICE) for _ in range(7)]
+    drivers = [start(service.url, "20s 0\n1s 1", under=NICE) for _ in range(7)]
     lags = [float(_finish(driver).cell("The driver was at most")) for driver in drivers]
     assert statistics.median(lags) < 20, lags
 
 
 def a_retry_goes_out_promptly_after_a_long_wait():
-    services = [Service(script=[[response(503, 0, headers=["retry-after: 20"]), OK]]) for _ in range(7)]
-    drivers = [start(service.url + "/turns/closing", "1s 1", "--retry-busy", "1", "--deadline", "1m",
+    script = [[response(503, 0, headers=["retry-after: 20"]), OK]]
+    services = [Service(by_attempt(script, Ending.CLOSE)) for _ in range(7)]
+    drivers = [start(service.url, "1s 1", "--retry-busy", "1", "--deadline", "1m",
                      under=NICE) for service in services]
     for driver in drivers:
         assert _finish(driver).table("Status") == {"200": 1}

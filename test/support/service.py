@@ -1,6 +1,11 @@
-"""A fake service for the scripts, on the loopback address. The path says how it behaves."""
+"""A fake service for the scripts, on the loopback address.
+
+It's given a behavior, which is an async function of an Attempt that returns an Ending.
+"""
 import asyncio
 import contextlib
+import dataclasses
+import enum
 import os
 import select
 import socket
@@ -27,17 +32,92 @@ def padding(count):
     return [f"x-{number}: y" for number in range(count)]
 
 
+class Ending(enum.Enum):
+    """What the service does with a connection once it has sent its bytes."""
+    KEEP_OPEN = enum.auto()
+    CLOSE = enum.auto()
+    CLOSE_WITHOUT_CLOSING_TLS = enum.auto()
+    RESET = enum.auto()
+
+
+@dataclasses.dataclass
+class Attempt:
+    number: int
+    arrivals: list  # all that the service has had, including this one
+    reader: asyncio.StreamReader
+    writer: asyncio.StreamWriter
+
+    def earlier(self):
+        """Returns how many attempts at the same request came before this one."""
+        return sum(seen == self.number for seen, _ in self.arrivals) - 1
+
+
+def _sending(choose, ending):
+    assert isinstance(ending, Ending), ending
+
+    async def behave(attempt):
+        attempt.writer.write(choose(attempt))
+        return ending
+    return behave
+
+
+def always(sent, ending=Ending.KEEP_OPEN):
+    return _sending(lambda _: sent, ending)
+
+
+def by_number(script, ending=Ending.KEEP_OPEN):
+    """The script has the bytes for each request."""
+    return _sending(lambda attempt: script[attempt.number], ending)
+
+
+def by_attempt(script, ending=Ending.KEEP_OPEN):
+    """The script has a list for each request, with the bytes for each attempt at it."""
+    return _sending(lambda attempt: script[attempt.number][attempt.earlier()], ending)
+
+
+async def stalling(attempt):
+    await attempt.reader.read()
+    return Ending.CLOSE
+
+
+async def hanging_up_once(attempt):
+    if attempt.earlier() == 0:
+        return Ending.CLOSE
+    attempt.writer.write(OK)
+    return Ending.KEEP_OPEN
+
+
+def in_batches(size):
+    """Answers no request until all of its batch have come."""
+    async def behave(attempt):
+        while len(attempt.arrivals) < (attempt.number // size + 1) * size:
+            await asyncio.sleep(0.005)
+        attempt.writer.write(OK)
+        return Ending.KEEP_OPEN
+    return behave
+
+
+def megabytes(size, status):
+    async def behave(attempt):
+        attempt.writer.write(response(status, size << 20, sent=0))
+        for _ in range(size):
+            attempt.writer.write(bytes(1 << 20))
+            await attempt.writer.drain()
+        return Ending.KEEP_OPEN
+    return behave
+
+
 class Service:
-    def __init__(self, tls=None, script=()):
-        self.script = script  # what /script sends to each request in turn, before it goes quiet
+    def __init__(self, behavior=always(OK), tls=None):
+        self.behavior = behavior
         self.arrivals = []  # (request number, time)
         self.connections = 0
         self.loop = asyncio.new_event_loop()
         server = self.loop.run_until_complete(
-            asyncio.start_server(self.serve, "127.0.0.1", 0, backlog=4096, ssl=tls))
+            asyncio.start_server(self._serve, "127.0.0.1", 0, backlog=4096, ssl=tls))
         self.listener = server.sockets[0]
         self.port = self.listener.getsockname()[1]
-        self.url = f"{'https' if tls else 'http'}://127.0.0.1:{self.port}"
+        self.url = f"{'https' if tls else 'http'}://127.0.0.1:{self.port}/work"
         threading.Thread(target=self.loop.run_forever, daemon=True).start()
 
     @contextlib.contextmanager
@@ -61,71 +141,38 @@ class Service:
             assert time.monotonic() < give_up
             time.sleep(0.005)
 
-    async def serve(self, reader, writer):
+    async def _serve(self, reader, writer):
         self.connections += 1
-        try:
-            while await self.answer(reader, writer):
+        with contextlib.suppress(asyncio.IncompleteReadError, ConnectionError):
+            while (ending := await self._answer(reader, writer)) is Ending.KEEP_OPEN:
                 await writer.drain()
-        except (asyncio.IncompleteReadError, ConnectionError):
-            pass
+            await _end(ending, reader, writer)
         writer.close()
 
-    async def answer(self, reader, writer):
-        """Handles one request, and returns whether to keep the connection."""
+    async def _answer(self, reader, writer):
         head = (await reader.readuntil(b"\r\n\r\n")).decode()
         number = int(head.split("x-request-number: ")[1].split()[0])
         self.arrivals.append((number, time.monotonic()))
-        match head.split()[1].split("/")[1:]:
-            case ["ok"]:
-                writer.write(OK)
-            case ["hangs-up-once"]:
-                if sum(seen == number for seen, _ in self.arrivals) == 1:
-                    return False
-                writer.write(OK)
-            case ["garbage"]:
-                writer.write(b"this isn't HTTP\r\n\r\n")
-                return False
-            case ["stall"]:
-                await reader.read()
-                return False
-            case ["script"]:
-                writer.write(self.script[number])
-            case ["script-and-hang-up"]:
-                writer.write(self.script[number])
-                return False
-            case ["turns", ending]:  # The script has a list for each request, by its attempts.
-                attempts = sum(seen == number for seen, _ in self.arrivals)
-                writer.write(self.script[number][attempts - 1])
-                connection = writer.get_extra_info("socket")
-                if ending == "without-closing-tls":
-                    connection.shutdown(socket.SHUT_WR)
-                    await reader.read()
-                elif ending == "resetting":
-                    connection.setsockopt(socket.SOL_SOCKET, socket.SO_LINGER, struct.pack("ii", 1, 0))
-                    writer.transport.abort()
-                return False
-            case ["in-batches", size]:
-                while len(self.arrivals) < (number // int(size) + 1) * int(size):
-                    await asyncio.sleep(0.005)
-                writer.write(OK)
-            case ["broken", status]:
-                writer.write(b"HTTP/1.1 %s X\r\ncontent-length: 99\r\n\r\nhalf" % status.encode())
-                return False
-            case ["broken-chunk", status]:
-                writer.write(chunked(status, "9\r\nhalf"))
-                return False
-            case ["unsized"]:
-                writer.write(b"HTTP/1.0 200 OK\r\n\r\nok")
-                return False
-            case ["megabytes", size, status]:
-                writer.write(f"HTTP/1.1 {status} X\r\ncontent-length: {int(size) << 20}\r\n\r\n".encode())
-                for _ in range(int(size)):
-                    writer.write(bytes(1 << 20))
-                    await writer.drain()
-        return True
+        assert head.startswith("GET /work "), head
+        return await self.behavior(Attempt(number, self.arrivals, reader, writer))
 
 
-def service_with_certificate(name, address="127.0.0.1"):
+async def _end(ending, reader, writer):
+    connection = writer.get_extra_info("socket")
+    match ending:
+        case Ending.CLOSE:
+            writer.close()
+        case Ending.CLOSE_WITHOUT_CLOSING_TLS:
+            connection.shutdown(socket.SHUT_WR)
+            await reader.read()
+        case Ending.RESET:
+            connection.setsockopt(socket.SOL_SOCKET, socket.SO_LINGER, struct.pack("ii", 1, 0))
+            writer.transport.abort()
+        case _:
+            raise ValueError(f"no such ending: {ending!r}")
+
+
+def service_with_certificate(name, behavior=always(OK), address="127.0.0.1"):
     subprocess.run(
         ["openssl", "req", "-x509", "-newkey", "ec", "-pkeyopt", "ec_paramgen_curve:P-256",
          "-nodes", "-keyout", f"{name}.key", "-out", f"{name}.pem", "-subj", f"/CN={name}",
@@ -134,7 +181,7 @@ def service_with_certificate(name, address="127.0.0.1"):
         check=True, capture_output=True)
     tls = ssl.SSLContext(ssl.PROTOCOL_TLS_SERVER)
     tls.load_cert_chain(f"{name}.pem", f"{name}.key")
-    return Service(tls)
+    return Service(behavior, tls)
 
 
 def trust_only(name):
