@@ -9,12 +9,11 @@ sys.path.insert(0, os.path.join(os.path.dirname(os.path.abspath(__file__)), ".."
 from support.launcher import start
 from support.report import Report
 from support.runner import run_tests
-from support.service import Service, service_with_certificate, trust_only
+from support.service import Service, https_service
 
 
 def a_quick_https_service_holds_its_rate():
-    service = service_with_certificate("quick")
-    trust_only("quick")
+    service = https_service()
     report = Report(start(service.url, "1s 10\n1s 100\n1s 300", "--within", "10ms"))
     assert [row["verdict"] for row in report.slices()] == ["pass"] * 3
     assert "Held 300.000 a second." in report.text and len(service.arrivals) == 410
@@ -25,8 +24,7 @@ def a_quick_service_holds_its_rate_after_a_long_pause():
         return start(service.url, "1s 10\n2m 0\n1s 100", "--within", within,
                      "--deadline", "50ms")
 
-    secure = service_with_certificate("rested")
-    trust_only("rested")
+    secure = https_service()
     # TLS loads a certificate that's this new a second time, in the first handshake after the pause.
     drivers = [begin(secure, "50ms")]
     time.sleep(5)

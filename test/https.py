@@ -6,12 +6,11 @@ import time
 from support.launcher import start
 from support.report import Report
 from support.runner import run_tests
-from support.service import Ending, Service, by_attempt, service_with_certificate, trust_only
+from support.service import Ending, Service, by_attempt, https_service
 
 
 def a_trusted_service_gets_each_request_once():
-    service = service_with_certificate("trusted")
-    trust_only("trusted")
+    service = https_service()
     report = Report(start(service.url, "2s 50"))
     assert report.table("Status") == {"200": 100} and not report.table("Failed connection")
     assert sorted(number for number, _ in service.arrivals) == list(range(100))
@@ -19,9 +18,8 @@ def a_trusted_service_gets_each_request_once():
 
 
 def a_service_with_a_bad_certificate_gets_no_request():
-    stranger = service_with_certificate("stranger")
-    misnamed = service_with_certificate("misnamed", address="127.0.0.2")
-    trust_only("misnamed")
+    stranger = https_service(is_trusted=False)
+    misnamed = https_service(address="127.0.0.2")
     for service in [stranger, misnamed]:
         report = Report(start(service.url, "1s 1", "--deadline", "2s"))
         assert report.counts["expired"] == 1 and not service.arrivals
@@ -39,8 +37,7 @@ def handshakes_that_time_out_do_not_lighten_the_load():
 
 
 def a_slow_handshake_is_waited_for_while_the_request_has_time():
-    service = service_with_certificate("slow")
-    trust_only("slow")
+    service = https_service()
     with service.frozen():
         driver = start(service.url, "1s 1", "--deadline", "40s")
         service.wait_for_a_caller()
@@ -51,8 +48,7 @@ def a_slow_handshake_is_waited_for_while_the_request_has_time():
 
 
 def a_request_that_is_still_connecting_at_an_interrupt_is_not_sent():
-    service = service_with_certificate("busy")
-    trust_only("busy")
+    service = https_service()
     with service.frozen():
         driver = start(service.url, "1m 20", "--grace", "5s")
         service.wait_for_a_caller()
@@ -66,8 +62,7 @@ def a_request_that_is_still_connecting_at_an_interrupt_is_not_sent():
 
 def a_request_that_is_still_connecting_at_an_early_stop_is_not_sent():
     # The third request is dropped, which stops the run while the first two are in their handshakes.
-    service = service_with_certificate("overloaded")
-    trust_only("overloaded")
+    service = https_service()
     with service.frozen():
         driver = start(service.url, "1m 10", "--max-in-flight", "2", "--grace", "8s",
                        "--within", "10s", "--share", "100", "--stop-early")
@@ -83,8 +78,7 @@ def a_body_with_no_length_is_whole_whether_or_not_tls_was_closed():
     ok = b"HTTP/1.1 200 OK\r\n\r\nok"
     script = [[b"HTTP/1.1 503 X\r\nRetry-After: 2\r\n\r\nbusy", ok], [ok]]
     for ending in [Ending.CLOSE, Ending.CLOSE_WITHOUT_CLOSING_TLS]:
-        service = service_with_certificate("unsized", by_attempt(script, ending))
-        trust_only("unsized")
+        service = https_service(by_attempt(script, ending))
         report = Report(start(service.url, "1s 2", "--retry-busy", "1", "--within", "3s"))
         first, second = [at for number, at in service.arrivals if number == 0]
         assert second - first >= 2, (ending, second - first)
@@ -101,8 +95,7 @@ def only_a_whole_response_is_good_wherever_and_however_its_connection_ends():
         for body in [b"", b"body"]:
             yield b"\r\n" + body, ending is not Ending.RESET
 
-    for service in [Service(), service_with_certificate("cutting")]:
-        trust_only("cutting")
+    for service in [Service(), https_service()]:
         for ending in [Ending.CLOSE, Ending.CLOSE_WITHOUT_CLOSING_TLS, Ending.RESET]:
             cases = [(status, *framing) for status in [200, 302, 500] for framing in framings(ending)]
             script = [[b"HTTP/1.1 %d X\r\nconnection: close\r\n%s" % (status, rest)]

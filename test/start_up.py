@@ -8,21 +8,21 @@ import subprocess
 from support.launcher import start
 from support.report import Report
 from support.runner import run_tests
-from support.service import Ending, Service, always, service_with_certificate, trust_only
+from support.service import Ending, Service, always, https_service
 
 
 def the_first_request_takes_as_long_as_any_other_on_a_new_connection():
     # A large folder of trusted certificates makes the driver's start-up long enough to stand out.
     unsized = always(b"HTTP/1.0 200 OK\r\n\r\nok", Ending.CLOSE)
-    services = [Service(unsized), service_with_certificate("prompt", unsized)]
-    trust_only("prompt")
+    services = [Service(unsized), https_service(unsized)]
+    certificate = os.environ["SSL_CERT_FILE"]
     os.mkdir("roots")
     for number in range(500):
-        shutil.copy("prompt.pem", f"roots/{number:08x}.0")
+        shutil.copy(certificate, f"roots/{number:08x}.0")
     environment = {**os.environ, "SSL_CERT_DIR": os.path.abspath("roots")}
 
     def extra_milliseconds(service, host, pause):
-        os.utime("prompt.pem")  # TLS loads all of them again a second later, if one is this new.
+        os.utime(certificate)  # TLS loads all of them again a second later, if one is this new.
         connections, arrivals = service.connections, len(service.arrivals)
         driver = start(service.url.replace("127.0.0.1", host), pause + "200ms 20",
                        "--every", "50ms", env=environment, stderr=subprocess.PIPE)

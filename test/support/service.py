@@ -6,6 +6,7 @@ import asyncio
 import contextlib
 import dataclasses
 import enum
+import itertools
 import os
 import select
 import socket
@@ -16,6 +17,8 @@ import threading
 import time
 
 OK = b"HTTP/1.1 200 OK\r\ncontent-length: 2\r\n\r\nok"
+
+_certificate_numbers = itertools.count()
 
 
 def response(status, size, sent=None, headers=()):
@@ -172,17 +175,17 @@ async def _end(ending, reader, writer):
             raise ValueError(f"no such ending: {ending!r}")
 
 
-def service_with_certificate(name, behavior=always(OK), address="127.0.0.1"):
+def https_service(behavior=always(OK), address="127.0.0.1", is_trusted=True):
+    """Makes a certificate for the address. If it's trusted, it takes the place of the last such."""
+    name = f"service-{next(_certificate_numbers)}"
     subprocess.run(
         ["openssl", "req", "-x509", "-newkey", "ec", "-pkeyopt", "ec_paramgen_curve:P-256",
          "-nodes", "-keyout", f"{name}.key", "-out", f"{name}.pem", "-subj", f"/CN={name}",
          "-days", "2", "-addext", f"subjectAltName=IP:{address},DNS:localhost",
          "-addext", "basicConstraints=critical,CA:FALSE"],
         check=True, capture_output=True)
+    if is_trusted:
+        os.environ["SSL_CERT_FILE"] = os.path.abspath(f"{name}.pem")
     tls = ssl.SSLContext(ssl.PROTOCOL_TLS_SERVER)
     tls.load_cert_chain(f"{name}.pem", f"{name}.key")
     return Service(behavior, tls)
-
-
-def trust_only(name):
-    os.environ["SSL_CERT_FILE"] = os.path.abspath(f"{name}.pem")
