@@ -21,8 +21,7 @@ def a_quick_https_service_holds_its_rate():
 
 def a_quick_service_holds_its_rate_after_a_long_pause():
     def begin(service, within):
-        return start(service.url, "1s 10\n2m 0\n1s 100", "--within", within,
-                     "--deadline", "50ms")
+        return start(service.url, "1s 10\n2m 0\n1s 100", "--within", within, "--deadline", "50ms")
 
     secure = https_service()
     # TLS loads a certificate that's this new a second time, in the first handshake after the pause.

@@ -1,5 +1,5 @@
 #!/usr/bin/env python3
-"""Runs the built program with --retry-busy. The limits on time allow for a busy machine."""
+"""Runs the built program with --retry-busy."""
 import collections
 from support.launcher import start
 from support.report import Report

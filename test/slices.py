@@ -1,5 +1,5 @@
 #!/usr/bin/env python3
-"""Runs the built program with slices on. The limits on time allow for a busy machine."""
+"""Runs the built program with slices on."""
 import signal
 from support.launcher import start
 from support.report import Report

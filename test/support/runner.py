@@ -1,4 +1,7 @@
-"""Runs a script's tests, so that none has to be listed and none can be left out."""
+"""Runs a script's tests, so that none has to be listed and none can be left out.
+
+The scripts run side by side, so their limits on time allow for a busy machine.
+"""
 import ast
 import sys
 
