@@ -1,30 +1,21 @@
 // Runs a timetable against a service: hands out each request when it's due, to a task of its own,
 // and settles it. The ledger makes the decisions, and this module gives it the time and waits.
-import net { Net }
 import sockets { SignalQueue }
 import tasks
 import unix { SignalKind }
-import web { Http }
-import ./gate { Gate }
-import ./interrupt { FirstSignal, Interrupt }
-import ./ledger { Cap, Ledger, Request }
+import ./ledger { Ledger, Request }
 import ./retries { is_fit_to_settle, send_while_busy }
 import ./run_clock { ends_on_time, is_current, next_wait, since, start_clock }
-import ./service { Service, new_pool }
+import ./service { Service }
 import ./shared_ledger { SharedLedger }
-import ./stop { is_stopping, stopped, wait_unless_stopped, wake_if_stopped, watch }
+import ./stop { stopped, wake_if_stopped, watch }
 
 // This is woken whenever a request leaves its place in flight.
 const settled = tasks.Notify.new()
 
 // Returns once every request has its outcome in the shared ledger, with the first signal, if one
 // came.
-pub fn run(
-  service: Service,
-  max_in_flight: Cap,
-  grace: Duration,
-  signals: SignalQueue,
-) -> SignalKind? {
+pub fn run(service: Service, grace: Duration, signals: SignalQueue) -> SignalKind? {
   // There's no way around the claims of these functions.
   claim never uses Service.attempt except [retries.send_until_answered]
   claim never uses retries.send_until_answered except [send_while_busy]
@@ -34,13 +25,6 @@ pub fn run(
   claim never uses SharedLedger.note_too_large except [retries.send_until_answered]
   claim never uses SharedLedger.next except [next_request]
   claim never uses SharedLedger.stop except [watch, Ledger.stop_if_failed]
-
-  with Interrupt = FirstSignal.new(), Net = Gate { signals }, Http = new_pool(max_in_flight) {
-    send_and_watch(service, grace, signals)
-  }
-}
-
-fn send_and_watch(service: Service, grace: Duration, signals: SignalQueue) -> SignalKind? {
   claim before send_all(_, from) { start_clock returned from }
 
   start = start_clock(service, SharedLedger.first_due(), signals)

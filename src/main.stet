@@ -3,14 +3,18 @@
 // Sends requests to URL when the timetable says, and reports what became of them.
 import cli
 import io
+import net { Net }
 import sockets { SignalQueue }
 import unix { SignalKind }
+import web { Http }
 import ./driver
+import ./gate { Gate }
 import ./input { find_service, new_ledger }
+import ./interrupt { FirstSignal, Interrupt }
 import ./ledger { Ledger }
 import ./options { Options }
 import ./output { write_output }
-import ./service { Service }
+import ./service { Service, new_pool }
 import ./shared_ledger { SharedLedger }
 
 // Nothing is sent but the driver's attempts. The warm-up stays within this process and its helper.
@@ -44,12 +48,18 @@ fn finish(ledger: Ledger, signal: SignalKind?, as_csv: Bool, signals: SignalQueu
   if ledger.has_failed() { 3 } else { 0 }
 }
 
-// This is apart from `run` because the prover can't follow a ledger into or out of the `with` that
-// provides it to the gate.
-fn drive_and_finish(service: Service, options: Options, signals: SignalQueue) -> u8 {
-  claim before driver.run(_, cap, grace, _) {
-    cap == options.max_in_flight and grace == options.grace
+// In any file but this one, providing the pool would count as an opt-out.
+fn drive_behind_gate(service: Service, options: Options, signals: SignalQueue) -> SignalKind? {
+  pool = new_pool(options.max_in_flight)
+  with Interrupt = FirstSignal.new(), Net = Gate { signals }, Http = take pool {
+    driver.run(service, options.grace, signals)
   }
+}
+
+// These claims can't be proved on a function that itself has the `with` of `run` or of
+// `drive_behind_gate`. That's why this one stands between them.
+fn drive_and_finish(service: Service, options: Options, signals: SignalQueue) -> u8 {
+  claim before driver.run(_, grace, _) { grace == options.grace }
 
   // What's written is the report of that run, and an interrupt can't end the program before it.
   claim before finish(reported, signal, as_csv, _) {
@@ -62,7 +72,7 @@ fn drive_and_finish(service: Service, options: Options, signals: SignalQueue) ->
 
   claim finish called
 
-  first_signal = driver.run(service, options.max_in_flight, options.grace, signals)
+  first_signal = drive_behind_gate(service, options, signals)
   finish(SharedLedger.snapshot(), first_signal, options.csv, signals)
 }
 
